@@ -1,0 +1,116 @@
+// The depot's records: how each batch was built, and which bikes have gone missing.
+import json { Json }
+import time { Date }
+import ./features { Choice, Feature, premise }
+
+pub type Code = Text
+  where it.size == 2 and it.bytes.all(is_stamp_letter), "Use two letters, other than I and O."
+
+pub type Serial = Text
+  where it.size == 5 and it.bytes.all(byte => byte.is_digit()), "Use five digits."
+
+pub type Plate = Int where it >= 1, "Use a whole number from 1 up."
+
+fn is_stamp_letter(byte: u8) -> Bool { byte is 'A'..='Z' and byte != 'I' and byte != 'O' }
+
+pub data Batch { key code: Code, name: Text, year: Int, built: List<Choice> }
+  where is_complete(built), "needs one choice for each feature that applies to it"
+
+pub data Bike {
+  key plate: Plate,
+  batch: Code,
+  serial: Serial,
+  lost_on: Date,
+  last_dock: Text,
+  // The bolt-ons that the workshop is known to have fitted in place of the batch's own.
+  refits: List<Choice> = [],
+  recovered_on: Date? = none,
+}
+
+pub type Fleet { pub readonly batches: List<Batch> = [], pub readonly bikes: List<Bike> = [] }
+  // allow(slow-guard): A fleet has dozens of batches.
+  claim every later in 0..@batches.size {
+    every earlier in 0..later { @batches[earlier].code != @batches[later].code }
+  }
+  // allow(slow-guard): The register is typed in by hand, so it has hundreds of bikes.
+  claim every later in 0..@bikes.size {
+    every earlier in 0..later { are_distinct(@bikes[earlier], @bikes[later]) }
+  }
+  // allow(slow-guard): Both lists are short, as above.
+  claim every bike in @bikes {
+    any batch in @batches { batch.code == bike.batch }
+  }
+
+pub Batch is Json
+pub Bike is Json
+pub Fleet is Json
+
+pub table Refusal | message: Str {
+  code_taken      | "Another batch already has those letters."
+  plate_taken     | "That plate is already in the register."
+  number_taken    | "Another bike already has that frame number."
+  no_such_batch   | "That batch is no longer in the fleet."
+}
+
+// Whether a bike that's built with these choices has this feature at all.
+pub fn has_feature(built: [Choice], feature: Feature) -> Bool {
+  built.has(premise(feature) else return true)
+}
+
+pub fn is_complete(built: [Choice]) -> Bool {
+  Feature.all.all(feature => {
+    wanted = if has_feature(built, feature) { 1 } else { 0 }
+    built.count(choice => choice.feature == feature) == wanted
+  })
+}
+
+fn are_distinct(a: Bike, b: Bike) -> Bool {
+  a.plate != b.plate and (a.batch != b.batch or a.serial != b.serial)
+}
+
+pub fn Bike.number(self) -> Text { "{@batch}{@serial}" }
+
+pub fn Bike.is_missing(self) -> Bool { @recovered_on is none }
+
+pub fn Fleet.of(batches: [Batch], bikes: [Bike]) -> Fleet {
+  var fleet = Fleet {}
+  for batch in batches { fleet.add_batch(batch) }
+  for bike in bikes { fleet.report(bike) }
+  fleet
+}
+
+pub fn Fleet.missing(self) -> List<Bike> { @bikes.filter(bike => bike.is_missing()) }
+
+pub fn Fleet.batch_of(self, bike: Bike) -> read Batch {
+  @batches.first_where(batch => batch.code == bike.batch) else panic("every bike has a batch")
+}
+
+// What the bike had when it was last seen, as far as the records know.
+pub fn Fleet.parts_of(self, bike: Bike) -> List<Choice> {
+  @batch_of(bike).built.map(original => {
+    if original.feature.is_welded { return original }
+    bike.refits.last_where(refit => refit.feature == original.feature) else original
+  })
+}
+
+pub fn Fleet.add_batch(edit self, batch: Batch) {
+  claim fails == any other in old @batches { other.code == batch.code }
+  claim if fails { identical(self, old self) } else { @batches == old @batches + [batch] }
+
+  if @batches.any(other => other.code == batch.code) { fail Refusal.code_taken }
+  @batches.push(batch)
+}
+
+pub fn Fleet.report(edit self, bike: Bike) {
+  spec has_batch = any batch in old @batches { batch.code == bike.batch }
+  claim succeeds == (has_batch and every other in old @bikes { are_distinct(other, bike) })
+  claim if fails { identical(self, old self) } else { @bikes == old @bikes + [bike] }
+
+  if not @batches.any(batch => batch.code == bike.batch) { fail Refusal.no_such_batch }
+  if @bikes.any(other => other.plate == bike.plate) { fail Refusal.plate_taken }
+  if @bikes.any(other => other.batch == bike.batch and other.serial == bike.serial) {
+    fail Refusal.number_taken
+  }
+
+  @bikes.push(bike)
+}
