@@ -1,0 +1,79 @@
+// Which batches and bikes fit what's known of a wreck. The promises that this keeps are proved in
+// promises.stet.
+import json { Json }
+import ./answers { Answer, Answers }
+import ./features { Choice }
+import ./fleet { Batch, Bike, Fleet }
+import ./scraps { Scrap }
+
+pub data Evidence { answers: Answers = Answers {}, scraps: List<Scrap> = [] }
+pub Evidence is Json
+
+pub type Verdict = no_match | identified(Bike) | uncertain(List<Bike>)
+
+pub fn Evidence.after(self, answer: Answer) -> Evidence {
+  Evidence { answers: @answers.after(answer), scraps: @scraps }
+}
+
+pub fn Evidence.is_empty(self) -> Bool { @answers.given.is_empty() and @scraps.is_empty() }
+
+pub fn Evidence.allows_batch(self, batch: Batch) -> Bool {
+  claim result == every choice: Choice {
+    if choice.feature.is_welded and @answers.shows(choice) { batch.built.has(choice) }
+  }
+
+  @answers.given.all((_, answer) => {
+    :seen(choice) = answer else return true
+    not (choice.feature.is_welded and @answers.shows(choice)) or batch.built.has(choice)
+  })
+}
+
+pub fn Evidence.allows_number(self, number: Str) -> Bool {
+  @scraps.all(scrap => scrap.find_in(number) is not none)
+}
+
+pub fn Evidence.allows_bike(self, fleet: Fleet, bike: Bike) -> Bool {
+  @allows_number(bike.number())
+    and fleet.batches.any(batch => batch.code == bike.batch and @allows_batch(batch))
+}
+
+pub fn Evidence.batches(self, fleet: Fleet) -> List<Batch> {
+  fleet.batches.filter(batch => @allows_batch(batch))
+}
+
+// The missing bikes that fit, in the register's order.
+pub fn Evidence.fitting(self, fleet: Fleet) -> List<Bike> {
+  fleet.bikes.filter(bike => bike.is_missing() and @allows_bike(fleet, bike))
+}
+
+pub fn Evidence.hints(self) -> List<Choice> {
+  @answers.seen().filter(choice => not choice.feature.is_welded)
+}
+
+// How many of the wreck's bolt-ons are what the records have for this bike.
+pub fn Evidence.agreement(self, fleet: Fleet, bike: Bike) -> Int {
+  parts = fleet.parts_of(bike)
+  @hints().count(hint => parts.has(hint))
+}
+
+// The missing bikes that fit, with those whose bolt-ons agree best first.
+pub fn Evidence.candidates(self, fleet: Fleet) -> List<Bike> {
+  claim is_permutation(result, @fitting(fleet))
+
+  @fitting(fleet).sorted_by(bike => -@agreement(fleet, bike))
+}
+
+pub fn Evidence.verdict(self, fleet: Fleet) -> Verdict {
+  claim match result {
+    :no_match => @fitting(fleet).is_empty()
+    :identified(bike) => @fitting(fleet) == [bike]
+    :uncertain(bikes) => bikes.size >= 2 and is_permutation(bikes, @fitting(fleet))
+  }
+
+  candidates = @candidates(fleet)
+  match candidates.size {
+    0 => :no_match
+    1 => :identified(candidates[0])
+    else => :uncertain(candidates)
+  }
+}
