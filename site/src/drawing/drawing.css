@@ -1,0 +1,13 @@
+/* A drawing takes --ink and --sheet from whatever it's on. */
+.drawing { display: block; width: 100%; height: auto; --highlight: var(--weld) }
+.drawing.bolt-on { --highlight: var(--bolt) }
+
+.layer { --fill: var(--paint, var(--sheet)); fill: none; stroke: var(--ink); stroke-linecap: round; stroke-linejoin: round }
+.tube { stroke: var(--fill) }
+.plate { fill: var(--fill) }
+.hole { fill: var(--sheet) }
+
+.tone-faint { --fill: var(--sheet); stroke: color-mix(in srgb, var(--ink) 32%, var(--sheet)) }
+.tone-guessed { stroke: color-mix(in srgb, var(--ink) 60%, var(--sheet)) }
+.tone-guessed path:not(.tube) { stroke-dasharray: 6 6; stroke-linecap: butt }
+.tone-lit { --fill: var(--highlight) }
