@@ -12,6 +12,7 @@
   --sheet: light-dark(#fffdf7, #1e2524);
   --ink: light-dark(#1e2b2a, #e6e6dc);
   --rule: light-dark(#d9d1bd, #3a4442);
+  --canal: #143f3a;
 
   /* Orange always means a weld, and blue a bolt-on. */
   --weld: light-dark(#f7913d, #d9701a);
@@ -19,3 +20,16 @@
 }
 
 body { background: var(--desk) }
+
+h2 { font-size: clamp(1.35rem, 3vw, 1.8rem); line-height: 1.2 }
+
+.sheet { padding: clamp(0.8rem, 2.5vw, 1.5rem); border: 1px solid var(--rule); border-radius: 12px; background: var(--sheet) }
+
+.caption, .kind { font: 700 0.72rem/1.4 var(--font-sans); letter-spacing: 0.08em; text-transform: uppercase }
+.caption { margin-bottom: 0.5rem; color: var(--muted-foreground) }
+.kind.weld { color: light-dark(#a84a00, #f7a663) }
+.kind.bolt { color: light-dark(#14628f, #8fcbf0) }
+
+.dot { flex: none; width: 0.6rem; height: 0.6rem; border: 2px solid; border-radius: 50%; background: currentColor; color: var(--weld) }
+.dot.bolt { color: var(--bolt) }
+.dot.hollow { background: none }

@@ -12,7 +12,7 @@ pub Evidence is Json
 pub type Verdict = no_match | identified(Bike) | uncertain(List<Bike>)
 
 pub fn Evidence.after(self, answer: Answer) -> Evidence {
-  Evidence { answers: @answers.after(answer), scraps: @scraps }
+  Evidence { answers: @answers.after(answer), scraps: copy @scraps }
 }
 
 pub fn Evidence.is_empty(self) -> Bool { @answers.given.is_empty() and @scraps.is_empty() }

@@ -1,0 +1,8 @@
+.masthead, main { padding-inline: max(clamp(0.75rem, 3vw, 2rem), (100% - 78rem) / 2) }
+main { padding-block: 1.5rem 4rem }
+
+.masthead { display: flex; flex-wrap: wrap; align-items: center; gap: 0.5rem 0.9rem; padding-block: 0.8rem; background: var(--canal); color: #f6f1e3 }
+.masthead > :global(svg) { width: 2.3rem; height: 2.3rem; color: #f7913d; stroke-width: 1.5 }
+.masthead hgroup { display: block; flex: 1 }
+.masthead h1 { font-size: 1.5rem; line-height: 1.15 }
+.masthead p { margin: 0; color: #b9cfc8; font-size: 0.82rem }

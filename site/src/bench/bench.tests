@@ -1,0 +1,45 @@
+import test_tabs { css, open_tab }
+import ../clerk { heading, see }
+
+with test_tabs
+
+test "each question follows from the last answer, and says what its choices would leave" {
+  tab = open_tab("/")
+  expect heading(tab) == "How do the seat stays reach the seat tube?"
+  tab.click("High and straight")
+  expect heading(tab) == "What braces the head tube?"
+  expect tab.texts(css(".choice small"))
+    == ["Leaves 3 batches", "Leaves 3 batches", "No batch would fit"]
+  expect tab.attribute(css(`[aria-label="Short strut"] .tone-lit`), "data-part") == "strut"
+}
+
+test "a double click answers one question" {
+  tab = open_tab("/")
+  tab.double_click(each("Dropped", "Can't tell"))
+  expect tab.count(css(".note")) == 1
+}
+
+test "changing an early answer keeps the later ones that apply, and changing it back restores the rest" {
+  tab = open_tab("/")
+  see(tab, [:diamond, :sloping_bar, :wedge_lug])
+  tab.click("Change Frame: Diamond")
+  expect tab.attribute("Diamond", "aria-pressed") == "true"
+  tab.click("Single beam")
+  expect tab.texts(css(".note:not(.set-aside) strong")) == ["Single beam", "Wedge"]
+  expect tab.texts(css(".set-aside strong")) == ["Sloping bar"]
+
+  tab.reload()
+  tab.click("Change Crossbar: Sloping bar")
+  tab.click("Diamond")
+  expect tab.texts(css(".note:not(.set-aside) strong")) == ["Diamond", "Sloping bar", "Wedge"]
+}
+
+test "a question is withdrawn if another tab takes away its premise" {
+  (tab, other) = (open_tab("/"), open_tab("/"))
+  see(tab, [:rack])
+  tab.click("Rack legs")
+  expect heading(tab) == "How many legs hold up the rack?"
+  other.click("Change Carrier: Flat rack")
+  other.click("Guard hoop")
+  expect heading(tab) == heading(other)
+}

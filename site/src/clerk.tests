@@ -1,0 +1,13 @@
+// What the page tests' clerk does again and again.
+import test_tabs { BrowserTab, css }
+import ./rules/features { Choice }
+
+// Picks each choice's feature from the list, and then answers it.
+pub fn see(tab: BrowserTab, choices: [Choice]) {
+  for choice in choices {
+    tab.click(choice.feature.title)
+    tab.click(choice.label)
+  }
+}
+
+pub fn heading(tab: BrowserTab) -> Text { tab.texts(css("#work h2")).join(" | ") }
