@@ -21,7 +21,7 @@
 
 body { background: var(--desk) }
 
-h2 { font-size: clamp(1.35rem, 3vw, 1.8rem); line-height: 1.2 }
+h2 { font-family: var(--font-heading); font-size: clamp(1.35rem, 3vw, 1.8rem); line-height: 1.2 }
 
 .sheet { padding: clamp(0.8rem, 2.5vw, 1.5rem); border: 1px solid var(--rule); border-radius: 12px; background: var(--sheet) }
 
@@ -33,3 +33,6 @@ h2 { font-size: clamp(1.35rem, 3vw, 1.8rem); line-height: 1.2 }
 .dot { flex: none; width: 0.6rem; height: 0.6rem; border: 2px solid; border-radius: 50%; background: currentColor; color: var(--weld) }
 .dot.bolt { color: var(--bolt) }
 .dot.hollow { background: none }
+
+.number-plate { padding: 0.05em 0.4em; border: 1.5px solid #1e2b2a; border-radius: 0.25em; background: #f6d655; color: #1e2b2a; font: 700 0.9em var(--font-stamp) }
+.stamped { font-family: var(--font-stamp); letter-spacing: 0.06em; white-space: nowrap }

@@ -1,4 +1,5 @@
 import icons { Icon }
+import widgets/tooltips
 import ./bench/bench { Bench }
 
 view Page() {
@@ -11,5 +12,6 @@ view Page() {
       </hgroup>
     </header>
     <main><Bench/></main>
+    <tooltips.Tooltips/>
   </div>
 }

@@ -11,3 +11,5 @@ pub fn see(tab: BrowserTab, choices: [Choice]) {
 }
 
 pub fn heading(tab: BrowserTab) -> Text { tab.texts(css("#work h2")).join(" | ") }
+
+pub fn plates(tab: BrowserTab) -> List<Text> { tab.texts(css(".candidates .number-plate")) }

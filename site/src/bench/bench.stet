@@ -1,5 +1,7 @@
 // The screen on which a wreck is identified.
 import ./casework
+import ./lineup { Lineup }
+import ./sketch { Sketch }
 import ./notes { Notes }
 import ./question { Question }
 
@@ -9,6 +11,10 @@ pub view Bench() {
       <div class="sheet"><Questions/></div>
       <Notes/>
     </div>
+    <aside class="stack" aria-label="What still fits">
+      <Sketch/>
+      <Lineup/>
+    </aside>
   </div>
 }
 

@@ -18,6 +18,7 @@ var chosen: Feature? = none
 pub live evidence = @saved.value.evidence
 pub live seen = @evidence.answers.seen()
 pub live batches = @evidence.batches(depot.fleet)
+pub live candidates = @evidence.candidates(depot.fleet)
 
 pub live question: Feature? = match @chosen {
   some(feature) if @evidence.answers.applies(feature) => feature

@@ -15,10 +15,10 @@
 .choice:hover, .cant-tell:hover { border-color: var(--ink) }
 button[aria-pressed="true"] { border-color: var(--primary-text); box-shadow: 0 0 0 2px var(--primary-text) }
 
-.choice { display: flex; flex-direction: column; align-items: stretch; overflow: hidden }
+.choice { display: flex; flex-direction: column; align-items: stretch; justify-content: start; gap: 0; overflow: hidden }
 .choice > span { display: grid; padding: 0.6rem 0.8rem; border-top: 1px solid var(--rule) }
 
-.cant-tell { display: flex; flex-wrap: wrap; align-items: center; gap: 0.2rem 0.6rem; padding: 0.75rem 0.8rem; border-style: dashed }
+.cant-tell { display: flex; width: 100%; justify-content: start; flex-wrap: wrap; align-items: center; gap: 0.2rem 0.6rem; padding: 0.75rem 0.8rem; border-style: dashed }
 
 small { color: var(--muted-foreground) }
 

@@ -1,11 +1,25 @@
 // The line drawings, as SVG.
-import ../rules/features { Choice }
+import ../rules/features { Choice, Feature }
 import ./layers { Layer, close_up, crop_of, whole_bike }
 
-pub view BikeDrawing(parts: List<Choice>, label: Str) {
-  <svg class="drawing" viewBox="22 18 600 378" role="img" aria-label={label}>
+pub view BikeDrawing(parts: List<Choice>, label: Str, ringed: Feature? = none) {
+  <svg class="drawing" viewBox="22 8 600 388" role="img" aria-label={label}>
     <Layers layers={whole_bike(parts)} pen={1.8}/>
+    if ringed is some(feature) { <Ring feature={feature}/> }
   </svg>
+}
+
+// Shows where on the bike to look for a feature.
+pub view Ring(feature: Feature) {
+  live crop = crop_of(feature)
+
+  <circle
+    class="ring"
+    data-feature={feature.name}
+    cx={@crop.x + @crop.width / 2}
+    cy={@crop.y + @crop.width * 3 / 8}
+    r={@crop.width * 2 / 5}
+  />
 }
 
 pub view ChoiceDrawing(choice: Choice, known: List<Choice> = []) {

@@ -1,0 +1,69 @@
+// The batches and the missing bikes that still fit.
+import ../depot
+import ../rules/fleet { Bike }
+import ./casework
+
+const short_list_size = 6
+
+pub view Lineup() {
+  <div class="sheet stack lineup">
+    <Batches/>
+    <Bikes/>
+  </div>
+}
+
+view Batches() {
+  <section>
+    <h3>
+      <b>"{casework.batches.size}"</b>" of {depot.fleet.batches.size.with_noun("batch", "batches")}"
+    </h3>
+    <ul class="batches">
+      for batch in depot.fleet.batches {
+        <li data-tip="{batch.name}, {batch.year}">
+          if casework.batches.has(batch) { <b>{batch.code}</b> } else { <del>{batch.code}</del> }
+        </li>
+      }
+    </ul>
+  </section>
+}
+
+view Bikes() {
+  var shows_all = false
+  live count = casework.candidates.size
+
+  <section>
+    <h3>
+      <b>"{@count}"</b>" of {depot.fleet.missing().size.with_noun("missing bike", "missing bikes")}"
+    </h3>
+    <ol class="candidates">
+      for rank, bike in casework.candidates if @shows_all or rank < short_list_size {
+        <Candidate bike={bike}/>
+      }
+    </ol>
+    if @count > short_list_size {
+      <button class="link" on.click={@shows_all = not @shows_all}>
+        if @shows_all { "Show fewer" } else { "Show all {@count}" }
+      </button>
+    }
+  </section>
+}
+
+view Candidate(bike: Bike) {
+  live hints = casework.evidence.hints().size
+  live agreeing = casework.evidence.agreement(depot.fleet, bike)
+
+  <li>
+    <span class="number-plate">"{bike.plate}"</span>
+    <span class="name">{depot.fleet.batch_of(bike).name}</span>
+    if @hints > 0 {
+      <small
+        class="hints"
+        class.agrees={@agreeing > 0}
+        data-tip="Bolt-ons that match this bike's records"
+      >
+        "{@agreeing}/{@hints} hints"
+      </small>
+    }
+    <span class="stamped">{bike.number()}</span>
+  </li>
+}
