@@ -36,3 +36,6 @@ h2 { font-family: var(--font-heading); font-size: clamp(1.35rem, 3vw, 1.8rem); l
 
 .number-plate { padding: 0.05em 0.4em; border: 1.5px solid #1e2b2a; border-radius: 0.25em; background: #f6d655; color: #1e2b2a; font: 700 0.9em var(--font-stamp) }
 .stamped { font-family: var(--font-stamp); letter-spacing: 0.06em; white-space: nowrap }
+
+/* Characters punched into bare metal. */
+.stamp { display: inline-flex; flex-wrap: wrap; gap: 0.45em; padding: 0.2em 0.7em; border-radius: 4px; background: linear-gradient(#d9dcda, #b2b8b6); color: #222b2a; font: 700 1.15rem var(--font-stamp); text-shadow: 0 1px #fff9 }

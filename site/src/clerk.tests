@@ -13,3 +13,9 @@ pub fn see(tab: BrowserTab, choices: [Choice]) {
 pub fn heading(tab: BrowserTab) -> Text { tab.texts(css("#work h2")).join(" | ") }
 
 pub fn plates(tab: BrowserTab) -> List<Text> { tab.texts(css(".candidates .number-plate")) }
+
+pub fn read_scrap(tab: BrowserTab, typed: Str) {
+  tab.click("Frame number")
+  tab.type("Characters you can read", typed)
+  tab.click("Add scrap")
+}

@@ -4,3 +4,16 @@
 @media (width < 1000px) {
   .bench { grid-template-columns: minmax(0, 1fr) }
 }
+
+.steps { position: relative; margin-top: -0.5rem; counter-reset: step }
+.steps :global([role="tab"])::before {
+  counter-increment: step;
+  content: counter(step) / "";
+  width: 1.35rem;
+  border: 1px solid;
+  border-radius: 50%;
+  font-size: 0.75rem;
+  line-height: calc(1.35rem - 2px);
+  text-align: center;
+}
+.steps :global([aria-selected="true"])::before { border-color: var(--primary); background: var(--primary); color: var(--primary-foreground) }

@@ -1,15 +1,35 @@
 // The screen on which a wreck is identified.
-import ./casework
+import icons { Icon }
+import widgets/tabs
+import ./casework { Step }
+import ./frame_number { FrameNumber }
 import ./lineup { Lineup }
-import ./sketch { Sketch }
 import ./notes { Notes }
 import ./question { Question }
+import ./sketch { Sketch }
 
 pub view Bench() {
   <div class="bench">
     <div class="stack work" id="work" tabindex="-1">
-      <div class="sheet"><Questions/></div>
-      <Notes/>
+      <div class="sheet stack">
+        <div class="steps">
+          <tabs.Tabs
+            id="steps"
+            aria-label="Steps"
+            items={Step.all}
+            selected={casework.step}
+            on.select={casework.show(value)}
+          >
+            view label(step) { {step.title} }
+          </tabs.Tabs>
+        </div>
+        <tabs.Panel id="steps">
+          if casework.step == :questions { <Questions/> }
+          // This stays drawn, so that a half-typed scrap outlasts a look at another step.
+          <div hidden={casework.step != :number}><FrameNumber/></div>
+        </tabs.Panel>
+      </div>
+      if casework.step == :questions { <Notes/> }
     </div>
     <aside class="stack" aria-label="What still fits">
       <Sketch/>
@@ -23,7 +43,32 @@ view Questions() {
     if casework.question is some(feature) {
       <Question feature={feature} key={feature}/>
     } else {
-      <h2>"No more questions would help"</h2>
+      <QuestionsOver/>
     }
+  </div>
+}
+
+view QuestionsOver() {
+  live count = casework.candidates.size
+
+  <div class="stack">
+    match @count {
+      0 => {
+        <h2>"No missing bike fits"</h2>
+        <p>"Something may have been misread. The finding says what to check again."</p>
+      }
+      1 => {
+        <h2>"One missing bike fits"</h2>
+        <p>"Another feature, or more of the frame number, would be a check on it."</p>
+      }
+      else => {
+        <h2>"{@count} missing bikes still fit"</h2>
+        <p>"No question that's left can tell them apart, but the frame number can."</p>
+      }
+    }
+    <button class="primary" on.click={casework.go_to(if @count > 1 { :number } else { :finding })}>
+      if @count > 1 { "Read the frame number" } else { "Go to the finding" }
+      <Icon name={icons.arrow_right}/>
+    </button>
   </div>
 }

@@ -6,11 +6,20 @@ import ../rules/answers { Answer }
 import ../rules/evidence { Evidence }
 import ../rules/features { Feature, premise }
 import ../rules/questions { next_question }
+import ../rules/scraps { Scrap }
+
+pub table Step | title: Str {
+  questions    | "Questions"
+  number       | "Frame number"
+  finding      | "Finding"
+}
 
 data Case { evidence: Evidence = Evidence {} }
 Case is Json
 
 live saved = storage.slot("case", Case {})
+
+pub var step = Step.questions
 
 // A question that the clerk has chosen, in place of the key's own.
 var chosen: Feature? = none
@@ -25,13 +34,32 @@ pub live question: Feature? = match @chosen {
   else => next_question(depot.fleet, @evidence)
 }
 
+// The feature that the clerk is being asked to look at just now.
+pub live in_view: Feature? = if @step == :questions { @question } else { none }
+
+pub fn show(next: Step) { @step = next }
+
+// The button that led to the step is about to go, so the focus needs somewhere else to be.
+pub fn go_to(next: Step) {
+  show(next)
+  Window.focus("work")
+}
+
 // An answer that has been set aside leads to the question that it depends on.
 pub fn ask(feature: Feature) {
   @chosen = if @evidence.answers.applies(feature) { feature } else { premise(feature)?.feature }
-  Window.focus("work")
+  go_to(:questions)
 }
 
 pub fn give(answer: Answer) {
   @saved.change(case => case.evidence = case.evidence.after(answer))
   @chosen = none
+}
+
+pub fn add_scrap(scrap: Scrap) {
+  @saved.change(case => if not case.evidence.scraps.has(scrap) { case.evidence.scraps.push(scrap) })
+}
+
+pub fn remove_scrap(scrap: Scrap) {
+  @saved.change(case => case.evidence.scraps.retain(other => other != scrap))
 }

@@ -12,3 +12,5 @@ ul, ol { padding: 0; margin: 0; list-style: none }
 .name { flex: 1 }
 .hints { padding: 0 0.4rem; border-radius: 1rem; color: var(--muted-foreground); white-space: nowrap }
 .agrees { background: color-mix(in srgb, var(--bolt) 45%, transparent); color: var(--ink) }
+
+mark { padding: 0; border-radius: 0; background: color-mix(in srgb, var(--weld) 45%, transparent); color: inherit; font-weight: 700 }

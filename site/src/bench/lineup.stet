@@ -64,6 +64,20 @@ view Candidate(bike: Bike) {
         "{@agreeing}/{@hints} hints"
       </small>
     }
-    <span class="stamped">{bike.number()}</span>
+    <MarkedNumber number={bike.number()}/>
   </li>
+}
+
+// A frame number, with the characters that the clerk has read picked out.
+pub view MarkedNumber(number: Str) {
+  <span class="stamped">
+    for position in 0..number.size {
+      character = number[position..position + 1]
+      if casework.evidence.scraps.any(scrap => scrap.covers(number, position)) {
+        <mark>{character}</mark>
+      } else {
+        {character}
+      }
+    }
+  </span>
 }

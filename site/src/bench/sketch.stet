@@ -9,7 +9,7 @@ pub view Sketch() {
     <figcaption class="caption">"The bike so far"</figcaption>
     <BikeDrawing
       parts={casework.seen}
-      ringed={casework.question}
+      ringed={casework.in_view}
       label={if @parts.is_empty() { "A bare outline" } else { @parts }}
     />
   </figure>

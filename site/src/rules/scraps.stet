@@ -56,6 +56,12 @@ pub fn Scrap.find_in(self, number: Str) -> Int? {
   none
 }
 
+// Whether one of the scrap's legible characters lies on this position, where it first fits.
+pub fn Scrap.covers(self, number: Str, position: Int) -> Bool {
+  offset = @find_in(number) else return false
+  @marks.get(position - offset) is some(:one_of(_))
+}
+
 // What it means for a clerk to have read a scrap correctly.
 pub spec fn is_read_from(scrap: Scrap, number: Str, offset: Int) -> Bool {
   0 <= offset

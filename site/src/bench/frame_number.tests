@@ -1,0 +1,48 @@
+import test_tabs { css, open_tab, role }
+import ../clerk { plates, read_scrap, see }
+
+with test_tabs
+
+test "scraps narrow the bikes, are marked in their numbers, and can be taken back" {
+  tab = open_tab("/")
+  see(tab, [:beam, :rack])
+  read_scrap(tab, "15")
+  expect plates(tab) == ["4567", "4874"]
+
+  // HC28315 and KA31540 have a 15 too.
+  expect tab.texts(css(".scraps small")) == ["By itself, fits 4 missing bikes"]
+
+  tab.click("At the start")
+  read_scrap(tab, "t?2/3")
+  expect plates(tab) == ["4567"]
+  expect tab.texts(css(".candidates mark")) == ["T", "2", "1", "5"]
+  expect tab.is_checked("Can't tell where")
+
+  tab.click("Remove contains 1 5")
+  expect plates(tab) == ["4513", "4567", "4574"]
+}
+
+test "a scrap that's added twice is listed once" {
+  tab = open_tab("/")
+  read_scrap(tab, "td")
+  read_scrap(tab, "T D")
+  expect tab.count(css(".scraps li")) == 1
+}
+
+test "a mistake is explained, stays in the field, and narrows nothing" {
+  tab = open_tab("/")
+  read_scrap(tab, "3/")
+  expect tab.has_text(role(:alert), "A slash goes between two readings")
+  tab.click("See the finding")
+  expect tab.value("Characters you can read") == "3/" and tab.is_visible("Show all 60")
+}
+
+test "a half-entered scrap outlasts another step, and is added on the way to the finding" {
+  tab = open_tab("/")
+  tab.click("Frame number")
+  tab.type("Characters you can read", "23915")
+  tab.click("Questions")
+  tab.click("Frame number")
+  tab.click("See the finding")
+  expect plates(tab) == ["4567"]
+}
