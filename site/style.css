@@ -19,7 +19,7 @@
   --bolt: light-dark(#7fc0e8, #3584b5);
 }
 
-body { background: var(--desk) }
+html, body { background: var(--desk) }
 
 h2 { font-family: var(--font-heading); font-size: clamp(1.35rem, 3vw, 1.8rem); line-height: 1.2 }
 
@@ -39,3 +39,12 @@ h2 { font-family: var(--font-heading); font-size: clamp(1.35rem, 3vw, 1.8rem); l
 
 /* Characters punched into bare metal. */
 .stamp { display: inline-flex; flex-wrap: wrap; gap: 0.45em; padding: 0.2em 0.7em; border-radius: 4px; background: linear-gradient(#d9dcda, #b2b8b6); color: #222b2a; font: 700 1.15rem var(--font-stamp); text-shadow: 0 1px #fff9 }
+
+@media screen { .paper-only { display: none } }
+
+@media print {
+  :root { --sheet: white; --font-size: 13px }
+  html, body { background: none }
+  .sheet { padding: 0; border: 0 }
+  .screen-only { display: none !important }
+}

@@ -4,7 +4,7 @@ import ./bench/bench { Bench }
 
 view Page() {
   <div>
-    <header class="masthead">
+    <header class="masthead screen-only">
       <Icon name={icons.bike}/>
       <hgroup>
         <h1>"Which bike was this?"</h1>

@@ -12,7 +12,7 @@ pub fn see(tab: BrowserTab, choices: [Choice]) {
 
 pub fn heading(tab: BrowserTab) -> Text { tab.texts(css("#work h2")).join(" | ") }
 
-pub fn plates(tab: BrowserTab) -> List<Text> { tab.texts(css(".candidates .number-plate")) }
+pub fn plates(tab: BrowserTab) -> List<Text> { tab.texts(css(".lineup .number-plate")) }
 
 pub fn read_scrap(tab: BrowserTab, typed: Str) {
   tab.click("Frame number")

@@ -2,6 +2,7 @@
 import icons { Icon }
 import widgets/tabs
 import ./casework { Step }
+import ./finding { Finding }
 import ./frame_number { FrameNumber }
 import ./lineup { Lineup }
 import ./notes { Notes }
@@ -12,7 +13,7 @@ pub view Bench() {
   <div class="bench">
     <div class="stack work" id="work" tabindex="-1">
       <div class="sheet stack">
-        <div class="steps">
+        <div class="steps screen-only">
           <tabs.Tabs
             id="steps"
             aria-label="Steps"
@@ -27,11 +28,12 @@ pub view Bench() {
           if casework.step == :questions { <Questions/> }
           // This stays drawn, so that a half-typed scrap outlasts a look at another step.
           <div hidden={casework.step != :number}><FrameNumber/></div>
+          if casework.step == :finding { <Finding/> }
         </tabs.Panel>
       </div>
       if casework.step == :questions { <Notes/> }
     </div>
-    <aside class="stack" aria-label="What still fits">
+    <aside class="stack screen-only" aria-label="What still fits">
       <Sketch/>
       <Lineup/>
     </aside>

@@ -14,7 +14,7 @@ pub table Step | title: Str {
   finding      | "Finding"
 }
 
-data Case { evidence: Evidence = Evidence {} }
+data Case { evidence: Evidence = Evidence {}, found_at: Text = "", examiner: Text = "" }
 Case is Json
 
 live saved = storage.slot("case", Case {})
@@ -28,6 +28,9 @@ pub live evidence = @saved.value.evidence
 pub live seen = @evidence.answers.seen()
 pub live batches = @evidence.batches(depot.fleet)
 pub live candidates = @evidence.candidates(depot.fleet)
+pub live verdict = @evidence.verdict(depot.fleet)
+pub live found_at = @saved.value.found_at
+pub live examiner = @saved.value.examiner
 
 pub live question: Feature? = match @chosen {
   some(feature) if @evidence.answers.applies(feature) => feature
@@ -63,3 +66,7 @@ pub fn add_scrap(scrap: Scrap) {
 pub fn remove_scrap(scrap: Scrap) {
   @saved.change(case => case.evidence.scraps.retain(other => other != scrap))
 }
+
+pub fn set_found_at(place: Str) { @saved.change(case => case.found_at = place) }
+
+pub fn set_examiner(name: Str) { @saved.change(case => case.examiner = name) }

@@ -30,22 +30,25 @@ view Batches() {
 view Bikes() {
   var shows_all = false
   live count = casework.candidates.size
+  live shown = if @shows_all { @count } else { min(@count, short_list_size) }
 
   <section>
     <h3>
       <b>"{@count}"</b>" of {depot.fleet.missing().size.with_noun("missing bike", "missing bikes")}"
     </h3>
-    <ol class="candidates">
-      for rank, bike in casework.candidates if @shows_all or rank < short_list_size {
-        <Candidate bike={bike}/>
-      }
-    </ol>
+    <Candidates bikes={casework.candidates[..@shown]}/>
     if @count > short_list_size {
       <button class="link" on.click={@shows_all = not @shows_all}>
         if @shows_all { "Show fewer" } else { "Show all {@count}" }
       </button>
     }
   </section>
+}
+
+pub view Candidates(bikes: [Bike]) {
+  <ol class="candidates">
+    for bike in bikes { <Candidate bike={bike}/> }
+  </ol>
 }
 
 view Candidate(bike: Bike) {

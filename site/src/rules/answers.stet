@@ -60,6 +60,11 @@ pub fn Answers.seen(self) -> List<Choice> {
   @given.keys().flat_map(feature => feature.choices().filter(choice => @shows(choice)))
 }
 
+// The features that apply, but that the clerk couldn't make out.
+pub fn Answers.unseen(self) -> List<Feature> {
+  @given.keys().filter(feature => @applies(feature) and @given.get(feature) is some(:cant_tell(_)))
+}
+
 // Changing one answer keeps every other in force, except a follow-up that has lost its premise.
 pub proof fn keeps_what_still_applies(answers: Answers, change: Answer, kept: Choice) {
   require answers.shows(kept) and kept.feature != change.feature()

@@ -1,0 +1,79 @@
+import test_tabs { BrowserTab, css, open_tab }
+import ../clerk { heading, read_scrap, see }
+
+with test_tabs
+
+fn mule_4567() -> BrowserTab {
+  tab = open_tab("/")
+  tab.click("Can't tell")
+  see(tab, [:beam, :rack, :crate, :ring_lock])
+  read_scrap(tab, "915")
+  tab.click("See the finding")
+  tab
+}
+
+test "one bike that fits is named, with its records and the reasons" {
+  tab = mule_4567()
+  expect heading(tab) == "This is bike 4567"
+  expect tab.texts(css("dd"))
+    == ["4567", "TD23915", "Tollgate Mule, 2025", "Infirmary, Sep 20, 2026"]
+  expect tab.count(css(".particulars [data-part=keypad_lock]")) == 1
+  expect tab.texts(css(".reasons li")) == [
+    "Frame: single beam rules out 43, leaving 17",
+    "Carrier: flat rack rules out 12, leaving 5",
+    "Frame number contains 9 1 5 rules out 4, leaving 1",
+  ]
+  expect tab.is_visible("Couldn't tell: seat stays. That ruled nothing out.")
+  expect tab.texts(css(".bolt-ons li")) == [
+    "Slatted crate: agrees with the records.",
+    "Ring lock: probably swapped, as the records say keypad box.",
+  ]
+  expect tab.texts(css(".close-calls li"))
+    == ["“Frame number contains 9 1 5” is all that rules out bikes 4513, 4574, 4841 and 4874."]
+}
+
+test "two bikes that fit are both listed, however the hints lean" {
+  tab = open_tab("/")
+  tab.click("Can't tell")
+  see(tab, [:beam, :rack, :narrow_saddle])
+  read_scrap(tab, "15")
+  tab.click("Finding")
+  expect heading(tab) == "It could be any of 2 bikes"
+  expect tab.texts(css(".shortlist .number-plate")) == ["4874", "4567"]
+  expect tab.texts(css(".doubts li")) == [
+    "Seat stays: couldn't be made out, and these bikes differ there.",
+    "Rack legs: not examined yet, and these bikes differ there.",
+    "Their frame numbers differ at characters 2, 3, 4 and 5.",
+  ]
+}
+
+test "when nothing fits, the finding points at what may be wrong" {
+  tab = open_tab("/")
+  see(tab, [:beam, :hoop])
+  read_scrap(tab, "23915")
+  tab.click("Finding")
+  expect heading(tab) == "No missing bike fits"
+  expect tab.texts(css(".close-calls li")) == [
+    "“Carrier: guard hoop” is all that rules out bike 4567.",
+    "“Frame number contains 2 3 9 1 5” is all that rules out 12 bikes.",
+  ]
+}
+
+test "with no evidence, every bike is listed" {
+  tab = open_tab("/")
+  tab.click("Finding")
+  expect tab.is_visible("There's none yet, so nothing is ruled out.")
+  expect tab.count(css(".shortlist li")) == 60
+}
+
+test "a printout has the finding and who made it, and no controls" {
+  tab = mule_4567()
+  tab.type("Found at", "Lock Nine")
+  tab.type("Examined by", "Ida")
+  tab.set_printing(true)
+  expect heading(tab) == "This is bike 4567"
+  expect tab.texts(css(".signature p")) == ["Found at Lock Nine", "Examined by Ida", "Signed"]
+  for control in ["Print", "Questions", "The bike so far", "Which bike was this?"] {
+    expect not tab.is_visible(control)
+  }
+}

@@ -1,0 +1,111 @@
+// The sections of a finding that give its reasons and its doubts.
+import ../depot
+import ../rules/features { Choice, Feature }
+import ../rules/fleet { Bike }
+import ../rules/reasons {
+  CloseCall, close_calls, differing_positions, differing_welds, reasons_for,
+}
+import ../words { listed }
+import ./casework
+import ./lineup { Candidates }
+
+// Beyond this many, a sentence counts the bikes and doesn't name them.
+const most_named = 5
+
+pub view Reasons() {
+  live reasons = reasons_for(depot.fleet, casework.evidence)
+  live total = depot.fleet.missing().size
+  live unseen = casework.evidence.answers.unseen().map(feature => feature.title.lower_ascii())
+
+  <section>
+    <h3>"Firm evidence, against {@total.with_noun("missing bike", "missing bikes")}"</h3>
+    if @reasons.is_empty() { <p>"There's none yet, so nothing is ruled out."</p> }
+    <ol class="reasons">
+      for i, reason in @reasons key i {
+        <li>
+          <span>"{reason.clue.describe()} "</span>
+          <small>"rules out {reason.ruled_out}, leaving " <b>"{reason.left}"</b></small>
+          <span class="bar">
+            <span style.width="{100.0 * F64(reason.left) / F64(max(1, @total))}%"></span>
+          </span>
+        </li>
+      }
+    </ol>
+    if not @unseen.is_empty() {
+      <p class="unseen">"Couldn't tell: {listed(@unseen)}. That ruled nothing out."</p>
+    }
+  </section>
+}
+
+pub view Hints(named: Bike?) {
+  live hints = casework.evidence.hints()
+
+  if not @hints.is_empty() {
+    <section>
+      <h3>"Bolt-on parts, which ruled nothing out"</h3>
+      <ul class="bolt-ons">
+        for hint in @hints { <li>{describe_hint(hint, named)}</li> }
+      </ul>
+    </section>
+  }
+}
+
+fn describe_hint(hint: Choice, named: Bike?) -> Text {
+  bike = named else return hint.label
+  match depot.fleet.parts_of(bike).first_where(part => part.feature == hint.feature) {
+    some(recorded) if recorded != hint =>
+      "{hint.label}: probably swapped, as the records say {recorded.label.lower_ascii()}."
+    else => "{hint.label}: agrees with the records."
+  }
+}
+
+pub view CloseCalls(title: Str) {
+  live calls = close_calls(depot.fleet, casework.evidence)
+
+  <section>
+    <h3>{title}</h3>
+    if @calls.is_empty() {
+      <p>"Leaving out any one piece of evidence gives the same result."</p>
+    }
+    <ul class="close-calls">
+      for i, call in @calls key i { <li>{describe_call(call)}</li> }
+    </ul>
+  </section>
+}
+
+fn describe_call(call: CloseCall) -> Text {
+  plates = call.bikes.map(bike => "{bike.plate}")
+  bikes = match plates.size {
+    1 => "bike {plates[0]}"
+    count if count <= most_named => "bikes {listed(plates)}"
+    count => "{count} bikes"
+  }
+
+  "“{call.clue.describe()}” is all that rules out {bikes}."
+}
+
+pub view Uncertainty(bikes: List<Bike>) {
+  live welds = differing_welds(depot.fleet, bikes)
+  live positions = differing_positions(bikes).map(position => "{position}")
+
+  <section>
+    <h3>"What remains uncertain"</h3>
+    <ul class="doubts">
+      for feature in @welds { <li>{describe_weld(feature)}</li> }
+      if @welds.is_empty() { <li>"These bikes have the same welds."</li> }
+      <li>
+        "Their frame numbers differ at {if @positions.size == 1 { "character" } else { "characters" }} {listed(@positions)}."
+      </li>
+    </ul>
+  </section>
+  <section class="shortlist">
+    <h3>"The bikes that fit"</h3>
+    <Candidates bikes={bikes}/>
+  </section>
+}
+
+fn describe_weld(feature: Feature) -> Text {
+  was_asked = casework.evidence.answers.unseen().has(feature)
+  state = if was_asked { "couldn't be made out" } else { "not examined yet" }
+  "{feature.title}: {state}, and these bikes differ there."
+}
