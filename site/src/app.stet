@@ -1,4 +1,6 @@
 import icons { Icon }
+import widgets/dialog
+import widgets/toasts
 import widgets/tooltips
 import ./bench/bench { Bench }
 
@@ -12,6 +14,8 @@ view Page() {
       </hgroup>
     </header>
     <main><Bench/></main>
+    <dialog.ConfirmDialog/>
+    <toasts.ToastList/>
     <tooltips.Tooltips/>
   </div>
 }

@@ -17,3 +17,9 @@
   text-align: center;
 }
 .steps :global([aria-selected="true"])::before { border-color: var(--primary); background: var(--primary); color: var(--primary-foreground) }
+.steps > button { position: absolute; inset: 0.3rem 0 auto auto }
+
+@media (width < 600px) {
+  .steps { display: flex; flex-direction: column-reverse }
+  .steps > button { position: static; align-self: end }
+}

@@ -2,6 +2,7 @@
 import icons { Icon }
 import widgets/tabs
 import ./casework { Step }
+import ./closing
 import ./finding { Finding }
 import ./frame_number { FrameNumber }
 import ./lineup { Lineup }
@@ -23,11 +24,14 @@ pub view Bench() {
           >
             view label(step) { {step.title} }
           </tabs.Tabs>
+          <button class="ghost small" on.click={closing.start_new_wreck()}>
+            <Icon name={icons.rotate_ccw}/>"New wreck"
+          </button>
         </div>
         <tabs.Panel id="steps">
           if casework.step == :questions { <Questions/> }
           // This stays drawn, so that a half-typed scrap outlasts a look at another step.
-          <div hidden={casework.step != :number}><FrameNumber/></div>
+          <div hidden={casework.step != :number}><FrameNumber key={casework.case_number}/></div>
           if casework.step == :finding { <Finding/> }
         </tabs.Panel>
       </div>

@@ -14,7 +14,13 @@ pub table Step | title: Str {
   finding      | "Finding"
 }
 
-data Case { evidence: Evidence = Evidence {}, found_at: Text = "", examiner: Text = "" }
+data Case {
+  number: Int = 1,
+  evidence: Evidence = Evidence {},
+  found_at: Text = "",
+  examiner: Text = "",
+}
+
 Case is Json
 
 live saved = storage.slot("case", Case {})
@@ -24,6 +30,7 @@ pub var step = Step.questions
 // A question that the clerk has chosen, in place of the key's own.
 var chosen: Feature? = none
 
+pub live case_number = @saved.value.number
 pub live evidence = @saved.value.evidence
 pub live seen = @evidence.answers.seen()
 pub live batches = @evidence.batches(depot.fleet)
@@ -70,3 +77,9 @@ pub fn remove_scrap(scrap: Scrap) {
 pub fn set_found_at(place: Str) { @saved.change(case => case.found_at = place) }
 
 pub fn set_examiner(name: Str) { @saved.change(case => case.examiner = name) }
+
+pub fn start_over() {
+  @saved.change(case => case = Case { number: case.number + 1, examiner: case.examiner })
+  @chosen = none
+  go_to(:questions)
+}

@@ -5,6 +5,7 @@ import ../depot
 import ../drawing/drawing { BikeDrawing }
 import ../rules/fleet { Bike }
 import ./casework
+import ./closing
 import ./grounds { CloseCalls, Hints, Reasons, Uncertainty }
 import ./lineup { MarkedNumber }
 
@@ -46,6 +47,11 @@ pub view Finding() {
     <Signature/>
     <div class="row screen-only">
       <button class="primary" on.click={Window.print()}><Icon name={icons.printer}/>"Print"</button>
+      if casework.verdict is :identified(bike) {
+        <button on.click={closing.mark_recovered(bike)}>
+          <Icon name={icons.check}/>"Mark as recovered"
+        </button>
+      }
     </div>
   </article>
 }

@@ -114,3 +114,13 @@ pub fn Fleet.report(edit self, bike: Bike) {
 
   @bikes.push(bike)
 }
+
+pub fn Fleet.recover(edit self, plate: Int, day: Date) {
+  claim @bikes.size == old @bikes.size
+  claim every i, bike in old @bikes {
+    @bikes[i] == if bike.plate == plate { Bike { ..bike, recovered_on: day } } else { bike }
+  }
+
+  index = @bikes.find_where(bike => bike.plate == plate) else return
+  @bikes[index].recovered_on = day
+}

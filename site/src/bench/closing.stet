@@ -1,0 +1,45 @@
+// The ways to finish with a wreck. Each asks first if it would throw away the clerk's work.
+import locale
+import widgets/dialog
+import widgets/toasts
+import ../depot
+import ../rules/evidence { Verdict }
+import ../rules/fleet { Bike }
+import ./casework
+
+pub action start_new_wreck() {
+  skip if running
+
+  if await may_clear() { casework.start_over() }
+}
+
+fn may_clear() -> Bool {
+  casework.evidence.is_empty()
+    or await dialog.confirm(
+      "Clear the bench?",
+      detail: "This wreck's answers and finding will go, so print it first if you need it.",
+      accept: "Clear it",
+      is_destructive: true,
+    )
+}
+
+pub action mark_recovered(bike: Bike) {
+  skip if running
+
+  is_sure = await dialog.confirm(
+    "Take bike {bike.plate} off the missing list?",
+    detail: "That clears the bench too, so print the finding first if you need it.",
+    accept: "Take it off",
+  )
+  if not is_sure { return }
+
+  if casework.verdict != Verdict.identified(bike) {
+    toasts.show("The finding changed in another tab, so nothing was marked.", kind: :warning)
+    return
+  }
+
+  today = locale.local_date(Clock.now()) else panic("the clock has no date")
+  if not depot.recover(bike.plate, today) { return }
+  casework.start_over()
+  toasts.show("Bike {bike.plate} is marked as recovered.", kind: :success)
+}

@@ -1,0 +1,60 @@
+import test_tabs { BrowserTab, css, open_tab }
+import ../clerk { heading, read_scrap, see }
+
+with test_tabs
+
+fn identify_4567(tab: BrowserTab) {
+  read_scrap(tab, "23915")
+  tab.click("See the finding")
+}
+
+test "a recovered bike leaves the missing list, and can't be named twice" {
+  tab = open_tab("/")
+  identify_4567(tab)
+  tab.click("Mark as recovered")
+  tab.click("Take it off")
+  tab.reload()
+  expect tab.texts(css(".lineup h3")) == ["18 of 18 batches", "59 of 59 missing bikes"]
+  identify_4567(tab)
+  expect heading(tab) == "No missing bike fits" and not tab.is_visible("Mark as recovered")
+}
+
+test "nothing is marked if the finding changes while the question is open" {
+  (tab, other) = (open_tab("/"), open_tab("/"))
+  identify_4567(tab)
+  tab.click("Mark as recovered")
+  see(other, [:diamond])
+  tab.click("Take it off")
+  expect tab.texts(css(".lineup h3")) == ["7 of 18 batches", "0 of 60 missing bikes"]
+}
+
+test "the finding stays if the recovery can't be saved" {
+  tab = open_tab("/")
+  identify_4567(tab)
+  tab.set_storage_full(true)
+  tab.click("Mark as recovered")
+  tab.click("Take it off")
+  expect heading(tab) == "This is bike 4567" and tab.screen().contains("couldn't be saved")
+  tab.reload()
+  tab.click("Finding")
+  expect heading(tab) == "This is bike 4567"
+}
+
+test "a new wreck asks first, and keeps only the examiner's name" {
+  tab = open_tab("/")
+  identify_4567(tab)
+  tab.type("Found at", "Lido")
+  tab.type("Examined by", "Ida")
+  tab.click("New wreck")
+  tab.click("Cancel")
+  expect heading(tab) == "This is bike 4567"
+
+  tab.click("Frame number")
+  tab.type("Characters you can read", "TD")
+  tab.click("New wreck")
+  tab.click("Clear it")
+  tab.click("Frame number")
+  tab.click("See the finding")
+  expect heading(tab) == "It could be any of 60 bikes"
+  expect tab.value("Found at") == "" and tab.value("Examined by") == "Ida"
+}
