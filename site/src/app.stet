@@ -1,8 +1,21 @@
 import icons { Icon }
+import router
+import site
 import widgets/dialog
 import widgets/toasts
 import widgets/tooltips
 import ./bench/bench { Bench }
+import ./records/register { Register }
+
+// The screen is in the query and not the path, so the page works from any folder of any file host.
+const config = site.Config { base: "./" }
+
+table Screen | title: Str {
+  identify   | "Identify"
+  register   | "Missing bikes"
+}
+
+live screen = Screen.from_name(router.query("screen") else "") else :identify
 
 view Page() {
   <div>
@@ -12,8 +25,20 @@ view Page() {
         <h1>"Which bike was this?"</h1>
         <p>"The recovery key of Eelbrook City Bikes"</p>
       </hgroup>
+      <nav>
+        for other in Screen.all {
+          <a href="?screen={other.name}" aria-current={if other == @screen { "page" }}>
+            {other.title}
+          </a>
+        }
+      </nav>
     </header>
-    <main><Bench/></main>
+    <main>
+      match @screen {
+        :identify => <Bench/>
+        :register => <Register/>
+      }
+    </main>
     <dialog.ConfirmDialog/>
     <toasts.ToastList/>
     <tooltips.Tooltips/>

@@ -2,6 +2,7 @@
 import storage
 import time { Date }
 import ./rules/eelbrook { eelbrook }
+import ./rules/fleet { Bike }
 
 live saved = storage.slot("fleet", eelbrook)
 
@@ -15,3 +16,13 @@ pub fn recover(plate: Int, day: Date) -> Bool {
   @saved.set(before)
   false
 }
+
+// `original` is the record as the form found it, or none for a new one.
+pub fn save_bike(bike: Bike, original: Bike?) {
+  @saved.change(records => match original {
+    some(before) => records.correct_bike(before, bike)
+    none => records.report(bike)
+  })
+}
+
+pub fn delete_bike(plate: Int) { @saved.change(records => records.delete_bike(plate)) }

@@ -10,10 +10,11 @@ pub type Serial = Text
   where it.size == 5 and it.bytes.all(byte => byte.is_digit()), "Use five digits."
 
 pub type Plate = Int where it >= 1, "Use a whole number from 1 up."
+pub type Name = Text where not it.is_blank(), "Enter a name."
 
 fn is_stamp_letter(byte: u8) -> Bool { byte is 'A'..='Z' and byte != 'I' and byte != 'O' }
 
-pub data Batch { key code: Code, name: Text, year: Int, built: List<Choice> }
+pub data Batch { key code: Code, name: Name, year: Int, built: List<Choice> }
   where is_complete(built), "needs one choice for each feature that applies to it"
 
 pub data Bike {
@@ -21,7 +22,7 @@ pub data Bike {
   batch: Code,
   serial: Serial,
   lost_on: Date,
-  last_dock: Text,
+  last_dock: Name,
   // The bolt-ons that the workshop is known to have fitted in place of the batch's own.
   refits: List<Choice> = [],
   recovered_on: Date? = none,
@@ -50,6 +51,7 @@ pub table Refusal | message: Str {
   plate_taken     | "That plate is already in the register."
   number_taken    | "Another bike already has that frame number."
   no_such_batch   | "That batch is no longer in the fleet."
+  out_of_date     | "This record was changed in another tab. Cancel, and open it again."
 }
 
 // Whether a bike that's built with these choices has this feature at all.
@@ -123,4 +125,19 @@ pub fn Fleet.recover(edit self, plate: Int, day: Date) {
 
   index = @bikes.find_where(bike => bike.plate == plate) else return
   @bikes[index].recovered_on = day
+}
+
+pub fn Fleet.delete_bike(edit self, plate: Int) {
+  index = @bikes.find_where(bike => bike.plate == plate) else return
+  _ = @bikes.remove(index)
+}
+
+pub fn Fleet.correct_bike(edit self, original: Bike, corrected: Bike) {
+  claim if fails { identical(self, old self) }
+
+  if not @bikes.has(original) { fail Refusal.out_of_date }
+  var changed = copy self
+  changed.delete_bike(original.plate)
+  changed.report(corrected)
+  self = changed
 }

@@ -1,0 +1,72 @@
+import test_tabs { BrowserTab, css, open_tab, role }
+import ../clerk { plates, see }
+
+with test_tabs
+
+fn report(tab: BrowserTab, plate: Str, digits: Str) {
+  tab.click("Report a bike")
+  tab.type(role(:field, "Plate"), plate)
+  tab.type("Made in batch", "HD: Harrow Porter")
+  tab.type("Five frame digits", digits)
+  tab.type(role(:field, "Last dock"), "Lido")
+  tab.type("Last seen on", "2027-01-02")
+  tab.type("Lock", "Keypad box")
+  tab.click("Save")
+}
+
+test "a reported bike heads the register, and becomes a candidate with its refit" {
+  tab = open_tab("/?screen=register")
+  report(tab, "77", "00123")
+  expect tab.is_visible("61 missing, 0 recovered")
+  expect tab.texts(css("tbody td, tbody th"))[..6]
+    == ["77", "HD00123", "Harrow Porter", "Lido", "Jan 2, 2027", "Missing"]
+  tab.click("Identify")
+  see(tab, [:diamond, :double_bar, :keypad_lock])
+  expect plates(tab) == ["77", "1938", "1946", "1958"]
+}
+
+test "a bad report is explained, and what was typed stays" {
+  (plate, digits, message) = each(
+    ("1938", "00123", "That plate is already in the register."),
+    ("77", "70184", "Another bike already has that frame number."),
+    ("77", "123", "Use five digits."),
+  )
+  tab = open_tab("/?screen=register")
+  report(tab, plate, digits)
+  expect tab.is_visible(message) and tab.value("Five frame digits") == digits
+  tab.click("Cancel")
+  expect tab.is_visible("60 missing, 0 recovered")
+}
+
+test "a record can be marked as recovered, made missing again, and deleted" {
+  tab = open_tab("/?screen=register")
+  tab.click("Edit bike 1618")
+  tab.type(css("[name=recovered_on]"), "2026-12-19")
+  tab.click("Save")
+  expect tab.is_visible("That's before it was last seen.")
+  tab.type(css("[name=recovered_on]"), "2026-12-20")
+  tab.click("Save")
+  expect tab.is_visible("59 missing, 1 recovered")
+
+  tab.click("Edit bike 1618")
+  expect tab.value("Lock") == "coil_lock"
+  tab.type(css("[name=recovered_on]"), "")
+  tab.click("Save")
+  expect tab.is_visible("60 missing, 0 recovered")
+
+  tab.click("Edit bike 1618")
+  tab.click("Delete")
+  tab.click("Delete it")
+  expect tab.is_visible("59 missing, 0 recovered")
+}
+
+test "a form doesn't save over what another tab has changed" {
+  (tab, other) = (open_tab("/?screen=register"), open_tab("/?screen=register"))
+  tab.click("Edit bike 1618")
+  other.click("Edit bike 1618")
+  other.type(css("[name=recovered_on]"), "2027-01-05")
+  other.click("Save")
+  tab.click("Save")
+  expect tab.screen().contains("changed in another tab")
+  expect other.is_visible("59 missing, 1 recovered")
+}
