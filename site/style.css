@@ -34,6 +34,9 @@ h2 { font-family: var(--font-heading); font-size: clamp(1.35rem, 3vw, 1.8rem); l
 .dot.bolt { color: var(--bolt) }
 .dot.hollow { background: none }
 
+/* The fleet's livery, for the drawings inside. */
+.painted { --paint: light-dark(#bfe0d6, #2f7369) }
+
 .number-plate { padding: 0.05em 0.4em; border: 1.5px solid #1e2b2a; border-radius: 0.25em; background: #f6d655; color: #1e2b2a; font: 700 0.9em var(--font-stamp) }
 .stamped { font-family: var(--font-stamp); letter-spacing: 0.06em; white-space: nowrap }
 

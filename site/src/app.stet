@@ -5,6 +5,7 @@ import widgets/dialog
 import widgets/toasts
 import widgets/tooltips
 import ./bench/bench { Bench }
+import ./records/batches { Batches }
 import ./records/register { Register }
 
 // The screen is in the query and not the path, so the page works from any folder of any file host.
@@ -13,6 +14,7 @@ const config = site.Config { base: "./" }
 table Screen | title: Str {
   identify   | "Identify"
   register   | "Missing bikes"
+  batches    | "Batches"
 }
 
 live screen = Screen.from_name(router.query("screen") else "") else :identify
@@ -37,6 +39,7 @@ view Page() {
       match @screen {
         :identify => <Bench/>
         :register => <Register/>
+        :batches => <Batches/>
       }
     </main>
     <dialog.ConfirmDialog/>

@@ -2,7 +2,7 @@
 import storage
 import time { Date }
 import ./rules/eelbrook { eelbrook }
-import ./rules/fleet { Bike }
+import ./rules/fleet { Batch, Bike }
 
 live saved = storage.slot("fleet", eelbrook)
 
@@ -26,3 +26,12 @@ pub fn save_bike(bike: Bike, original: Bike?) {
 }
 
 pub fn delete_bike(plate: Int) { @saved.change(records => records.delete_bike(plate)) }
+
+pub fn save_batch(batch: Batch, original: Batch?) {
+  @saved.change(records => match original {
+    some(before) => records.correct_batch(before, batch)
+    none => records.add_batch(batch)
+  })
+}
+
+pub fn delete_batch(code: Str) { @saved.change(records => records.delete_batch(code)) }

@@ -8,7 +8,7 @@ header { display: flex; flex-wrap: wrap; justify-content: space-between; column-
 .rubber-stamp { padding: 0.25rem 0.8rem; border: 4px double; border-radius: 6px; color: light-dark(#a8321e, #f09a88); font: 700 1.05rem var(--font-stamp); letter-spacing: 0.12em; text-transform: uppercase; rotate: -6deg }
 .rubber-stamp.settled { color: var(--primary-text) }
 
-.particulars { --paint: light-dark(#bfe0d6, #2f7369); display: grid; grid-template-columns: repeat(auto-fit, minmax(15rem, 1fr)); align-items: center; gap: 1rem 2rem }
+.particulars { display: grid; grid-template-columns: repeat(auto-fit, minmax(15rem, 1fr)); align-items: center; gap: 1rem 2rem }
 dl { display: grid; grid-template-columns: auto 1fr; gap: 0.5rem 1rem; margin: 0 }
 dt { color: var(--muted-foreground) }
 dt, dd { margin: 0 }

@@ -66,7 +66,7 @@ view Headline(stamp: Str, title: Str, children: view()) {
 view Particulars(bike: Bike) {
   live batch = depot.fleet.batch_of(bike)
 
-  <div class="particulars">
+  <div class="particulars painted">
     <BikeDrawing
       parts={depot.fleet.parts_of(bike)}
       label="Bike {bike.plate}, as its records have it"

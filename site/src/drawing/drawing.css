@@ -7,7 +7,7 @@
 .plate { fill: var(--fill) }
 .hole { fill: var(--sheet) }
 
-.tone-faint { --fill: var(--sheet); stroke: color-mix(in srgb, var(--ink) 32%, var(--sheet)) }
+.tone-faint { --fill: var(--sheet); stroke: color-mix(in srgb, var(--ink) 42%, var(--sheet)) }
 .tone-guessed { --fill: var(--sheet); stroke: color-mix(in srgb, var(--ink) 60%, var(--sheet)) }
 .tone-guessed path:not(.tube) { stroke-dasharray: 6 6; stroke-linecap: butt }
 .tone-lit { --fill: var(--highlight) }

@@ -51,6 +51,7 @@ pub table Refusal | message: Str {
   plate_taken     | "That plate is already in the register."
   number_taken    | "Another bike already has that frame number."
   no_such_batch   | "That batch is no longer in the fleet."
+  batch_in_use    | "The register still has bikes from that batch."
   out_of_date     | "This record was changed in another tab. Cancel, and open it again."
 }
 
@@ -64,6 +65,16 @@ pub fn is_complete(built: [Choice]) -> Bool {
     wanted = if has_feature(built, feature) { 1 } else { 0 }
     built.count(choice => choice.feature == feature) == wanted
   })
+}
+
+// One choice for each feature that applies, which is the latest pick or else the feature's first.
+pub fn completed(picks: [Choice]) -> List<Choice> {
+  tested claim is_complete(result)
+
+  all = Feature.all.map(
+    feature => picks.last_where(pick => pick.feature == feature) else feature.choices()[0]
+  )
+  all.filter(choice => has_feature(all, choice.feature))
 }
 
 fn are_distinct(a: Bike, b: Bike) -> Bool {
@@ -95,12 +106,30 @@ pub fn Fleet.parts_of(self, bike: Bike) -> List<Choice> {
   })
 }
 
+pub fn Fleet.welded_like(self, built: [Choice]) -> List<Batch> {
+  @batches.filter(batch => batch.built.all(part => not part.feature.is_welded or built.has(part)))
+}
+
+pub fn Fleet.has_bikes_from(self, code: Str) -> Bool { @bikes.any(bike => bike.batch == code) }
+
 pub fn Fleet.add_batch(edit self, batch: Batch) {
   claim fails == any other in old @batches { other.code == batch.code }
   claim if fails { identical(self, old self) } else { @batches == old @batches + [batch] }
 
   if @batches.any(other => other.code == batch.code) { fail Refusal.code_taken }
   @batches.push(batch)
+}
+
+// A batch keeps its letters, since they're stamped on its bikes.
+pub fn Fleet.correct_batch(edit self, original: Batch, corrected: Batch) {
+  index = @batches.find(original) else fail Refusal.out_of_date
+  @batches[index] = Batch { ..corrected, code: original.code }
+}
+
+pub fn Fleet.delete_batch(edit self, code: Str) {
+  if @has_bikes_from(code) { fail Refusal.batch_in_use }
+  index = @batches.find_where(batch => batch.code == code) else return
+  _ = @batches.remove(index)
 }
 
 pub fn Fleet.report(edit self, bike: Bike) {

@@ -1,0 +1,58 @@
+import test_tabs { BrowserTab, css, open_tab }
+import ../clerk { plates, see }
+
+with test_tabs
+
+fn start_batch(letters: Str) -> BrowserTab {
+  tab = open_tab("/?screen=batches")
+  tab.click("Add a batch")
+  tab.type("Name", "Marsh Otter")
+  tab.type("Frame letters", letters)
+  tab.type("Year", "2027")
+  tab
+}
+
+test "a new batch is drawn as it was picked, and joins the key" {
+  tab = start_batch("ma")
+  expect tab.has_text(css("dialog"), "same welds as Tollgate Mule II")
+  for choice in ["Twin loop", "Three ties", "Diamond", "Double bar"] { tab.click(choice) }
+  expect not tab.has_text(css("dialog"), "same welds as") and not tab.is_visible("Three ties")
+  tab.click("Save")
+  expect tab.texts(css(".gallery small"))[17..] == ["2026 · 2 missing", "2027 · 0 missing"]
+  expect tab.count(css(".gallery li:last-child [data-part=double_bar]")) == 1
+
+  tab.visit("/")
+  see(tab, [:diamond, :double_bar])
+  expect tab.texts(css(".batches b")) == ["HD", "MA"]
+}
+
+test "letters that are taken, or that no stamp has, are refused" {
+  (letters, message) = each(
+    ("hb", "Another batch already has those letters."),
+    ("MO", "Use two letters, other than I and O."),
+  )
+  tab = start_batch(letters)
+  tab.click("Save")
+  expect tab.is_visible(message) and tab.count(css(".gallery li")) == 18
+}
+
+test "correcting a batch changes which bikes fit" {
+  tab = open_tab("/?screen=batches")
+  tab.click("Edit batch HA")
+  tab.click("Double bar")
+  tab.click("Save")
+  tab.click("Identify")
+  see(tab, [:diamond, :double_bar])
+  expect plates(tab) == ["1019", "1050", "1938", "1946", "1958"]
+}
+
+test "only a batch with no bikes in the register can be deleted" {
+  tab = start_batch("MA")
+  tab.click("Save")
+  tab.click("Edit batch MA")
+  tab.click("Delete")
+  tab.click("Delete it")
+  expect tab.count(css(".gallery li")) == 18
+  tab.click("Edit batch HA")
+  expect not tab.is_visible("Delete")
+}
