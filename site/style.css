@@ -25,6 +25,9 @@ h2 { font-family: var(--font-heading); font-size: clamp(1.35rem, 3vw, 1.8rem); l
 
 .sheet { padding: clamp(0.8rem, 2.5vw, 1.5rem); border: 1px solid var(--rule); border-radius: 12px; background: var(--sheet) }
 
+.outlined { border: 1px solid var(--rule); background: var(--sheet) }
+.outlined:hover { border-color: var(--ink) }
+
 .caption, .kind { font: 700 0.72rem/1.4 var(--font-sans); letter-spacing: 0.08em; text-transform: uppercase }
 .caption { margin-bottom: 0.5rem; color: var(--muted-foreground) }
 .kind.weld { color: light-dark(#a84a00, #f7a663) }

@@ -1,5 +1,5 @@
 .masthead, main { padding-inline: max(clamp(0.75rem, 3vw, 2rem), (100% - 78rem) / 2) }
-main { padding-block: 1.5rem 4rem }
+main { padding-block: 1rem 3rem }
 
 .masthead { display: flex; flex-wrap: wrap; align-items: center; gap: 0.5rem 0.9rem; padding-block: 0.8rem; background: var(--canal); color: #f6f1e3 }
 .masthead > :global(svg) { width: 2.3rem; height: 2.3rem; color: #f7913d; stroke-width: 1.5 }

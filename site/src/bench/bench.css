@@ -1,11 +1,15 @@
-.bench { display: grid; grid-template-columns: minmax(0, 1fr) 26rem; gap: 1.5rem; align-items: start }
+.toolbar { margin-bottom: 1rem }
+.toolbar p { flex: 1 1 22rem; font: italic 1.1rem/1.3 var(--font-heading) }
+
+.bench { display: grid; grid-template-columns: minmax(0, 1fr) 28rem; gap: 1.5rem; align-items: start }
 .work { --gap: 1.25rem; outline: none }
 
 @media print, (width < 1000px) {
-  .bench { grid-template-columns: minmax(0, 1fr) }
+  .bench { grid-template-columns: minmax(0, 1fr); gap: 1rem }
+  aside { display: contents }
 }
 
-.steps { position: relative; margin-top: -0.5rem; counter-reset: step }
+.steps { margin-top: -0.5rem; counter-reset: step }
 .steps :global([role="tab"])::before {
   counter-increment: step;
   content: counter(step) / "";
@@ -17,9 +21,8 @@
   text-align: center;
 }
 .steps :global([aria-selected="true"])::before { border-color: var(--primary); background: var(--primary); color: var(--primary-foreground) }
-.steps > button { position: absolute; inset: 0.3rem 0 auto auto }
 
-@media (width < 600px) {
-  .steps { display: flex; flex-direction: column-reverse }
-  .steps > button { position: static; align-self: end }
+@media (width < 480px) {
+  .steps :global([role="tab"])::before { content: none }
+  .toolbar button { padding-inline: 0.5rem; font-size: 0.82rem }
 }

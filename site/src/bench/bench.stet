@@ -7,10 +7,12 @@ import ./finding { Finding }
 import ./frame_number { FrameNumber }
 import ./lineup { Lineup }
 import ./notes { Notes }
+import ./practice { PracticeWreck }
 import ./question { Question }
 import ./sketch { Sketch }
 
 pub view Bench() {
+  <Toolbar/>
   <div class="bench">
     <div class="stack work" id="work" tabindex="-1">
       <div class="sheet stack">
@@ -24,9 +26,6 @@ pub view Bench() {
           >
             view label(step) { {step.title} }
           </tabs.Tabs>
-          <button class="ghost small" on.click={closing.start_new_wreck()}>
-            <Icon name={icons.rotate_ccw}/>"New wreck"
-          </button>
         </div>
         <tabs.Panel id="steps">
           if casework.step == :questions { <Questions/> }
@@ -38,9 +37,28 @@ pub view Bench() {
       if casework.step == :questions { <Notes/> }
     </div>
     <aside class="stack screen-only" aria-label="What still fits">
-      <Sketch/>
+      if casework.practice is some(wreck) { <PracticeWreck wreck={wreck}/> } else { <Sketch/> }
       <Lineup/>
     </aside>
+  </div>
+}
+
+view Toolbar() {
+  <div class="row toolbar screen-only">
+    <p>
+      if casework.practice is none {
+        "Paint and plates come off, but welds don't. Say what you see, and the key finds the bike."
+      } else {
+        "This wreck is one of the missing bikes. Which? Practice never changes the register."
+      }
+    </p>
+    <button class="outlined" on.click={closing.start_practice()}>
+      <Icon name={icons.anchor}/>"Dredge up a practice wreck"
+    </button>
+    <button class="outlined" on.click={closing.start_new_wreck()}>
+      <Icon name={icons.rotate_ccw}/>
+      if casework.practice is none { "New wreck" } else { "End practice" }
+    </button>
   </div>
 }
 

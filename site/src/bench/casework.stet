@@ -7,6 +7,7 @@ import ../rules/evidence { Evidence }
 import ../rules/features { Feature, premise }
 import ../rules/questions { next_question }
 import ../rules/scraps { Scrap }
+import ../rules/wrecks { Wreck }
 
 pub table Step | title: Str {
   questions    | "Questions"
@@ -19,6 +20,7 @@ data Case {
   evidence: Evidence = Evidence {},
   found_at: Text = "",
   examiner: Text = "",
+  practice: Wreck? = none,
 }
 
 Case is Json
@@ -36,6 +38,7 @@ pub live seen = @evidence.answers.seen()
 pub live batches = @evidence.batches(depot.fleet)
 pub live candidates = @evidence.candidates(depot.fleet)
 pub live verdict = @evidence.verdict(depot.fleet)
+pub live practice = @saved.value.practice
 pub live found_at = @saved.value.found_at
 pub live examiner = @saved.value.examiner
 
@@ -78,8 +81,8 @@ pub fn set_found_at(place: Str) { @saved.change(case => case.found_at = place) }
 
 pub fn set_examiner(name: Str) { @saved.change(case => case.examiner = name) }
 
-pub fn start_over() {
-  @saved.change(case => case = Case { number: case.number + 1, examiner: case.examiner })
+pub fn start_over(practice: Wreck? = none) {
+  @saved.change(case => case = Case { number: case.number + 1, examiner: case.examiner, practice })
   @chosen = none
   go_to(:questions)
 }

@@ -5,6 +5,7 @@ import widgets/toasts
 import ../depot
 import ../rules/evidence { Verdict }
 import ../rules/fleet { Bike }
+import ../rules/wrecks { dredge }
 import ./casework
 
 pub action start_new_wreck() {
@@ -13,14 +14,23 @@ pub action start_new_wreck() {
   if await may_clear() { casework.start_over() }
 }
 
+pub action start_practice() {
+  skip if running
+
+  wreck = dredge(depot.fleet, Random.below(1 << 40))
+    else return toasts.show("No bike is missing, so there's nothing to dredge up.")
+
+  if await may_clear() { casework.start_over(practice: wreck) }
+}
+
 fn may_clear() -> Bool {
-  casework.evidence.is_empty()
-    or await dialog.confirm(
-      "Clear the bench?",
-      detail: "This wreck's answers and finding will go, so print it first if you need it.",
-      accept: "Clear it",
-      is_destructive: true,
-    )
+  if casework.evidence.is_empty() or casework.practice is not none { return true }
+  await dialog.confirm(
+    "Clear the bench?",
+    detail: "This wreck's answers and finding will go, so print it first if you need it.",
+    accept: "Clear it",
+    is_destructive: true,
+  )
 }
 
 pub action mark_recovered(bike: Bike) {

@@ -8,11 +8,13 @@ import ./casework
 import ./closing
 import ./grounds { CloseCalls, Hints, Reasons, Uncertainty }
 import ./lineup { MarkedNumber }
+import ./practice { PracticeResult }
 
 pub view Finding() {
   var today = locale.local_date(Clock.now())
 
   <article class="stack finding">
+    if casework.practice is some(wreck) { <PracticeResult wreck={wreck}/> }
     <header>
       <span class="caption">"Eelbrook City Bikes · Recovery finding"</span>
       if @today is some(day) { <span class="caption">{locale.date(day)}</span> }
@@ -47,7 +49,7 @@ pub view Finding() {
     <Signature/>
     <div class="row screen-only">
       <button class="primary" on.click={Window.print()}><Icon name={icons.printer}/>"Print"</button>
-      if casework.verdict is :identified(bike) {
+      if casework.verdict is :identified(bike) and casework.practice is none {
         <button on.click={closing.mark_recovered(bike)}>
           <Icon name={icons.check}/>"Mark as recovered"
         </button>

@@ -23,5 +23,3 @@ strong { color: var(--ink) }
 .set-aside strong { color: inherit; text-decoration: line-through }
 
 .unasked { --gap: 0.4rem }
-.unasked button { border: 1px solid var(--rule); background: none }
-.unasked button:hover { background: var(--sheet) }

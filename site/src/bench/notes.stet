@@ -23,7 +23,7 @@ pub view Notes() {
       <h3 class="caption">"Or pick a feature that you can see"</h3>
       <div class="row unasked">
         for feature in @unasked {
-          <button class="small" on.click={casework.ask(feature)}>
+          <button class="small outlined" on.click={casework.ask(feature)}>
             <span class="dot" class.bolt={not feature.is_welded}></span>{feature.title}
           </button>
         }

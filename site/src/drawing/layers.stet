@@ -39,10 +39,10 @@ const over_backbone: List<Feature> = [:dropouts, :cables, :saddle, :lock]
 const stand_ins: List<Choice> = [:diamond, :level_bar, :high_stays, :one_leg]
 
 // A whole bike. Whatever isn't known is left off, or drawn as a guess.
-pub fn whole_bike(known: [Choice]) -> List<Layer> {
+pub fn whole_bike(known: [Choice], front_wheel: List<Shape> = shapes.wheel(505)) -> List<Layer> {
   [
     Layer { name: "back_wheel", tone: :faint, shapes: shapes.wheel(140) },
-    Layer { name: "front_wheel", tone: :faint, shapes: shapes.wheel(505) },
+    Layer { name: "front_wheel", tone: :faint, shapes: front_wheel },
   ] + assemble(known, choice => if known.has(choice) { :solid } else { :guessed })
 }
 

@@ -20,7 +20,7 @@ pub fn Clue.describe(self) -> Text {
   }
 }
 
-fn clues(evidence: Evidence) -> List<Clue> {
+pub fn clues(evidence: Evidence) -> List<Clue> {
   welds = evidence.answers.seen().filter(choice => choice.feature.is_welded)
   welds.map(choice => Clue.weld(choice)) + evidence.scraps.map(scrap => Clue.scrap(scrap))
 }

@@ -1,0 +1,18 @@
+import ./eelbrook { eelbrook }
+import ./evidence { Verdict }
+import ./questions { next_question }
+
+test "a clerk who answers what's asked, and copies the stamp, names every wreck" (seed: Int) {
+  wreck = dredge(eelbrook, seed) else panic("no wreck")
+  var evidence = Evidence {}
+  while next_question(eelbrook, evidence) is some(feature) {
+    part = wreck.visible.first_where(choice => choice.feature == feature)
+    evidence = evidence.after(part.map(choice => Answer.seen(choice)) else :cant_tell(feature))
+  }
+
+  evidence.scraps.push(wreck.stamp)
+  expect evidence.verdict(eelbrook) == Verdict.identified(wreck.bike)
+  expect wreck.misread(evidence).is_empty()
+}
+
+expect dredge(Fleet.of(eelbrook.batches, []), 1) is none
