@@ -55,6 +55,7 @@ h2 { font-family: var(--font-heading); font-size: clamp(1.35rem, 3vw, 1.8rem); l
   .screen-only { display: none !important }
 }
 
-.screen-head { display: flex; flex-wrap: wrap; align-items: center; justify-content: space-between; gap: 0.75rem }
+.screen-head { display: flex; flex-wrap: wrap; align-items: center; gap: 0.5rem }
+.screen-head hgroup { flex: 1 1 20rem }
 .field-grid { display: grid; grid-template-columns: repeat(auto-fill, minmax(9rem, 1fr)); align-items: start; gap: 0.75rem }
 dialog:has(.field-grid) { width: 38rem }

@@ -11,3 +11,5 @@ nav { display: flex; flex-wrap: wrap; gap: 0.25rem }
 nav a { padding: 0.4rem 0.9rem; border-radius: 2rem; color: inherit; text-decoration: none; outline-color: #f7913d }
 nav a:hover { background: #ffffff1f }
 nav a[aria-current] { background: #f6f1e3; color: var(--canal) }
+
+.alert { margin-bottom: 1rem }

@@ -5,6 +5,7 @@ import widgets/dialog
 import widgets/toasts
 import widgets/tooltips
 import ./bench/bench { Bench }
+import ./depot
 import ./records/batches { Batches }
 import ./records/register { Register }
 
@@ -36,6 +37,11 @@ view Page() {
       </nav>
     </header>
     <main>
+      if depot.is_unreadable {
+        <p class="alert danger">
+          "The saved records couldn't be read, so this is the sample fleet. You can restore a backup under Missing bikes."
+        </p>
+      }
       match @screen {
         :identify => <Bench/>
         :register => <Register/>

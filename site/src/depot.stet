@@ -2,11 +2,12 @@
 import storage
 import time { Date }
 import ./rules/eelbrook { eelbrook }
-import ./rules/fleet { Batch, Bike }
+import ./rules/fleet { Batch, Bike, Fleet }
 
 live saved = storage.slot("fleet", eelbrook)
 
 pub live fleet = @saved.value
+pub live is_unreadable = @saved.is_unreadable
 
 // Returns false if it couldn't be saved. The bike then stays missing, so that its finding stands.
 pub fn recover(plate: Int, day: Date) -> Bool {
@@ -35,3 +36,5 @@ pub fn save_batch(batch: Batch, original: Batch?) {
 }
 
 pub fn delete_batch(code: Str) { @saved.change(records => records.delete_batch(code)) }
+
+pub fn restore(backup: Fleet) { @saved.set(backup) }

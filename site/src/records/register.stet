@@ -6,6 +6,7 @@ import time { Date }
 import extra/data_table { DataTable }
 import ../depot
 import ../rules/fleet { Bike }
+import ./backup { BackupButtons }
 import ./bike_form { BikeForm }
 
 data Row { plate: Text, number: Text, batch: Text, last_dock: Text, lost_on: Date, status: Text }
@@ -44,6 +45,7 @@ pub view Register() {
         <h2>"Missing bikes"</h2>
         <p>"{missing} missing, {depot.fleet.bikes.size - missing} recovered"</p>
       </hgroup>
+      <BackupButtons/>
       <button class="primary" on.click={@open_form = :adding}>
         <Icon name={icons.plus}/>"Report a bike"
       </button>

@@ -28,7 +28,7 @@ pub data Bike {
   recovered_on: Date? = none,
 }
 
-pub type Fleet { pub readonly batches: List<Batch> = [], pub readonly bikes: List<Bike> = [] }
+pub type Fleet { pub readonly batches: List<Batch>, pub readonly bikes: List<Bike> }
   // allow(slow-guard): A fleet has dozens of batches.
   claim every later in 0..@batches.size {
     every earlier in 0..later { @batches[earlier].code != @batches[later].code }
@@ -86,7 +86,7 @@ pub fn Bike.number(self) -> Text { "{@batch}{@serial}" }
 pub fn Bike.is_missing(self) -> Bool { @recovered_on is none }
 
 pub fn Fleet.of(batches: [Batch], bikes: [Bike]) -> Fleet {
-  var fleet = Fleet {}
+  var fleet = Fleet { batches: [], bikes: [] }
   for batch in batches { fleet.add_batch(batch) }
   for bike in bikes { fleet.report(bike) }
   fleet
