@@ -5,6 +5,7 @@ import widgets/dialog
 import widgets/toasts
 import widgets/tooltips
 import ./bench/bench { Bench }
+import ./bench/keys
 import ./depot
 import ./records/batches { Batches }
 import ./records/register { Register }
@@ -21,7 +22,7 @@ table Screen | title: Str {
 live screen = Screen.from_name(router.query("screen") else "") else :identify
 
 view Page() {
-  <div>
+  <div on.keydown={if @screen == :identify { keys.press(event) }}>
     <header class="masthead screen-only">
       <Icon name={icons.bike}/>
       <hgroup>

@@ -43,3 +43,18 @@ test "a question is withdrawn if another tab takes away its premise" {
   other.click("Guard hoop")
   expect heading(tab) == heading(other)
 }
+
+test "a key answers the question that's showing, once however long it's held" {
+  tab = open_tab("/")
+  tab.key_down("3")
+  tab.key_repeat("3")
+  tab.key_up("3")
+  tab.press("?")
+  for (away, back) in [("Batches", "Identify"), ("Finding", "Questions")] {
+    tab.click(away)
+    tab.press("1")
+    tab.click(back)
+  }
+
+  expect tab.texts(css(".note strong")) == ["Bowed", "Can't tell"]
+}

@@ -1,5 +1,6 @@
 // The question that's being asked, with a drawing of each choice.
 import icons { Icon }
+import widgets/shortcuts { KeyCaps }
 import ../depot
 import ../drawing/drawing { ChoiceDrawing }
 import ../rules/answers { Answer }
@@ -20,7 +21,7 @@ pub view Question(feature: Feature) {
       <p class="muted">{where_to_look(feature)}</p>
     </hgroup>
     <div class="choices">
-      for choice in feature.choices() {
+      for i, choice in feature.choices() key choice {
         <button
           class="plain choice"
           aria-label={choice.label}
@@ -28,7 +29,10 @@ pub view Question(feature: Feature) {
           on.click={casework.give(:seen(choice))}
         >
           <ChoiceDrawing choice={choice} known={casework.seen}/>
-          <span><strong>{choice.label}</strong><small>{effect_of(choice)}</small></span>
+          <span class="words">
+            <strong>{choice.label}</strong><small>{effect_of(choice)}</small>
+          </span>
+          <span class="key"><KeyCaps keys="{i + 1}"/></span>
         </button>
       }
     </div>
@@ -41,6 +45,7 @@ pub view Question(feature: Feature) {
       <Icon name={icons.eye_off}/>
       <strong>"Can't tell"</strong>
       <small>"Hidden, mangled or gone. This rules nothing out."</small>
+      <span class="key"><KeyCaps keys="?"/></span>
     </button>
   </div>
 }
