@@ -1,0 +1,56 @@
+import test_tabs { css, open_tab }
+import ./clerk { heading, read_scrap, see }
+
+with test_tabs
+
+test "following the key from the first question names a bike" {
+  tab = open_tab("/")
+  for choice in ["Bowed", "Twin loop", "Three ties"] { tab.click(choice) }
+  for _ in 0..3 {
+    expect tab.is_visible("Bolted on: only a hint")
+    tab.click("Can't tell")
+  }
+
+  expect heading(tab) == "7 missing bikes still fit"
+  tab.click("Read the frame number")
+  tab.type("Characters you can read", "89")
+  tab.click("At the end")
+  tab.click("See the finding")
+  expect heading(tab) == "This is bike 2305"
+}
+
+test "a depot with no records can start from nothing" {
+  tab = open_tab("/")
+  tab.store(:local, "fleet", `{"batches":[],"bikes":[]}`)
+  tab.click("Dredge up a practice wreck")
+  expect tab.screen().contains("nothing to dredge up")
+  tab.click("Go to the finding")
+  expect heading(tab) == "No missing bike fits"
+  tab.click("Missing bikes")
+  expect tab.is_visible("No bike has been reported missing.")
+
+  tab.click("Batches")
+  tab.click("Add a batch")
+  tab.type("Name", "First")
+  tab.type("Frame letters", "AA")
+  tab.type("Year", "2027")
+  tab.click("Save")
+  expect tab.texts(css(".gallery h3")) == ["First"]
+}
+
+test "every screen fits a phone" {
+  set_time_limit(120s)
+  tab = open_tab("/")
+  tab.resize(360, 740)
+  see(tab, [:beam, :crate])
+  read_scrap(tab, "T?2/73/89/01/75/6")
+  for screen in ["Frame number", "Finding", "Questions", "Missing bikes", "Batches"] {
+    tab.click(screen)
+    expect not tab.overflows_horizontally(css("html"))
+  }
+}
+
+test "nothing that a person might press makes the page panic" {
+  set_time_limit(120s)
+  open_tab("/?screen={each("identify", "register", "batches")}").run_random_steps(60)
+}
