@@ -10,13 +10,20 @@ pub type Clue = weld(Choice) | scrap(Scrap)
 // What a clue did to the list of missing bikes, after the clues before it.
 pub data Reason { clue: Clue, ruled_out: Int, left: Int }
 
-// The bikes that nothing but this clue keeps out.
+// The bikes that nothing keeps out but this clue, along with its follow-up if it has one.
 pub data CloseCall { clue: Clue, bikes: List<Bike> }
 
 pub fn Clue.describe(self) -> Text {
   match self {
     :weld(choice) => "{choice.feature.title}: {choice.label.lower_ascii()}"
     :scrap(scrap) => "Frame number {scrap.describe()}"
+  }
+}
+
+fn Clue.fits(self, fleet: Fleet, bike: Bike) -> Bool {
+  match self {
+    :weld(choice) => fleet.batch_of(bike).built.has(choice)
+    :scrap(scrap) => scrap.find_in(bike.number()) is not none
   }
 }
 
@@ -29,11 +36,7 @@ pub fn reasons_for(fleet: Fleet, evidence: Evidence) -> List<Reason> {
   var bikes = fleet.missing(), reasons = List<Reason>()
   for clue in clues(evidence) {
     before = bikes.size
-    bikes.retain(bike => match clue {
-      :weld(choice) => fleet.batch_of(bike).built.has(choice)
-      :scrap(scrap) => scrap.find_in(bike.number()) is not none
-    })
-
+    bikes.retain(bike => clue.fits(fleet, bike))
     reasons.push(Reason { clue, ruled_out: before - bikes.size, left: bikes.size })
   }
 
@@ -42,8 +45,7 @@ pub fn reasons_for(fleet: Fleet, evidence: Evidence) -> List<Reason> {
 
 pub fn close_calls(fleet: Fleet, evidence: Evidence) -> List<CloseCall> {
   clues(evidence).filter_map(clue => {
-    bikes =
-      without(evidence, clue).fitting(fleet).filter(bike => not evidence.allows_bike(fleet, bike))
+    bikes = without(evidence, clue).fitting(fleet).filter(bike => not clue.fits(fleet, bike))
     if bikes.is_empty() { none } else { CloseCall { clue, bikes } }
   })
 }

@@ -25,6 +25,12 @@ test "a close call is a clue that alone keeps a bike out" {
     == ["Carrier: guard hoop =1", "Frame number contains 2 3 9 1 5 =12"]
 }
 
+test "a premise isn't credited with the bikes that only its follow-up rules out" {
+  // Of 60 bikes, 22 have a diamond frame, and 3 of those have a double bar.
+  calls = close_calls(eelbrook, noted([:diamond, :double_bar]))
+  expect calls.map(call => call.bikes.size) == [38, 19]
+}
+
 test "what differs among the bikes that are left" {
   mules = noted([:beam, :rack]).fitting(eelbrook)
   expect differing_welds(eelbrook, mules) == [:stays, :legs]
