@@ -25,7 +25,7 @@ test "scraps narrow the bikes, are marked in their numbers, and can be taken bac
 test "a scrap that's added twice is listed once" {
   tab = open_tab("/")
   read_scrap(tab, "td")
-  read_scrap(tab, "T D")
+  read_scrap(tab, "TD ")
   expect tab.count(css(".scraps li")) == 1
 }
 

@@ -77,15 +77,16 @@ pub table Mistake | message: Str {
   nothing_legible | "Type at least one letter or digit that you can read."
   too_long        | "A frame number has only seven characters."
   stray_slash     | "A slash goes between two readings of one character, as in 3/8."
-  odd_character   | "Use letters, digits, ? and / only. Add each separate scrap by itself."
+  odd_character   | "Use only letters, digits, ? and /. For a gap of unknown length, add two scraps."
 }
 
 // Reads a scrap such as "4?3/8", which is a 4, an unreadable character, and then a 3 or an 8.
+// A space or a dash may be meant as a gap, and closing that up could rule out the true bike. So
+// both are refused.
 pub fn parse(typed: Str, place: Place) -> Scrap {
   var marks = List<Mark>(), follows_slash = false
-  for character in typed.upper_ascii().bytes {
+  for character in typed.trim().upper_ascii().bytes {
     match character {
-      ' ' | '-' => {}
       '?' | '/' if follows_slash => fail Mistake.stray_slash
       '?' => marks.push(:unreadable)
       '/' => follows_slash = true

@@ -3,9 +3,9 @@ fn offset_of(typed: Str, place: Place) -> Int? { parse(typed, place).find_in("HB
 test "a scrap is found only where its place allows" {
   expect offset_of("407", :anywhere) == 2
   expect offset_of("407", :start) is none and offset_of("407", :end) is none
-  expect offset_of("hb-4", :start) == 0
+  expect offset_of(" hb4 ", :start) == 0
   expect offset_of("18", :end) == 5
-  expect offset_of("HB 40718", :end) == 0
+  expect offset_of("HB40718", :end) == 0
 }
 
 test "an unreadable character takes up exactly one position" {
@@ -25,7 +25,7 @@ test "a mistake is named" {
   expect parse(each("", " ", "??"), :anywhere) fails Mistake.nothing_legible
   expect parse("HB407181", :anywhere) fails Mistake.too_long
   expect parse(each("/3", "3/", "3//8", "?/3", "3/?"), :anywhere) fails Mistake.stray_slash
-  expect parse(each("4*7", "4…7", "é"), :anywhere) fails Mistake.odd_character
+  expect parse(each("4 7", "4-7", "4*7", "4…7", "é"), :anywhere) fails Mistake.odd_character
 }
 
 expect parse("4?3/8", :end).describe() == "ends with 4 ? 3/8"
