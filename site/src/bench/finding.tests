@@ -23,6 +23,7 @@ test "one bike that fits is named, with its records and the reasons" {
     "Carrier: flat rack rules out 12, leaving 5",
     "Frame number contains 9 1 5 rules out 4, leaving 1",
   ]
+  expect (tab.attribute(css(".reasons li:first-child .bar span"), "style") else "").contains("28.3")
   expect tab.is_visible("Couldn't tell: seat stays. That ruled nothing out.")
   expect tab.texts(css(".bolt-ons li")) == [
     "Slatted crate: agrees with the records.",
@@ -41,8 +42,8 @@ test "two bikes that fit are both listed, however the hints lean" {
   expect heading(tab) == "It could be any of 2 bikes"
   expect tab.texts(css(".shortlist .number-plate")) == ["4874", "4567"]
   expect tab.texts(css(".doubts li")) == [
-    "Seat stays: couldn't be made out, and these bikes differ there.",
-    "Rack legs: not examined yet, and these bikes differ there.",
+    "These bikes differ in what couldn't be made out: seat stays.",
+    "These bikes differ in what hasn't been examined: rack legs.",
     "Their frame numbers differ at characters 2, 3, 4 and 5.",
   ]
 }
@@ -63,6 +64,7 @@ test "with no evidence, every bike is listed" {
   tab = open_tab("/")
   tab.click("Finding")
   expect tab.is_visible("There's none yet, so nothing is ruled out.")
+  expect tab.is_visible("Their frame numbers differ at every character.")
   expect tab.count(css(".shortlist li")) == 60
 }
 

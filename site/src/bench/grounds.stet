@@ -5,6 +5,7 @@ import ../rules/fleet { Bike }
 import ../rules/reasons {
   CloseCall, close_calls, differing_positions, differing_welds, reasons_for,
 }
+import ../rules/scraps { number_size }
 import ../words { listed }
 import ./casework
 import ./lineup { Candidates }
@@ -15,7 +16,7 @@ const most_named = 5
 pub view Reasons() {
   live reasons = reasons_for(depot.fleet, casework.evidence)
   live total = depot.fleet.missing().size
-  live unseen = casework.evidence.answers.unseen().map(feature => feature.title.lower_ascii())
+  live unseen = casework.evidence.answers.unseen()
 
   <section>
     <h3>"Firm evidence, against {@total.with_noun("missing bike", "missing bikes")}"</h3>
@@ -32,7 +33,7 @@ pub view Reasons() {
       }
     </ol>
     if not @unseen.is_empty() {
-      <p class="unseen">"Couldn't tell: {listed(@unseen)}. That ruled nothing out."</p>
+      <p class="unseen">"Couldn't tell: {titles(@unseen)}. That ruled nothing out."</p>
     }
   </section>
 }
@@ -85,17 +86,11 @@ fn describe_call(call: CloseCall) -> Text {
 }
 
 pub view Uncertainty(bikes: List<Bike>) {
-  live welds = differing_welds(depot.fleet, bikes)
-  live positions = differing_positions(bikes).map(position => "{position}")
-
   <section>
     <h3>"What remains uncertain"</h3>
     <ul class="doubts">
-      for feature in @welds { <li>{describe_weld(feature)}</li> }
-      if @welds.is_empty() { <li>"These bikes have the same welds."</li> }
-      <li>
-        "Their frame numbers differ at {if @positions.size == 1 { "character" } else { "characters" }} {listed(@positions)}."
-      </li>
+      for doubt in weld_doubts(bikes) { <li>{doubt}</li> }
+      <li>"Their frame numbers differ at {describe_positions(differing_positions(bikes))}."</li>
     </ul>
   </section>
   <section class="shortlist">
@@ -104,8 +99,24 @@ pub view Uncertainty(bikes: List<Bike>) {
   </section>
 }
 
-fn describe_weld(feature: Feature) -> Text {
-  was_asked = casework.evidence.answers.unseen().has(feature)
-  state = if was_asked { "couldn't be made out" } else { "not examined yet" }
-  "{feature.title}: {state}, and these bikes differ there."
+fn weld_doubts(bikes: [Bike]) -> List<Text> {
+  welds = differing_welds(depot.fleet, bikes)
+  if welds.is_empty() { return ["These bikes have the same welds."] }
+  unseen = welds.filter(feature => casework.evidence.answers.unseen().has(feature))
+  unasked = welds.filter(feature => not unseen.has(feature))
+
+  var doubts = List<Text>()
+  for (features, state) in [(unseen, "couldn't be made out"), (unasked, "hasn't been examined")] {
+    if not features.is_empty() { doubts.push("These bikes differ in what {state}: {titles(features)}.") }
+  }
+
+  doubts
 }
+
+fn describe_positions(positions: [Int]) -> Text {
+  if positions.size == number_size { return "every character" }
+  noun = if positions.size == 1 { "character" } else { "characters" }
+  "{noun} {listed(positions.map(position => "{position}"))}"
+}
+
+fn titles(features: [Feature]) -> Text { listed(features.map(feature => feature.title.lower_ascii())) }
