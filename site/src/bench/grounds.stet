@@ -107,7 +107,9 @@ fn weld_doubts(bikes: [Bike]) -> List<Text> {
 
   var doubts = List<Text>()
   for (features, state) in [(unseen, "couldn't be made out"), (unasked, "hasn't been examined")] {
-    if not features.is_empty() { doubts.push("These bikes differ in what {state}: {titles(features)}.") }
+    if not features.is_empty() {
+      doubts.push("These bikes differ in what {state}: {titles(features)}.")
+    }
   }
 
   doubts
@@ -119,4 +121,6 @@ fn describe_positions(positions: [Int]) -> Text {
   "{noun} {listed(positions.map(position => "{position}"))}"
 }
 
-fn titles(features: [Feature]) -> Text { listed(features.map(feature => feature.title.lower_ascii())) }
+fn titles(features: [Feature]) -> Text {
+  listed(features.map(feature => feature.title.lower_ascii()))
+}
