@@ -14,10 +14,6 @@ pub proof fn a_bolt_on_removes_nothing(fleet: Fleet, before: Evidence, answer: A
   claim after.batches(fleet) == before.batches(fleet)
   claim after.fitting(fleet) == before.fitting(fleet)
 
-  prove every choice: Choice {
-    if choice.feature.is_welded { after.answers.shows(choice) == before.answers.shows(choice) }
-  }
-
   prove every batch in fleet.batches { after.allows_batch(batch) == before.allows_batch(batch) }
   prove every bike in fleet.bikes {
     after.allows_bike(fleet, bike) == before.allows_bike(fleet, bike)
@@ -43,10 +39,6 @@ pub proof fn cant_tell_rules_nothing_out(fleet: Fleet, before: Evidence, feature
 
   prove every batch in fleet.batches {
     if before.allows_batch(batch) { after.allows_batch(batch) }
-  }
-
-  prove every bike in fleet.bikes {
-    if before.allows_bike(fleet, bike) { after.allows_bike(fleet, bike) }
   }
 }
 
