@@ -53,7 +53,7 @@ fn corroded(fleet: Fleet, bike: Bike, visible: [Choice], edit rng: Rng) -> Scrap
   var stamp = Scrap { marks: List.filled(number_size, Mark.unreadable), place: :anywhere }
   for i, position in digits + [1, 0] {
     stamp.marks[position] = :one_of(bike.number()[position..position + 1])
-    evidence = Evidence { answers, scraps: [stamp] }
+    evidence = Evidence { answers: copy answers, scraps: [copy stamp] }
     if i >= 1 and evidence.fitting(fleet).size == 1 { break }
   }
 
