@@ -13,6 +13,12 @@ test "each question follows from the last answer, and says what its choices woul
   expect tab.attribute(css(`[aria-label="Short strut"] .tone-lit`), "data-part") == "strut"
 }
 
+test "the choices are drawn on the frame that the clerk has seen" {
+  tab = open_tab("/")
+  see(tab, [:beam])
+  expect tab.count(css(".choice [data-part=beam]")) == 3
+}
+
 test "a double click answers one question" {
   tab = open_tab("/")
   tab.double_click(each("Dropped", "Can't tell"))

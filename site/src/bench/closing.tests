@@ -19,6 +19,19 @@ test "a recovered bike leaves the missing list, and can't be named twice" {
   expect heading(tab) == "No missing bike fits" and not tab.is_visible("Mark as recovered")
 }
 
+test "every count leaves out a recovered bike" {
+  tab = open_tab("/")
+  identify_4567(tab)
+  tab.click("Mark as recovered")
+  tab.click("Take it off")
+  tab.click("Finding")
+  expect tab.is_visible("Firm evidence, against 59 missing bikes")
+  tab.click("Batches")
+  expect tab.texts(css(".gallery small"))[16] == "2025 · 2 missing"
+  tab.click("Missing bikes")
+  expect tab.texts(css(`tr:has([aria-label="Edit bike 4567"]) .badge`)) == ["Recovered"]
+}
+
 test "nothing is marked if the finding changes while the question is open" {
   (tab, other) = (open_tab("/"), open_tab("/"))
   identify_4567(tab)

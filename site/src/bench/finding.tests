@@ -33,6 +33,13 @@ test "one bike that fits is named, with its records and the reasons" {
     == ["“Frame number contains 9 1 5” is all that rules out bikes 4513, 4574, 4841 and 4874."]
 }
 
+test "a named bike is drawn with the parts that the workshop fitted" {
+  tab = open_tab("/")
+  read_scrap(tab, "TE72715")
+  tab.click("Finding")
+  expect tab.count(css(".particulars [data-part=narrow_saddle]")) == 1
+}
+
 test "two bikes that fit are both listed, however the hints lean" {
   tab = open_tab("/")
   tab.click("Can't tell")
