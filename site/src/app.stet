@@ -5,13 +5,27 @@ import widgets/dialog
 import widgets/toasts
 import widgets/tooltips
 import ./bench/bench { Bench }
+import ./bench/frame_number
 import ./bench/keys
+import ./bench/question { Question }
 import ./depot
 import ./records/batches { Batches }
 import ./records/register { Register }
+import ./rules/cases { Case }
 
 // The screen is in the query and not the path, so the page works from any folder of any file host.
 const config = site.Config { base: "./" }
+
+// These cover every handler on every screen. What each method keeps is claimed in rules/cases.stet.
+
+// Only a question's buttons and keys give an answer.
+claim never uses Case.give except [Question, keys.press]
+
+// A scrap only goes by its own Remove button, or when the bench is cleared.
+claim never uses Case.remove_scrap except [frame_number.ScrapRow]
+
+// The bench is only cleared if the clerk agrees, or has nothing to lose.
+claim before Case.start_over(_, _) { dialog.confirm returned true or Case.has_work returned false }
 
 table Screen | title: Str {
   identify   | "Identify"

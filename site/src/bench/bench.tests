@@ -1,5 +1,5 @@
 import test_tabs { css, open_tab }
-import ../clerk { heading, see }
+import ../clerk { heading, plates, read_scrap, see }
 
 with test_tabs
 
@@ -38,6 +38,23 @@ test "changing an early answer keeps the later ones that apply, and changing it 
   tab.click("Change Crossbar: Sloping bar")
   tab.click("Diamond")
   expect tab.texts(css(".note:not(.set-aside) strong")) == ["Diamond", "Sloping bar", "Wedge"]
+}
+
+test "changing an answer keeps the scraps, and where and by whom the wreck was seen" {
+  tab = open_tab("/")
+  see(tab, [:diamond, :rack])
+  read_scrap(tab, "15")
+  tab.click("Finding")
+  tab.type("Found at", "Lido")
+  tab.type("Examined by", "Ida")
+  expect plates(tab) == ["1637"]
+
+  tab.click("Questions")
+  tab.click("Change Frame: Diamond")
+  if each(true, false) { tab.click("Single beam") } else { tab.press("3") }
+  expect plates(tab) == ["4567", "4874"]
+  tab.click("Finding")
+  expect tab.value("Found at") == "Lido" and tab.value("Examined by") == "Ida"
 }
 
 test "a question is withdrawn if another tab takes away its premise" {

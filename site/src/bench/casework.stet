@@ -1,9 +1,8 @@
 // The case of the wreck that's on the bench, which outlasts a reload.
-import json { Json }
 import storage
 import ../depot
 import ../rules/answers { Answer }
-import ../rules/evidence { Evidence }
+import ../rules/cases { Case }
 import ../rules/features { Feature, premise }
 import ../rules/questions { next_question }
 import ../rules/scraps { Scrap }
@@ -15,17 +14,7 @@ pub table Step | title: Str {
   finding      | "Finding"
 }
 
-data Case {
-  number: Int = 1,
-  evidence: Evidence = Evidence {},
-  found_at: Text = "",
-  examiner: Text = "",
-  practice: Wreck? = none,
-}
-
-Case is Json
-
-live saved = storage.slot("case", Case {})
+live saved = storage.slot("case", Case())
 
 pub var step = Step.questions
 
@@ -65,24 +54,22 @@ pub fn ask(feature: Feature) {
 }
 
 pub fn give(answer: Answer) {
-  @saved.change(case => case.evidence = case.evidence.after(answer))
+  @saved.change(case => case.give(answer))
   @chosen = none
 }
 
-pub fn add_scrap(scrap: Scrap) {
-  @saved.change(case => if not case.evidence.scraps.has(scrap) { case.evidence.scraps.push(scrap) })
-}
+pub fn add_scrap(scrap: Scrap) { @saved.change(case => case.add_scrap(scrap)) }
 
-pub fn remove_scrap(scrap: Scrap) {
-  @saved.change(case => case.evidence.scraps.retain(other => other != scrap))
-}
+pub fn remove_scrap(scrap: Scrap) { @saved.change(case => case.remove_scrap(scrap)) }
 
-pub fn set_found_at(place: Str) { @saved.change(case => case.found_at = place) }
+pub fn set_found_at(place: Str) { @saved.change(case => case.set_found_at(place)) }
 
-pub fn set_examiner(name: Str) { @saved.change(case => case.examiner = name) }
+pub fn set_examiner(name: Str) { @saved.change(case => case.set_examiner(name)) }
+
+pub fn has_work() -> Bool { @saved.value.has_work() }
 
 pub fn start_over(practice: Wreck? = none) {
-  @saved.change(case => case = Case { number: case.number + 1, examiner: case.examiner, practice })
+  @saved.change(case => case.start_over(practice))
   @chosen = none
   go_to(:questions)
 }

@@ -24,7 +24,7 @@ pub action start_practice() {
 }
 
 fn may_clear() -> Bool {
-  if casework.evidence.is_empty() or casework.practice is not none { return true }
+  if not casework.has_work() { return true }
   await dialog.confirm(
     "Clear the bench?",
     detail: "This wreck's answers and finding will go, so print it first if you need it.",

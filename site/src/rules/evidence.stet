@@ -12,6 +12,8 @@ pub Evidence is Json
 pub type Verdict = no_match | identified(Bike) | uncertain(List<Bike>)
 
 pub fn Evidence.after(self, answer: Answer) -> Evidence {
+  claim identical(result.answers, @answers.after(answer)) and result.scraps == @scraps
+
   Evidence { answers: @answers.after(answer), scraps: copy @scraps }
 }
 

@@ -1,0 +1,67 @@
+// The case of one wreck. No other module can write its fields, so the page's handlers have to go
+// through the methods here, and app.stet says which of them may call what.
+import json { Json }
+import ./answers { Answer }
+import ./evidence { Evidence }
+import ./scraps { Scrap }
+import ./wrecks { Wreck }
+
+pub type Case {
+  pub readonly number: Int = 1,
+  pub readonly evidence: Evidence = Evidence {},
+  pub readonly found_at: Text = "",
+  pub readonly examiner: Text = "",
+  pub readonly practice: Wreck? = none,
+}
+  claim every method except [give, start_over] {
+    identical(@evidence.answers, old @evidence.answers)
+  }
+  claim every method except [add_scrap, remove_scrap, start_over] {
+    @evidence.scraps == old @evidence.scraps
+  }
+  claim every method except [start_over] { @number == old @number and @practice == old @practice }
+
+pub Case is Json
+
+pub fn Case.new() -> Case { Case {} }
+
+pub fn Case.give(edit self, answer: Answer) {
+  claim identical(@evidence, (old @evidence).after(answer))
+  claim @found_at == old @found_at and @examiner == old @examiner
+
+  @evidence = @evidence.after(answer)
+}
+
+pub fn Case.add_scrap(edit self, scrap: Scrap) {
+  claim every other: Scrap {
+    @evidence.scraps.has(other) == (other == scrap or (old @evidence.scraps).has(other))
+  }
+
+  if not @evidence.scraps.has(scrap) { @evidence.scraps.push(scrap) }
+}
+
+pub fn Case.remove_scrap(edit self, scrap: Scrap) {
+  claim every other: Scrap {
+    @evidence.scraps.has(other) == (other != scrap and (old @evidence.scraps).has(other))
+  }
+
+  @evidence.scraps.retain(other => other != scrap)
+}
+
+pub fn Case.set_found_at(edit self, place: Str) { @found_at = place }
+
+pub fn Case.set_examiner(edit self, name: Str) { @examiner = name }
+
+pub fn Case.start_over(edit self, practice: Wreck?) {
+  // Nothing that was seen on one wreck counts against the next.
+  claim @evidence.answers.given.is_empty() and @evidence.scraps.is_empty()
+
+  self = Case { number: @number + 1, examiner: @examiner, practice }
+}
+
+// Whether starting over would throw away anything that was seen on a real wreck.
+pub fn Case.has_work(self) -> Bool {
+  claim result == (@practice is none and @evidence.answers.given.size + @evidence.scraps.size > 0)
+
+  @practice is none and not @evidence.is_empty()
+}
