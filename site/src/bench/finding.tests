@@ -55,6 +55,27 @@ test "two bikes that fit are both listed, however the hints lean" {
   ]
 }
 
+test "an answer that's set aside stays out of the finding" {
+  (legs, words) =
+    each(("Can't tell", "Couldn't tell: rack legs"), ("One leg a side", "Rack legs: one leg"))
+  tab = open_tab("/")
+  see(tab, [:rack])
+  tab.click("Rack legs")
+  tab.click(legs)
+  tab.click("Finding")
+  expect tab.has_text(css(".finding"), words)
+
+  tab.click("Questions")
+  tab.click("Change Carrier: Flat rack")
+  tab.click("Guard hoop")
+  tab.click("Finding")
+
+  never_given = open_tab("/", browser: "other")
+  see(never_given, [:hoop])
+  never_given.click("Finding")
+  expect tab.texts(css(".finding")) == never_given.texts(css(".finding"))
+}
+
 test "when nothing fits, the finding points at what may be wrong" {
   tab = open_tab("/")
   see(tab, [:beam, :hoop])

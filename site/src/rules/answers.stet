@@ -42,28 +42,62 @@ pub fn Answers.after(self, answer: Answer) -> Answers {
   Answers { given }
 }
 
+// Whether this feature is a follow-up to a choice that isn't the clerk's present answer.
+pub spec fn is_set_aside(answers: Answers, feature: Feature) -> Bool {
+  premise(feature) is some(needed) and answers.given.get(needed.feature) != Answer.seen(needed)
+}
+
+// Whether this is the clerk's answer about the feature, and hasn't been set aside.
+spec fn counts(answers: Answers, feature: Feature, answer: Answer) -> Bool {
+  answers.given.get(feature) == answer and not is_set_aside(answers, feature)
+}
+
 pub fn Answers.applies(self, feature: Feature) -> Bool {
+  claim result == not is_set_aside(self, feature)
+
   needed = premise(feature) else return true
   @given.get(needed.feature) == Answer.seen(needed)
 }
 
 // Whether the clerk chose this, in an answer that still applies.
 pub fn Answers.shows(self, choice: Choice) -> Bool {
+  claim result == counts(self, choice.feature, :seen(choice))
+
   @applies(choice.feature) and @given.get(choice.feature) == Answer.seen(choice)
 }
 
 pub fn Answers.is_open(self, feature: Feature) -> Bool {
+  claim result == (@given.get(feature) is none and not is_set_aside(self, feature))
+
   @applies(feature) and not @given.has(feature)
 }
 
 // The choices that count, in the order that they were given.
 pub fn Answers.seen(self) -> List<Choice> {
-  @given.keys().flat_map(feature => feature.choices().filter(choice => @shows(choice)))
+  claim every choice: Choice {
+    result.has(choice) == counts(self, choice.feature, :seen(choice))
+  }
+
+  var choices = List<Choice>()
+  for feature, answer in @given {
+    invariant every other: Choice {
+      choices.has(other) == (@shows(other) and not _rest.has(other.feature))
+    }
+
+    :seen(choice) = answer else continue
+    if choice.feature == feature and @applies(feature) { choices.push(choice) }
+  }
+
+  choices
 }
 
 // The features that apply, but that the clerk couldn't make out.
 pub fn Answers.unseen(self) -> List<Feature> {
-  @given.keys().filter(feature => @applies(feature) and @given.get(feature) is some(:cant_tell(_)))
+  claim every feature: Feature {
+    result.has(feature) == counts(self, feature, :cant_tell(feature))
+  }
+
+  @given.keys().filter(feature => @applies(feature) and @given[feature] == :cant_tell(feature))
 }
 
 // Changing one answer keeps every other in force, except a follow-up that has lost its premise.

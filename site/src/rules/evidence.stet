@@ -49,6 +49,10 @@ pub fn Evidence.fitting(self, fleet: Fleet) -> List<Bike> {
 }
 
 pub fn Evidence.hints(self) -> List<Choice> {
+  claim every choice: Choice {
+    result.has(choice) == (@answers.shows(choice) and not choice.feature.is_welded)
+  }
+
   @answers.seen().filter(choice => not choice.feature.is_welded)
 }
 

@@ -65,6 +65,11 @@ pub table Choice | feature: Feature | label: Str {
 pub Feature is Json
 pub Choice is Json
 
+// The other claims speak of bolt-ons, and these are the ones that the brief means.
+claim every feature: Feature {
+  feature.is_welded == (feature is not :saddle | :basket | :lock)
+}
+
 // A follow-up question only makes sense after one choice: a frame with no rack has no rack legs.
 pub table premise(feature: Feature) -> Choice? {
   :crossbar => Choice.diamond
@@ -82,7 +87,11 @@ claim every feature: Feature {
   }
 }
 
-pub fn Feature.choices(self) -> List<Choice> { Choice.all.filter(choice => choice.feature == self) }
+pub fn Feature.choices(self) -> List<Choice> {
+  claim every choice: Choice { result.has(choice) == (choice.feature == self) }
+
+  Choice.all.filter(choice => choice.feature == self)
+}
 
 pub table where_to_look(feature: Feature) -> Str {
   :frame    => "Stand back, and look at the tubes between the saddle and the handlebars."

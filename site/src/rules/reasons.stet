@@ -28,6 +28,12 @@ fn Clue.fits(self, fleet: Fleet, bike: Bike) -> Bool {
 }
 
 pub fn clues(evidence: Evidence) -> List<Clue> {
+  claim every choice: Choice {
+    result.has(:weld(choice)) == (choice.feature.is_welded and evidence.answers.shows(choice))
+  }
+
+  claim every scrap: Scrap { result.has(:scrap(scrap)) == evidence.scraps.has(scrap) }
+
   welds = evidence.answers.seen().filter(choice => choice.feature.is_welded)
   welds.map(choice => Clue.weld(choice)) + evidence.scraps.map(scrap => Clue.scrap(scrap))
 }
