@@ -24,8 +24,13 @@ test "every count leaves out a recovered bike" {
   identify_4567(tab)
   tab.click("Mark as recovered")
   tab.click("Take it off")
+  see(tab, [:beam, :rack])
   tab.click("Finding")
   expect tab.is_visible("Firm evidence, against 59 missing bikes")
+  expect tab.texts(css(".reasons small")) == ["rules out 43, leaving 16", "rules out 12, leaving 4"]
+  expect heading(tab) == "It could be any of 4 bikes"
+  read_scrap(tab, "TD")
+  expect tab.texts(css(".scraps small")) == ["By itself, fits 2 missing bikes"]
   tab.click("Batches")
   expect tab.texts(css(".gallery small"))[16] == "2025 · 2 missing"
   tab.click("Missing bikes")

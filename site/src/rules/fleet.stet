@@ -95,6 +95,8 @@ pub fn Fleet.of(batches: [Batch], bikes: [Bike]) -> Fleet {
 pub fn Fleet.missing(self) -> List<Bike> { @bikes.filter(bike => bike.is_missing()) }
 
 pub fn Fleet.batch_of(self, bike: Bike) -> read Batch {
+  claim @batches.has(result) and result.code == bike.batch
+
   @batches.first_where(batch => batch.code == bike.batch) else panic("every bike has a batch")
 }
 

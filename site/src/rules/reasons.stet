@@ -2,7 +2,9 @@
 import ./evidence { Evidence }
 import ./features { Choice, Feature }
 import ./fleet { Bike, Fleet }
-import ./scraps { Scrap, number_size }
+import ./scraps { Scrap, is_read_from, number_size }
+
+part proofs/reasons
 
 // A piece of firm evidence.
 pub type Clue = weld(Choice) | scrap(Scrap)
@@ -20,33 +22,94 @@ pub fn Clue.describe(self) -> Text {
   }
 }
 
+// What it means for a clue to agree with a bike's records.
+pub spec fn agrees(clue: Clue, fleet: Fleet, bike: Bike) -> Bool {
+  match clue {
+    :weld(choice) => was_built_with(fleet, bike, choice)
+    :scrap(scrap) => any offset in 0..=bike.number().size {
+      is_read_from(scrap, bike.number(), offset)
+    }
+  }
+}
+
+spec fn was_built_with(fleet: Fleet, bike: Bike, choice: Choice) -> Bool {
+  any batch in fleet.batches { batch.code == bike.batch and batch.built.has(choice) }
+}
+
+// Whether a bike is missing, and none of these clues rules it out.
+spec fn survives(applied: [Clue], fleet: Fleet, bike: Bike) -> Bool {
+  bike.recovered_on is none and every clue in applied { agrees(clue, fleet, bike) }
+}
+
 fn Clue.fits(self, fleet: Fleet, bike: Bike) -> Bool {
+  claim result == agrees(self, fleet, bike)
+
   match self {
     :weld(choice) => fleet.batch_of(bike).built.has(choice)
     :scrap(scrap) => scrap.find_in(bike.number()) is not none
   }
 }
 
-pub fn clues(evidence: Evidence) -> List<Clue> {
-  claim every choice: Choice {
-    result.has(:weld(choice)) == (choice.feature.is_welded and evidence.answers.shows(choice))
+// Whether a clue is a scrap that was entered, or a weld that was seen and isn't set aside.
+spec fn is_firm(clue: Clue, evidence: Evidence) -> Bool {
+  match clue {
+    :weld(choice) => choice.feature.is_welded and evidence.answers.shows(choice)
+    :scrap(scrap) => evidence.scraps.has(scrap)
   }
+}
 
-  claim every scrap: Scrap { result.has(:scrap(scrap)) == evidence.scraps.has(scrap) }
+pub fn clues(evidence: Evidence) -> List<Clue> {
+  claim every clue: Clue { result.has(clue) == is_firm(clue, evidence) }
 
   welds = evidence.answers.seen().filter(choice => choice.feature.is_welded)
   welds.map(choice => Clue.weld(choice)) + evidence.scraps.map(scrap => Clue.scrap(scrap))
 }
 
+spec fn survivors(applied: [Clue], fleet: Fleet) -> [Bike] {
+  fleet.bikes.filter(bike => survives(applied, fleet, bike))
+}
+
 pub fn reasons_for(fleet: Fleet, evidence: Evidence) -> List<Reason> {
+  spec missing = fleet.bikes.count(bike => bike.recovered_on is none)
+  claim missing - result.sum(reason => reason.ruled_out) == evidence.fitting(fleet).size
+  claim if result.last() is some(last) { last.left == evidence.fitting(fleet).size }
+  claim result.size == clues(evidence).size
+  claim every i, reason in result { is_reason_at(reason, clues(evidence), i, fleet) }
+
+  all = clues(evidence)
   var bikes = fleet.missing(), reasons = List<Reason>()
-  for clue in clues(evidence) {
+  for at, clue in all {
+    invariant bikes == survivors(all[..at], fleet)
+    invariant reasons.size == at
+      and every i, reason in reasons { is_reason_at(reason, all, i, fleet) }
+    invariant missing - reasons.sum(reason => reason.ruled_out) == bikes.size
+
+    proof one_more_clue(all[..at], clue, all[..at + 1], fleet)
+    proof filter_same(bikes, bike => clue.fits(fleet, bike), bike => agrees(clue, fleet, bike))
     before = bikes.size
     bikes.retain(bike => clue.fits(fleet, bike))
     reasons.push(Reason { clue, ruled_out: before - bikes.size, left: bikes.size })
   }
 
+  prove every bike in fleet.bikes {
+    survives(all, fleet, bike) == (bike.is_missing() and evidence.allows_bike(fleet, bike))
+  } by {
+    clues_decide(fleet, evidence, all, bike)
+  }
+
+  proof filter_same(
+    fleet.bikes,
+    bike => survives(all, fleet, bike),
+    bike => bike.is_missing() and evidence.allows_bike(fleet, bike),
+  )
   reasons
+}
+
+spec fn is_reason_at(reason: Reason, all: [Clue], i: Int, fleet: Fleet) -> Bool {
+  0 <= i < all.size
+    and reason.clue == all[i]
+    and reason.left == survivors(all[..i + 1], fleet).size
+    and reason.ruled_out == survivors(all[..i], fleet).size - reason.left
 }
 
 pub fn close_calls(fleet: Fleet, evidence: Evidence) -> List<CloseCall> {
