@@ -1,6 +1,6 @@
 // What a finding says besides its verdict: how it got there, and what's still in doubt.
 import ./evidence { Evidence }
-import ./features { Choice, Feature }
+import ./features { Choice, Feature, premise }
 import ./fleet { Bike, Fleet }
 import ./scraps { Scrap, is_read_from, number_size }
 
@@ -94,7 +94,7 @@ pub fn reasons_for(fleet: Fleet, evidence: Evidence) -> List<Reason> {
   prove every bike in fleet.bikes {
     survives(all, fleet, bike) == (bike.is_missing() and evidence.allows_bike(fleet, bike))
   } by {
-    clues_decide(fleet, evidence, all, bike)
+    clues_decide(fleet, evidence, bike)
   }
 
   proof filter_same(
@@ -112,14 +112,68 @@ spec fn is_reason_at(reason: Reason, all: [Clue], i: Int, fleet: Fleet) -> Bool 
     and reason.ruled_out == survivors(all[..i], fleet).size - reason.left
 }
 
+// Whether taking back a clue takes the other with it, as it does its own follow-up.
+spec fn goes_with(clue: Clue, other: Clue) -> Bool {
+  other == clue
+    or (other is :weld(choice)
+      and premise(choice.feature) is some(needed)
+      and clue == Clue.weld(needed))
+}
+
+spec fn is_close_call(clue: Clue, fleet: Fleet, evidence: Evidence, bike: Bike) -> Bool {
+  fleet.bikes.has(bike)
+    and bike.recovered_on is none
+    and not agrees(clue, fleet, bike)
+    and every other: Clue {
+      if is_firm(other, evidence) and not goes_with(clue, other) { agrees(other, fleet, bike) }
+    }
+}
+
 pub fn close_calls(fleet: Fleet, evidence: Evidence) -> List<CloseCall> {
-  clues(evidence).filter_map(clue => {
-    bikes = without(evidence, clue).fitting(fleet).filter(bike => not clue.fits(fleet, bike))
-    if bikes.is_empty() { none } else { CloseCall { clue, bikes } }
-  })
+  claim every call in result {
+    is_firm(call.clue, evidence) and not call.bikes.is_empty() and every bike: Bike {
+      call.bikes.has(bike) == is_close_call(call.clue, fleet, evidence, bike)
+    }
+  }
+
+  claim every clue: Clue {
+    every bike in fleet.bikes {
+      if is_firm(clue, evidence) and is_close_call(clue, fleet, evidence, bike) {
+        any call in result { call.clue == clue }
+      }
+    }
+  }
+
+  all = clues(evidence)
+  calls = all.map(clue => CloseCall { clue, bikes: kept_out_by(clue, fleet, evidence) })
+  prove every i, clue in all { calls[i].clue == clue }
+  calls.filter(call => not call.bikes.is_empty())
+}
+
+fn kept_out_by(clue: Clue, fleet: Fleet, evidence: Evidence) -> List<Bike> {
+  proved require is_firm(clue, evidence)
+  claim every bike: Bike {
+    result.has(bike) == is_close_call(clue, fleet, evidence, bike)
+  }
+
+  rest = without(evidence, clue)
+  prove every bike in fleet.bikes {
+    rest.allows_bike(fleet, bike) == every other: Clue {
+      if is_firm(other, rest) { agrees(other, fleet, bike) }
+    }
+  } by {
+    clues_decide(fleet, rest, bike)
+  }
+
+  rest.fitting(fleet).filter(bike => not clue.fits(fleet, bike))
 }
 
 fn without(evidence: Evidence, clue: Clue) -> Evidence {
+  proved require is_firm(clue, evidence)
+  claim every other: Clue {
+    is_firm(other, result) == (is_firm(other, evidence) and not goes_with(clue, other))
+  }
+
   match clue {
     :weld(choice) => evidence.after(:cant_tell(choice.feature))
     :scrap(scrap) => Evidence {

@@ -27,10 +27,14 @@ proof fn filter_twice(
 }
 
 // Going clue by clue comes to the same as judging by all of the evidence at once.
-proof fn clues_decide(fleet: Fleet, evidence: Evidence, all: [Clue], bike: Bike) {
-  require every clue: Clue { all.has(clue) == is_firm(clue, evidence) }
+proof fn clues_decide(fleet: Fleet, evidence: Evidence, bike: Bike) {
   require fleet.bikes.has(bike)
-  claim evidence.allows_bike(fleet, bike) == every clue in all { agrees(clue, fleet, bike) }
+
+  spec all_agree = every clue: Clue {
+    if is_firm(clue, evidence) { agrees(clue, fleet, bike) }
+  }
+
+  claim evidence.allows_bike(fleet, bike) == all_agree
 
   spec batch = fleet.batch_of(bike)
   prove every other in fleet.batches {
@@ -42,11 +46,12 @@ proof fn clues_decide(fleet: Fleet, evidence: Evidence, all: [Clue], bike: Bike)
   }
 
   prove every choice: Choice {
-    all.has(:weld(choice)) == (choice.feature.is_welded and evidence.answers.shows(choice))
+    is_firm(:weld(choice), evidence)
+      == (choice.feature.is_welded and evidence.answers.shows(choice))
   }
 
-  prove every scrap in evidence.scraps { all.has(:scrap(scrap)) }
-  if every clue in all { agrees(clue, fleet, bike) } {
+  prove every scrap in evidence.scraps { is_firm(:scrap(scrap), evidence) }
+  if all_agree {
     prove evidence.allows_batch(batch)
     prove evidence.allows_number(bike.number())
   }
