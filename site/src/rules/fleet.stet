@@ -81,7 +81,11 @@ fn are_distinct(a: Bike, b: Bike) -> Bool {
   a.plate != b.plate and (a.batch != b.batch or a.serial != b.serial)
 }
 
-pub fn Bike.number(self) -> Text { "{@batch}{@serial}" }
+pub fn Bike.number(self) -> Text {
+  claim result.size == 7 and result.bytes == @batch.bytes + @serial.bytes
+
+  "{@batch}{@serial}"
+}
 
 pub fn Bike.is_missing(self) -> Bool { @recovered_on is none }
 

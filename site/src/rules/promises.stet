@@ -1,9 +1,12 @@
 // The brief's rules about evidence, proved for every fleet and every set of answers.
 import ./evidence { Evidence }
 import ./answers { Answer }
-import ./features { Choice, Feature }
-import ./fleet { Batch, Bike, Fleet }
+import ./features { Choice, Feature, premise }
+import ./fleet { Batch, Bike, Fleet, has_feature }
+import ./reasons { choices_in_use, differing_positions, differing_welds }
 import ./scraps { is_read_from }
+
+part proofs/promises
 
 // An answer about a bolt-on, whether it's new or changed, leaves the same bikes fitting.
 // `candidates` then only puts those in order.
@@ -65,6 +68,69 @@ pub proof fn every_candidate_fits(fleet: Fleet, evidence: Evidence, bike: Bike) 
   claim any batch in fleet.batches {
     batch.code == bike.batch and is_true_of(evidence, bike, batch)
   }
+}
+
+// An unsettled finding always has something to point at.
+pub proof fn doubt_is_never_unexplained(fleet: Fleet, evidence: Evidence, bikes: List<Bike>) {
+  require evidence.verdict(fleet) == :uncertain(bikes)
+  claim not differing_positions(bikes).is_empty()
+
+  spec fitting = evidence.fitting(fleet)
+  prove bikes.has(fitting[0]) and bikes.has(fitting[1])
+  numbers_differ(fitting[0], fitting[1])
+}
+
+// It never sends the clerk back to a weld that they've already seen.
+pub proof fn a_seen_weld_is_not_in_doubt(
+  fleet: Fleet,
+  evidence: Evidence,
+  bikes: List<Bike>,
+  seen: Choice,
+) {
+  require evidence.verdict(fleet) == :uncertain(bikes) and evidence.answers.shows(seen)
+  claim not differing_welds(fleet, bikes).has(seen.feature)
+
+  if not seen.feature.is_welded { return }
+  prove every bike in bikes {
+    every batch in fleet.batches {
+      if batch.code == bike.batch { batch.built.has(seen) }
+    }
+  } by {
+    prove evidence.fitting(fleet).has(bike)
+    goes_by_its_batch(fleet, bike, fleet.batch_of(bike))
+  }
+
+  prove every batch in fleet.batches {
+    every other in batch.built {
+      if batch.built.has(seen) and other.feature == seen.feature { other == seen }
+    }
+  } by {
+    is_built_whole(batch, seen.feature)
+  }
+
+  prove every other in choices_in_use(fleet, bikes) {
+    if other.feature == seen.feature { other == seen }
+  }
+}
+
+// It only says "These bikes have the same welds" if they have, follow-ups included.
+pub proof fn same_welds_are_the_same(
+  fleet: Fleet,
+  bikes: [Bike],
+  ours: Batch,
+  theirs: Batch,
+  weld: Choice,
+) {
+  require differing_welds(fleet, bikes).is_empty()
+  require fleet.batches.has(ours) and any bike in bikes { bike.batch == ours.code }
+  require fleet.batches.has(theirs) and any bike in bikes { bike.batch == theirs.code }
+  require weld.feature.is_welded and ours.built.has(weld)
+  claim theirs.built.has(weld)
+
+  spec used = choices_in_use(fleet, bikes)
+  prove every choice in ours.built { used.has(choice) }
+  prove every choice in theirs.built { used.has(choice) }
+  shares_the_weld(ours, theirs, weld)
 }
 
 spec fn is_true_of(evidence: Evidence, bike: Bike, batch: Batch) -> Bool {

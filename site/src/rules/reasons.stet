@@ -23,7 +23,7 @@ pub fn Clue.describe(self) -> Text {
 }
 
 // What it means for a clue to agree with a bike's records.
-pub spec fn agrees(clue: Clue, fleet: Fleet, bike: Bike) -> Bool {
+spec fn agrees(clue: Clue, fleet: Fleet, bike: Bike) -> Bool {
   match clue {
     :weld(choice) => was_built_with(fleet, bike, choice)
     :scrap(scrap) => any offset in 0..=bike.number().size {
@@ -185,14 +185,52 @@ fn without(evidence: Evidence, clue: Clue) -> Evidence {
 
 // The welded features that would tell some of these bikes from the rest.
 pub fn differing_welds(fleet: Fleet, bikes: [Bike]) -> List<Feature> {
-  in_use = Set.of(bikes.flat_map(bike => fleet.batch_of(bike).built))
-  Feature.all.filter(feature => {
-    feature.is_welded and feature.choices().count(choice => in_use.has(choice)) > 1
-  })
+  spec used = choices_in_use(fleet, bikes)
+  claim every feature in result {
+    feature.is_welded and any one in used {
+      any other in used {
+        one != other and one.feature == feature and other.feature == feature
+      }
+    }
+  }
+
+  claim every one in used {
+    every other in used {
+      if one != other and one.feature == other.feature and one.feature.is_welded {
+        result.has(one.feature)
+      }
+    }
+  }
+
+  in_use = choices_in_use(fleet, bikes)
+  Feature.all.filter(feature => feature.is_welded and has_two_of(feature, in_use))
+}
+
+pub fn choices_in_use(fleet: Fleet, bikes: [Bike]) -> List<Choice> {
+  claim every choice: Choice {
+    result.has(choice) == any bike in bikes { was_built_with(fleet, bike, choice) }
+  }
+
+  batches = fleet.batches.filter(batch => bikes.any(bike => bike.batch == batch.code))
+  Choice.all.filter(choice => batches.any(batch => batch.built.has(choice)))
+}
+
+fn has_two_of(feature: Feature, choices: [Choice]) -> Bool {
+  choices.any(
+    one => one.feature == feature
+      and choices.any(other => other != one and other.feature == feature)
+  )
 }
 
 // Likewise for the positions in their frame numbers, counting from 1.
 pub fn differing_positions(bikes: [Bike]) -> List<Int> {
+  claim every position in result { 1 <= position <= number_size }
+  claim every at in 0..number_size {
+    result.has(at + 1) == any one in bikes {
+      any other in bikes { one.number()[at] != other.number()[at] }
+    }
+  }
+
   numbers = bikes.map(bike => bike.number())
   List.filled_by(number_size, i => i + 1).filter(position => {
     numbers.any(number => number[position - 1] != numbers[0][position - 1])
