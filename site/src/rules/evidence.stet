@@ -40,6 +40,10 @@ pub fn Evidence.allows_bike(self, fleet: Fleet, bike: Bike) -> Bool {
 }
 
 pub fn Evidence.batches(self, fleet: Fleet) -> List<Batch> {
+  claim every batch: Batch {
+    result.has(batch) == (fleet.batches.has(batch) and @allows_batch(batch))
+  }
+
   fleet.batches.filter(batch => @allows_batch(batch))
 }
 
@@ -58,6 +62,8 @@ pub fn Evidence.hints(self) -> List<Choice> {
 
 // How many of the wreck's bolt-ons are what the records have for this bike.
 pub fn Evidence.agreement(self, fleet: Fleet, bike: Bike) -> Int {
+  claim 0 <= result <= @hints().size
+
   parts = fleet.parts_of(bike)
   @hints().count(hint => parts.has(hint))
 }
@@ -65,6 +71,9 @@ pub fn Evidence.agreement(self, fleet: Fleet, bike: Bike) -> Int {
 // The missing bikes that fit, with those whose bolt-ons agree best first.
 pub fn Evidence.candidates(self, fleet: Fleet) -> List<Bike> {
   claim is_permutation(result, @fitting(fleet))
+  claim every i in 1..result.size {
+    @agreement(fleet, result[i - 1]) >= @agreement(fleet, result[i])
+  }
 
   @fitting(fleet).sorted_by(bike => -@agreement(fleet, bike))
 }

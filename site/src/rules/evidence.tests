@@ -1,4 +1,6 @@
+import ./depots { made_up }
 import ./eelbrook { eelbrook }
+import ./model
 import ./samples { noted }
 
 fn plates(evidence: Evidence) -> List<Int> { evidence.candidates(eelbrook).map(bike => bike.plate) }
@@ -25,4 +27,16 @@ test "a whole frame number doesn't outweigh a weld that contradicts it" {
   expect noted([:beam], typed: ["TD23915"]).verdict(eelbrook)
     is :identified(Bike { plate: 4567, .. })
   expect noted([:diamond], typed: ["TD23915"]).verdict(eelbrook) is :no_match
+}
+
+test "in any depot, the batches, the candidates and their order are the plain key's" (seed: Int) {
+  (fleet, evidence) = made_up(seed)
+  bikes = model.candidates(fleet, evidence)
+  expect evidence.batches(fleet) == model.batches(fleet, evidence)
+  expect evidence.candidates(fleet) == bikes
+  match bikes {
+    [] => expect evidence.verdict(fleet) == :no_match
+    [only] => expect evidence.verdict(fleet) == :identified(only)
+    else => expect evidence.verdict(fleet) == :uncertain(bikes)
+  }
 }
