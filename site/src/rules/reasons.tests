@@ -1,5 +1,7 @@
 import ./answers { Answer, Answers }
+import ./depots { made_up }
 import ./eelbrook { eelbrook }
+import ./model
 import ./samples { noted }
 
 test "each firm clue is a reason, and hints and set-aside answers aren't" {
@@ -36,4 +38,59 @@ test "what differs among the bikes that are left" {
   expect differing_welds(eelbrook, mules) == [:stays, :legs]
   sprints = noted([], typed: ["3197"]).fitting(eelbrook)
   expect differing_welds(eelbrook, sprints).is_empty() and differing_positions(sprints) == [7]
+}
+
+fn plain_clues(evidence: Evidence) -> List<Clue> {
+  model.welds(evidence).map(weld => Clue.weld(weld))
+    + evidence.scraps.map(scrap => Clue.scrap(scrap))
+}
+
+fn left_by(fleet: Fleet, applied: [Clue]) -> List<Bike> {
+  welds = applied.filter_map(clue => if clue is :weld(choice) { choice } else { none })
+  stamped = applied.filter_map(clue => if clue is :scrap(scrap) { scrap } else { none })
+  model.having(fleet, welds, stamped)
+}
+
+test "in any depot, the reasons count down from the missing bikes to the candidates" (seed: Int) {
+  (fleet, evidence) = made_up(seed)
+  all = plain_clues(evidence)
+  counts = List.filled_by(all.size + 1, i => left_by(fleet, all[..i]).size)
+  expect reasons_for(fleet, evidence) == List.filled_by(all.size, i => {
+    Reason { clue: all[i], ruled_out: counts[i] - counts[i + 1], left: counts[i + 1] }
+  })
+
+  expect counts.last() == evidence.candidates(fleet).size
+}
+
+test "in any depot, a close call has the bikes that fail one clue, or one and its follow-up" (
+  seed: Int,
+) {
+  (fleet, evidence) = made_up(seed)
+  all = plain_clues(evidence)
+  calls = all.map(clue => {
+    others = all.filter(
+      other => other != clue and not model.follow_ups.any(((needed, follow_up)) => {
+        clue == Clue.weld(needed) and other is :weld(choice) and choice.feature == follow_up
+      })
+    )
+    CloseCall {
+      clue,
+      bikes: left_by(fleet, others).filter(bike => not left_by(fleet, [clue]).has(bike)),
+    }
+  })
+
+  expect close_calls(fleet, evidence) == calls.filter(call => call.bikes.size > 0)
+}
+
+test "in any depot, what differs among the candidates is listed once, and in order" (seed: Int) {
+  (fleet, evidence) = made_up(seed)
+  bikes = model.candidates(fleet, evidence)
+  builds = bikes.map(bike => model.as_built(fleet, bike))
+  expect differing_welds(fleet, bikes) == Feature.all.filter(feature => {
+    not model.bolt_ons.has(feature) and model.differing_pairs(builds, feature) > 0
+  })
+
+  expect differing_positions(bikes) == [1, 2, 3, 4, 5, 6, 7].filter(position => {
+    Set.of(bikes.map(bike => "{bike.batch}{bike.serial}"[position - 1])).size > 1
+  })
 }
