@@ -37,6 +37,19 @@ fn best_split(features: [Feature], builds: [List<Choice>]) -> Feature? {
 // Only a weld can rule a batch out, so welds come first. When none is left that would, a bolt-on
 // may still put the bikes in a better order.
 pub fn next_question(fleet: Fleet, evidence: Evidence) -> Feature? {
+  // The clerk is never asked the same thing twice, or about the legs of a rack that isn't there.
+  claim if result is some(asked) { evidence.answers.is_open(asked) }
+
+  // If a weld that's open would split the batches, then a weld is asked, and it does as well.
+  spec builds = evidence.batches(fleet).map(batch => batch.built)
+  claim every weld in Feature.all {
+    if weld.is_welded and evidence.answers.is_open(weld) and pairs_told_apart(weld, builds) > 0 {
+      result is some(asked)
+        and asked.is_welded
+        and pairs_told_apart(asked, builds) >= pairs_told_apart(weld, builds)
+    }
+  }
+
   next_weld(fleet, evidence) else next_bolt_on(fleet, evidence)
 }
 
