@@ -12,6 +12,7 @@ import ./depot
 import ./records/batches { Batches }
 import ./records/register { Register }
 import ./rules/cases { Case }
+import ./rules/fleet { Fleet }
 
 // The screen is in the query and not the path, so the page works from any folder of any file host.
 const config = site.Config { base: "./" }
@@ -26,6 +27,12 @@ claim never uses Case.remove_scrap except [frame_number.ScrapRow]
 
 // The bench is only cleared if the clerk agrees, or has nothing to lose.
 claim before Case.start_over(_, _) { dialog.confirm returned true or Case.has_work returned false }
+
+// Nor is a record marked as recovered, deleted or replaced by a backup without a yes.
+claim before Fleet.recover(_, _, _) { dialog.confirm returned true }
+claim before depot.delete_bike(_) { dialog.confirm returned true }
+claim before Fleet.delete_batch(_, _) { dialog.confirm returned true }
+claim before depot.restore(_) { dialog.confirm returned true }
 
 table Screen | title: Str {
   identify   | "Identify"

@@ -1,6 +1,8 @@
 // What the page tests' clerk does again and again.
+import json
 import test_tabs { BrowserTab, css }
 import ./rules/features { Choice }
+import ./rules/fleet { Fleet }
 
 // Picks each choice's feature from the list, and then answers it.
 pub fn see(tab: BrowserTab, choices: [Choice]) {
@@ -18,4 +20,8 @@ pub fn read_scrap(tab: BrowserTab, typed: Str) {
   tab.click("Frame number")
   tab.type("Characters you can read", typed)
   tab.click("Add scrap")
+}
+
+pub fn saved_fleet(tab: BrowserTab) -> Fleet {
+  json.decode<Fleet>(tab.stored(:local, "fleet") else panic("nothing has been saved"))
 }

@@ -1,5 +1,6 @@
 import test_tabs { BrowserTab, css, open_tab }
-import ../clerk { plates, see }
+import ../clerk { plates, saved_fleet, see }
+import ../rules/eelbrook { eelbrook }
 
 with test_tabs
 
@@ -55,4 +56,22 @@ test "only a batch with no bikes in the register can be deleted" {
   expect tab.count(css(".gallery li")) == 18
   tab.click("Edit batch HA")
   expect not tab.is_visible("Delete")
+}
+
+test "saving a batch's form untouched changes no record" {
+  tab = open_tab("/?screen=batches")
+  tab.click("Edit batch {each("HD", "VE", "TC")}")
+  tab.click("Save")
+  expect saved_fleet(tab) == eelbrook
+}
+
+test "a batch's form doesn't save over what another tab has changed" {
+  (tab, other) = (open_tab("/?screen=batches"), open_tab("/?screen=batches"))
+  tab.click("Edit batch HA")
+  other.click("Edit batch HA")
+  other.click("Double bar")
+  other.click("Save")
+  tab.click("Save")
+  expect tab.screen().contains("changed in another tab")
+  expect saved_fleet(tab).batches[0].built.has(:double_bar)
 }

@@ -1,5 +1,6 @@
 import test_tabs { BrowserTab, css, open_tab, role }
-import ../clerk { plates, see }
+import ../clerk { plates, saved_fleet, see }
+import ../rules/eelbrook { eelbrook }
 
 with test_tabs
 
@@ -69,4 +70,23 @@ test "a form doesn't save over what another tab has changed" {
   tab.click("Save")
   expect tab.screen().contains("changed in another tab")
   expect other.is_visible("59 missing, 1 recovered")
+}
+
+test "saving a bike's form untouched changes no record" {
+  tab = open_tab("/?screen=register")
+  tab.click("Edit bike 1618")
+  tab.click("Save")
+  expect saved_fleet(tab).bikes.sorted_by(bike => bike.plate) == eelbrook.bikes
+}
+
+test "two tabs that each delete a bike delete just those two" {
+  (tab, other) = (open_tab("/?screen=register"), open_tab("/?screen=register"))
+  tab.click("Edit bike 1618")
+  other.click("Edit bike 2315")
+  for button in ["Delete", "Delete it"] {
+    tab.click(button)
+    other.click(button)
+  }
+
+  expect saved_fleet(tab).bikes == eelbrook.bikes.filter(bike => bike.plate is not 1618 | 2315)
 }

@@ -41,6 +41,8 @@ pub type Fleet { pub readonly batches: List<Batch>, pub readonly bikes: List<Bik
   claim every bike in @bikes {
     any batch in @batches { batch.code == bike.batch }
   }
+  claim every method except [add_batch, correct_batch, delete_batch] { @batches == old @batches }
+  claim every method except [report, recover, delete_bike, correct_bike] { @bikes == old @bikes }
 
 pub Batch is Json
 pub Bike is Json
@@ -96,7 +98,11 @@ pub fn Fleet.of(batches: [Batch], bikes: [Bike]) -> Fleet {
   fleet
 }
 
-pub fn Fleet.missing(self) -> List<Bike> { @bikes.filter(bike => bike.is_missing()) }
+pub fn Fleet.missing(self) -> List<Bike> {
+  claim result == @bikes.filter(bike => bike.recovered_on is none)
+
+  @bikes.filter(bike => bike.is_missing())
+}
 
 pub fn Fleet.batch_of(self, bike: Bike) -> read Batch {
   claim @batches.has(result) and result.code == bike.batch
@@ -128,11 +134,22 @@ pub fn Fleet.add_batch(edit self, batch: Batch) {
 
 // A batch keeps its letters, since they're stamped on its bikes.
 pub fn Fleet.correct_batch(edit self, original: Batch, corrected: Batch) {
+  claim succeeds == (old @batches).has(original)
+  claim @batches.size == old @batches.size
+  claim every i, batch in old @batches {
+    @batches[i] == if batch == original { Batch { ..corrected, code: batch.code } } else { batch }
+  }
+
   index = @batches.find(original) else fail Refusal.out_of_date
   @batches[index] = Batch { ..corrected, code: original.code }
 }
 
 pub fn Fleet.delete_batch(edit self, code: Str) {
+  claim fails == any bike in old @bikes { bike.batch == code }
+  claim every batch: Batch {
+    @batches.has(batch) == ((old @batches).has(batch) and (fails or batch.code != code))
+  }
+
   if @has_bikes_from(code) { fail Refusal.batch_in_use }
   index = @batches.find_where(batch => batch.code == code) else return
   _ = @batches.remove(index)
@@ -163,12 +180,24 @@ pub fn Fleet.recover(edit self, plate: Int, day: Date) {
 }
 
 pub fn Fleet.delete_bike(edit self, plate: Int) {
+  claim every bike: Bike {
+    @bikes.has(bike) == ((old @bikes).has(bike) and bike.plate != plate)
+  }
+
   index = @bikes.find_where(bike => bike.plate == plate) else return
   _ = @bikes.remove(index)
 }
 
 pub fn Fleet.correct_bike(edit self, original: Bike, corrected: Bike) {
+  spec has_batch = any batch in old @batches { batch.code == corrected.batch }
+  spec is_unique = every other in old @bikes { other == original or are_distinct(other, corrected) }
+  claim succeeds == ((old @bikes).has(original) and has_batch and is_unique)
   claim if fails { identical(self, old self) }
+  claim if succeeds {
+    every bike: Bike {
+      @bikes.has(bike) == (bike == corrected or (old @bikes).has(bike) and bike != original)
+    }
+  }
 
   if not @bikes.has(original) { fail Refusal.out_of_date }
   var changed = copy self

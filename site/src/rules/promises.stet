@@ -133,6 +133,14 @@ pub proof fn same_welds_are_the_same(
   shares_the_weld(ours, theirs, weld)
 }
 
+// A finding names a bike by its plate and its frame number, and neither could mean another.
+pub proof fn a_name_means_one_bike(fleet: Fleet, one: Bike, other: Bike) {
+  require fleet.bikes.has(one) and fleet.bikes.has(other) and one != other
+  claim one.plate != other.plate and one.number() != other.number()
+
+  numbers_differ(one, other)
+}
+
 spec fn is_true_of(evidence: Evidence, bike: Bike, batch: Batch) -> Bool {
   welds_agree = every choice: Choice {
     if choice.feature.is_welded and evidence.answers.shows(choice) { batch.built.has(choice) }
