@@ -29,6 +29,12 @@ fn seen(evidence: Evidence) -> List<Choice> {
   })
 }
 
+pub fn unseen(evidence: Evidence) -> List<Feature> {
+  evidence.answers.given.values().filter_map(answer => {
+    if answer is :cant_tell(feature) and applies(evidence, feature) { feature } else { none }
+  })
+}
+
 pub fn welds(evidence: Evidence) -> List<Choice> {
   seen(evidence).filter(choice => not bolt_ons.has(choice.feature))
 }
@@ -89,4 +95,15 @@ pub fn candidates(fleet: Fleet, evidence: Evidence) -> List<Bike> {
 pub fn differing_pairs(builds: [List<Choice>], feature: Feature) -> Int {
   choices = builds.filter_map(built => choice_of(built, feature))
   choices.sum(one => choices.count(other => other != one)) / 2
+}
+
+pub fn differing_welds(fleet: Fleet, bikes: [Bike]) -> List<Feature> {
+  builds = bikes.map(bike => as_built(fleet, bike))
+  Feature.all.filter(feature => not bolt_ons.has(feature) and differing_pairs(builds, feature) > 0)
+}
+
+pub fn differing_positions(bikes: [Bike]) -> List<Int> {
+  [1, 2, 3, 4, 5, 6, 7].filter(position => {
+    Set.of(bikes.map(bike => "{bike.batch}{bike.serial}"[position - 1])).size > 1
+  })
 }

@@ -85,12 +85,6 @@ test "in any depot, a close call has the bikes that fail one clue, or one and it
 test "in any depot, what differs among the candidates is listed once, and in order" (seed: Int) {
   (fleet, evidence) = made_up(seed)
   bikes = model.candidates(fleet, evidence)
-  builds = bikes.map(bike => model.as_built(fleet, bike))
-  expect differing_welds(fleet, bikes) == Feature.all.filter(feature => {
-    not model.bolt_ons.has(feature) and model.differing_pairs(builds, feature) > 0
-  })
-
-  expect differing_positions(bikes) == [1, 2, 3, 4, 5, 6, 7].filter(position => {
-    Set.of(bikes.map(bike => "{bike.batch}{bike.serial}"[position - 1])).size > 1
-  })
+  expect differing_welds(fleet, bikes) == model.differing_welds(fleet, bikes)
+  expect differing_positions(bikes) == model.differing_positions(bikes)
 }
