@@ -1,3 +1,7 @@
+import random
+import ./depots { pick }
+import ./fleet { Code }
+
 fn offset_of(typed: Str, place: Place) -> Int? { parse(typed, place).find_in("HB40718") }
 
 test "a scrap is found only where its place allows" {
@@ -29,3 +33,42 @@ test "a mistake is named" {
 }
 
 expect parse("4?3/8", :end).describe() == "ends with 4 ? 3/8"
+
+// What's stamped, and each way that a clerk might type it.
+fn spellings() -> List<(Text, Text)> {
+  stamped = "0123456789ABCDEFGHJKLMNPQRSTUVWXYZ".bytes.map(byte => "{Char(byte)}")
+  stamped.flat_map(character => [(character, character), (character, character.lower_ascii())])
+    + [("0", "O"), ("0", "o"), ("1", "I"), ("1", "i")]
+}
+
+test "a scrap has a mark for each character that's typed, with every reading of it" (
+  seed: Int,
+  place: Place,
+) {
+  var rng = random.new(seed), typed = "", marks = List<Mark>()
+  for _ in 0..rng.below(9) {
+    readings = List.filled_by(rng.below(4), _ => pick(spellings(), edit rng))
+    if readings.is_empty() {
+      typed.add("?")
+      marks.push(:unreadable)
+    } else {
+      typed.add(readings.map(((_, spelling)) => spelling).join("/"))
+      marks.push(:one_of(readings.map(((stamped, _)) => stamped).join("")))
+    }
+  }
+
+  if marks.size > 7 {
+    expect parse(typed, place) fails Mistake.too_long
+  } else if typed == "?".repeat(marks.size) {
+    expect parse(typed, place) fails Mistake.nothing_legible
+  } else {
+    expect parse(typed, place) == Scrap { marks, place }
+  }
+}
+
+test "whatever letters a batch may have, typing them finds its bikes" {
+  for byte in 0..128 {
+    code = Code.of("A{Char(u8(byte))}") else continue
+    expect parse(code, :start).find_in("{code}12345") == 0
+  }
+}
