@@ -30,6 +30,11 @@ test "changing an early answer keeps the later ones that apply, and changing it 
   see(tab, [:diamond, :sloping_bar, :wedge_lug])
   tab.click("Change Frame: Diamond")
   expect tab.attribute("Diamond", "aria-pressed") == "true"
+
+  // Of the batches with a wedge, KA, KB and KC are diamonds, VC, VD and VE are loops, and TA a
+  // beam.
+  expect tab.texts(css(".choice small"))
+    == ["Leaves 3 batches", "Leaves 3 batches", "Leaves 1 batch"]
   tab.click("Single beam")
   expect tab.texts(css(".note:not(.set-aside) strong")) == ["Single beam", "Wedge"]
   expect tab.texts(css(".set-aside strong")) == ["Sloping bar"]

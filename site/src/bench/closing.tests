@@ -1,5 +1,5 @@
 import test_tabs { BrowserTab, css, open_tab }
-import ../clerk { heading, read_scrap, see }
+import ../clerk { heading, read_scrap, saved_fleet, see }
 
 with test_tabs
 
@@ -15,6 +15,9 @@ test "a recovered bike leaves the missing list, and can't be named twice" {
   tab.click("Take it off")
   tab.reload()
   expect tab.texts(css(".lineup h3")) == ["18 of 18 batches", "59 of 59 missing bikes"]
+  recovered =
+    saved_fleet(tab).bikes.filter_map(bike => some("{bike.plate} on {try bike.recovered_on}"))
+  expect recovered == ["4567 on 2027-03-01"]
   identify_4567(tab)
   expect heading(tab) == "No missing bike fits" and not tab.is_visible("Mark as recovered")
 }

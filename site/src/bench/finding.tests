@@ -3,6 +3,8 @@ import ../clerk { heading, read_scrap, see }
 
 with test_tabs
 
+const leans_on_nothing = "Leaving out any one piece of evidence gives the same result."
+
 fn mule_4567() -> BrowserTab {
   tab = open_tab("/")
   tab.click("Can't tell")
@@ -15,6 +17,7 @@ fn mule_4567() -> BrowserTab {
 test "one bike that fits is named, with its records and the reasons" {
   tab = mule_4567()
   expect heading(tab) == "This is bike 4567"
+  expect tab.texts(css(".rubber-stamp.settled")) == ["Identified"]
   expect tab.texts(css("dd"))
     == ["4567", "TD23915", "Tollgate Mule, 2025", "Infirmary, Sep 20, 2026"]
   expect tab.count(css(".particulars [data-part=keypad_lock]")) == 1
@@ -31,13 +34,26 @@ test "one bike that fits is named, with its records and the reasons" {
   ]
   expect tab.texts(css(".close-calls li"))
     == ["“Frame number contains 9 1 5” is all that rules out bikes 4513, 4574, 4841 and 4874."]
+  expect not tab.is_visible(leans_on_nothing)
 }
 
-test "a named bike is drawn with the parts that the workshop fitted" {
+test "a finding that no one clue decides says so" {
+  tab = open_tab("/")
+  for typed in ["3915", "D2391"] { read_scrap(tab, typed) }
+  tab.click("Finding")
+  expect heading(tab) == "This is bike 4567" and tab.is_visible(leans_on_nothing)
+}
+
+test "a named bike is drawn with the parts that the workshop fitted, and hints are judged by those" {
   tab = open_tab("/")
   read_scrap(tab, "TE72715")
   tab.click("Finding")
   expect tab.count(css(".particulars [data-part=narrow_saddle]")) == 1
+
+  tab.click("Questions")
+  see(tab, [:narrow_saddle])
+  tab.click("Finding")
+  expect tab.texts(css(".bolt-ons li")) == ["Narrow saddle: agrees with the records."]
 }
 
 test "two bikes that fit are both listed, however the hints lean" {
@@ -48,6 +64,8 @@ test "two bikes that fit are both listed, however the hints lean" {
   tab.click("Finding")
   expect heading(tab) == "It could be any of 2 bikes"
   expect tab.texts(css(".shortlist .number-plate")) == ["4874", "4567"]
+  expect tab.texts(css(".rubber-stamp:not(.settled)")) == ["Unsettled"]
+  expect tab.texts(css(".bolt-ons li")) == ["Narrow saddle"]
   expect tab.texts(css(".doubts li")) == [
     "These bikes differ in what couldn't be made out: seat stays.",
     "These bikes differ in what hasn't been examined: rack legs.",
@@ -82,6 +100,7 @@ test "when nothing fits, the finding points at what may be wrong" {
   read_scrap(tab, "23915")
   tab.click("Finding")
   expect heading(tab) == "No missing bike fits"
+  expect tab.texts(css(".rubber-stamp:not(.settled)")) == ["No match"]
   expect tab.texts(css(".close-calls li")) == [
     "“Carrier: guard hoop” is all that rules out bike 4567.",
     "“Frame number contains 2 3 9 1 5” is all that rules out 12 bikes.",

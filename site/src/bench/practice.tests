@@ -39,6 +39,18 @@ test "a misread weld is pointed out" {
   expect tab.has_text(css(".alert"), "doesn't show “Frame: {wrong.label.lower_ascii()}”.")
 }
 
+test "a misread scrap is pointed out, and ending practice leaves a clear bench" {
+  tab = open_tab("/")
+  tab.click("Dredge up a practice wreck")
+  read_scrap(tab, "ZZ")
+  tab.click("Finding")
+  expect tab.has_text(css(".alert"), "doesn't show “Frame number contains Z Z”.")
+  expect tab.count(css(".wreck")) == 1
+
+  tab.click("End practice")
+  expect tab.count(css(".wreck")) == 0 and tab.is_visible("Show all 60")
+}
+
 test "practice doesn't replace a real case without asking" {
   tab = open_tab("/")
   see(tab, [:beam])

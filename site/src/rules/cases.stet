@@ -55,6 +55,7 @@ pub fn Case.set_examiner(edit self, name: Str) { @examiner = name }
 pub fn Case.start_over(edit self, practice: Wreck?) {
   // Nothing that was seen on one wreck counts against the next.
   claim @evidence.answers.given.is_empty() and @evidence.scraps.is_empty()
+  claim @practice == practice
 
   self = Case { number: @number + 1, examiner: @examiner, practice }
 }
