@@ -17,11 +17,6 @@ pub proof fn a_bolt_on_removes_nothing(fleet: Fleet, before: Evidence, answer: A
   claim after.batches(fleet) == before.batches(fleet)
   claim after.fitting(fleet) == before.fitting(fleet)
 
-  prove every batch in fleet.batches { after.allows_batch(batch) == before.allows_batch(batch) }
-  prove every bike in fleet.bikes {
-    after.allows_bike(fleet, bike) == before.allows_bike(fleet, bike)
-  }
-
   proof filter_same(
     fleet.batches,
     batch => after.allows_batch(batch),
@@ -95,9 +90,6 @@ pub proof fn a_seen_weld_is_not_in_doubt(
     every batch in fleet.batches {
       if batch.code == bike.batch { batch.built.has(seen) }
     }
-  } by {
-    prove evidence.fitting(fleet).has(bike)
-    goes_by_its_batch(fleet, bike, fleet.batch_of(bike))
   }
 
   prove every batch in fleet.batches {
@@ -137,8 +129,6 @@ pub proof fn same_welds_are_the_same(
 pub proof fn a_name_means_one_bike(fleet: Fleet, one: Bike, other: Bike) {
   require fleet.bikes.has(one) and fleet.bikes.has(other) and one != other
   claim one.plate != other.plate and one.number() != other.number()
-
-  numbers_differ(one, other)
 }
 
 spec fn is_true_of(evidence: Evidence, bike: Bike, batch: Batch) -> Bool {

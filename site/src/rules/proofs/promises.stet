@@ -20,22 +20,9 @@ proof fn is_built_whole(batch: Batch, feature: Feature) {
   }
 }
 
-// A bike has only one batch.
-proof fn goes_by_its_batch(fleet: Fleet, bike: Bike, batch: Batch) {
-  require fleet.batches.has(batch) and batch.code == bike.batch
-  claim every other in fleet.batches {
-    if other.code == bike.batch { other == batch }
-  }
-}
-
 proof fn numbers_differ(one: Bike, other: Bike) {
   require one.batch != other.batch or one.serial != other.serial
   claim any at in 0..7 { one.number()[at] != other.number()[at] }
-
-  prove one.number().bytes[..2] == one.batch.bytes and one.number().bytes[2..] == one.serial.bytes
-  prove other.number().bytes[..2] == other.batch.bytes
-    and other.number().bytes[2..] == other.serial.bytes
-  prove one.number().bytes != other.number().bytes
 }
 
 // If two batches both have a feature, and don't have two different choices of it, they share one.
@@ -62,5 +49,7 @@ proof fn shares_the_weld(ours: Batch, theirs: Batch, weld: Choice) {
 
   is_built_whole(ours, weld.feature)
   if premise(weld.feature) is some(needed) { shares_the_choice(ours, theirs, needed) }
+
+  // They share any premise, so the other batch has this feature too.
   shares_the_choice(ours, theirs, weld)
 }

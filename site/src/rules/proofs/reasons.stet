@@ -37,17 +37,9 @@ proof fn clues_decide(fleet: Fleet, evidence: Evidence, bike: Bike) {
   claim evidence.allows_bike(fleet, bike) == all_agree
 
   spec batch = fleet.batch_of(bike)
-  prove every other in fleet.batches {
-    if other.code == bike.batch { other == batch }
-  }
 
   prove every choice: Choice {
     agrees(:weld(choice), fleet, bike) == batch.built.has(choice)
-  }
-
-  prove every choice: Choice {
-    is_firm(:weld(choice), evidence)
-      == (choice.feature.is_welded and evidence.answers.shows(choice))
   }
 
   prove every scrap in evidence.scraps { is_firm(:scrap(scrap), evidence) }
