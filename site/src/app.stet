@@ -28,7 +28,7 @@ claim never uses Case.remove_scrap except [frame_number.ScrapRow]
 // The bench is only cleared if the clerk agrees, or has nothing to lose.
 claim before Case.start_over(_, _) { dialog.confirm returned true or Case.has_work returned false }
 
-// Nor is a record marked as recovered, deleted or replaced by a backup without a yes.
+// It also takes a yes to act on a finding, delete a record or restore a backup.
 claim before Fleet.recover(_, _, _) { dialog.confirm returned true }
 claim before depot.delete_bike(_) { dialog.confirm returned true }
 claim before Fleet.delete_batch(_, _) { dialog.confirm returned true }

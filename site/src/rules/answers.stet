@@ -33,6 +33,7 @@ pub fn Answers.of(answers: [Answer]) -> Answers {
 pub fn Answers.after(self, answer: Answer) -> Answers {
   claim result.given.get(answer.feature()) == answer
   claim if answer is :seen(choice) and @applies(choice.feature) { result.shows(choice) }
+  claim if answer is :cant_tell(feature) and @applies(feature) { result.unseen().has(feature) }
   claim every other: Feature {
     other == answer.feature() or result.given.get(other) == @given.get(other)
   }

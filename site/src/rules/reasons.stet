@@ -70,6 +70,7 @@ spec fn survivors(applied: [Clue], fleet: Fleet) -> [Bike] {
 }
 
 pub fn reasons_for(fleet: Fleet, evidence: Evidence) -> List<Reason> {
+  // The counts start from the missing bikes, and end at those of the verdict.
   spec missing = fleet.bikes.count(bike => bike.recovered_on is none)
   claim missing - result.sum(reason => reason.ruled_out) == evidence.fitting(fleet).size
   claim if result.last() is some(last) { last.left == evidence.fitting(fleet).size }
@@ -105,6 +106,7 @@ pub fn reasons_for(fleet: Fleet, evidence: Evidence) -> List<Reason> {
   reasons
 }
 
+// Whether a reason has the counts from before and after the clue at `i`.
 spec fn is_reason_at(reason: Reason, all: [Clue], i: Int, fleet: Fleet) -> Bool {
   0 <= i < all.size
     and reason.clue == all[i]
@@ -120,6 +122,7 @@ spec fn goes_with(clue: Clue, other: Clue) -> Bool {
       and clue == Clue.weld(needed))
 }
 
+// Whether this clue rules out a missing bike that would fit if it were taken back.
 spec fn is_close_call(clue: Clue, fleet: Fleet, evidence: Evidence, bike: Bike) -> Bool {
   fleet.bikes.has(bike)
     and bike.recovered_on is none
@@ -206,6 +209,7 @@ pub fn differing_welds(fleet: Fleet, bikes: [Bike]) -> List<Feature> {
   Feature.all.filter(feature => feature.is_welded and has_two_of(feature, in_use))
 }
 
+// The choices that any of these bikes was built with.
 pub fn choices_in_use(fleet: Fleet, bikes: [Bike]) -> List<Choice> {
   claim every choice: Choice {
     result.has(choice) == any bike in bikes { was_built_with(fleet, bike, choice) }
