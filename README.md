@@ -27,43 +27,97 @@ browser alone, so use **Back up** to keep a copy of the records or to move them.
 
 ## The rules that it keeps
 
-These are proved for any fleet and any answers, in site/src/rules. Start with promises.stet.
+### Proved
+
+These hold for any fleet and any answers. The claims are in site/src/rules, where promises.stet is
+the place to start.
+
+Of the evidence:
 
 - An answer about a saddle, a basket or a lock leaves the same batches and bikes fitting. The list
-  of candidates has exactly those bikes, in some order.
+  of candidates has exactly those bikes.
 - "Can't tell" rules out no batch and no bike, even when it replaces another answer.
-- Changing an answer deletes no other, and each still counts unless it's a follow-up to the choice
-  that was withdrawn, as "Rack legs" is to "Flat rack".
-- The verdict names a bike when exactly one fits, and only then. If several fit, it has them all.
+- Changing an answer keeps every scrap and every other answer. Each of those answers still counts
+  unless it's a follow-up to the choice that was withdrawn, as "Rack legs" is to "Flat rack".
+- Adding or removing a scrap keeps the other scraps and the answers. A new wreck starts with neither.
 - If the wreck is on the missing list, and the clerk's welds and scraps agree with its records, it's
   never ruled out and no other bike is named.
 - No candidate is a recovered bike, or one that a weld or a scrap contradicts.
+- The key never picks a question that has been answered, or a follow-up without its premise.
+
+Of the finding:
+
+- It names a bike when exactly one fits, and only then. If several fit, it has them all.
+- Its reasons are the welds that count and the scraps. Each has the number of missing bikes that it
+  rules out and leaves, and the last leaves as many as the verdict has.
+- An answer that's set aside isn't among its reasons, its hints or what couldn't be told.
+- Where it says that a clue "is all that rules out" some bikes, those are just the missing bikes
+  that the clue contradicts, and that nothing else does but its own follow-up. It omits no such clue.
+- If it's unsettled, it lists just the welds and the characters in which the bikes differ. There's
+  always a character to list, and never a weld that the clerk has seen, unless that's set aside. If
+  it lists no weld, the bikes have all the same welds.
+
+Of the records:
+
 - No two batches share their letters, no two bikes share a plate or a frame number, and every bike
   has a batch.
+- Adding, correcting, recovering or deleting one record changes no other. That's only refused if it
+  would break the rule above, or corrects a record that has changed since it was opened.
 
-These are only tested:
+Of every handler on the page, by the claims in site/src/app.stet:
 
-- That the next question is the weld that tells the most pairs of remaining batches apart. Taking
-  the highest score is proved, but the score and the list of questions that it's given aren't.
-- Turning what's typed into a scrap, and the order that hints put the candidates in.
-- A finding's reasons and doubts, and that each practice wreck can be solved.
-- Everything on the screen or on paper, the forms, saving and backups.
+- Only a question's buttons and keys give an answer, and only a scrap's own row removes a scrap.
+- The bench is only cleared after a yes in a dialog, or after finding no evidence of a real wreck on
+  it. "Mark as recovered", deleting a record and restoring a backup each take a yes too.
+
+### Where the proofs stop
+
+- **The next question.** If an open weld scores above zero, the one that's asked scores highest.
+  That the score counts the pairs of batches told apart is only tested, as are ties, what's asked
+  after that, and when the questions end.
+- **The order of the candidates.** They're sorted by a count of the hints that agree. The counting,
+  refits and ties are only tested.
+- **The handlers.** No claim says that one passes on just what was pressed, saves the result, or
+  asks the right question in its dialog. Nor does one stop casework.stet or depot.stet from saving
+  a whole other case or fleet. Those are tested.
+- **The views.** No claim says what's drawn, so the finding's words and figures are read back by
+  tests.
+- A claim says nothing of a call that panics, and those about handlers rely on Stet's experimental
+  model of a page.
+
+### Only tested
+
+- The questions, the order, the reasons and the doubts are compared with a plain key
+  (rules/model.tests) in thousands of made-up depots (rules/depots.tests). Those have recovered
+  bikes, batches with none missing, and batches that are alike. That also checks which questions
+  are follow-ups. Practice wrecks are solved in the same depots.
+- Whole sessions, in two tabs, are compared with that key after each step (bench/sessions.tests).
+- Turning what's typed into a scrap, the drawings, the printout, the forms, saving and backups.
+
+### Checked as it runs
+
+Saved records and backups are checked against the first rule of the records as they're read. The
+form of a plate, a batch's letters and a bike's digits is checked there and in the forms, as is
+that a batch has one choice for each of its features.
 
 ## Where the brief was silent
 
 - A follow-up whose premise is changed, even to "Can't tell", is set aside. It stays in sight, and
   counts again if the premise comes back.
+- A batch with no missing bike still counts when the next weld is chosen, since the brief speaks of
+  batches, and the wreck may never have been reported.
 - Bolt-ons are asked about once no weld can split the batches, and only if they'd reorder the bikes.
 - Neither a frame number nor a weld outweighs the other. If they disagree, nothing fits, and the
-  finding says what to check again.
+  finding says what to check again, if taking back one clue would let a bike fit.
 - A frame number is two letters and five digits. O and I are read as 0 and 1. Scraps may overlap.
 - A finding goes by elimination among the bikes that were reported missing, and says so. It isn't
   kept once the bench is cleared, so print it first.
 
 ## The code
 
-site/src/rules has the rules, with no vars or views. drawing/ builds every picture from one set of
-parts. bench/ is the screen that identifies a wreck, and records/ has the other two.
+site/src/rules has the rules, with no vars or views, and its proofs/ has their lemmas. drawing/
+builds every picture from one set of parts. bench/ is the screen that identifies a wreck, and
+records/ has the other two.
 
 The page uses Stet's look, icons, tabs, dialog, toasts, tooltips, shortcuts, uploads, data_table and
 zoomable. It leaves out the combobox, since a plain select is quicker for a few dozen batches.
