@@ -1,6 +1,6 @@
 // What the page tests' clerk does again and again.
 import json
-import test_tabs { BrowserTab, css }
+import test_tabs { BrowserTab, css, role }
 import ./rules/features { Choice }
 import ./rules/fleet { Fleet }
 
@@ -24,4 +24,26 @@ pub fn read_scrap(tab: BrowserTab, typed: Str) {
 
 pub fn saved_fleet(tab: BrowserTab) -> Fleet {
   json.decode<Fleet>(tab.stored(:local, "fleet") else panic("nothing has been saved"))
+}
+
+pub fn identify_4567(tab: BrowserTab) {
+  read_scrap(tab, "23915")
+  tab.click("See the finding")
+}
+
+pub fn report(tab: BrowserTab, plate: Str, digits: Str) {
+  tab.click("Report a bike")
+  tab.type(role(:field, "Plate"), plate)
+  tab.type("Made in batch", "HD: Harrow Porter")
+  tab.type("Five frame digits", digits)
+  tab.type(role(:field, "Last dock"), "Lido")
+  tab.type("Last seen on", "2027-01-02")
+  tab.type("Lock", "Keypad box")
+  tab.click("Save")
+}
+
+pub fn choose_file(tab: BrowserTab, contents: [u8]) {
+  tab.click("Restore")
+  tab.add_file("fleet.json", "application/json", contents)
+  tab.type(css("input[type=file]"), "fleet.json")
 }

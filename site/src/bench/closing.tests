@@ -1,12 +1,7 @@
-import test_tabs { BrowserTab, css, open_tab }
-import ../clerk { heading, read_scrap, saved_fleet, see }
+import test_tabs { css, open_tab }
+import ../clerk { heading, identify_4567, read_scrap, saved_fleet, see }
 
 with test_tabs
-
-fn identify_4567(tab: BrowserTab) {
-  read_scrap(tab, "23915")
-  tab.click("See the finding")
-}
 
 test "a recovered bike leaves the missing list, and can't be named twice" {
   tab = open_tab("/")

@@ -1,12 +1,7 @@
-import test_tabs { BrowserTab, css, open_tab }
+import test_tabs { css, open_tab }
+import ../clerk { choose_file }
 
 with test_tabs
-
-fn choose_file(tab: BrowserTab, contents: [u8]) {
-  tab.click("Restore")
-  tab.add_file("fleet.json", "application/json", contents)
-  tab.type(css("input[type=file]"), "fleet.json")
-}
 
 test "a backup carries the records to another browser" {
   tab = open_tab("/?screen=register")

@@ -1,19 +1,8 @@
-import test_tabs { BrowserTab, css, open_tab, role }
-import ../clerk { plates, saved_fleet, see }
+import test_tabs { css, open_tab, role }
+import ../clerk { plates, report, saved_fleet, see }
 import ../rules/eelbrook { eelbrook }
 
 with test_tabs
-
-fn report(tab: BrowserTab, plate: Str, digits: Str) {
-  tab.click("Report a bike")
-  tab.type(role(:field, "Plate"), plate)
-  tab.type("Made in batch", "HD: Harrow Porter")
-  tab.type("Five frame digits", digits)
-  tab.type(role(:field, "Last dock"), "Lido")
-  tab.type("Last seen on", "2027-01-02")
-  tab.type("Lock", "Keypad box")
-  tab.click("Save")
-}
 
 test "a reported bike heads the register, and becomes a candidate with its refit" {
   tab = open_tab("/?screen=register")
