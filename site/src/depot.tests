@@ -1,5 +1,6 @@
-import test_tabs { css, open_tab }
-import ./clerk { identify_4567, report, saved_fleet }
+import json
+import test_tabs { BrowserTab, css, open_tab, role }
+import ./clerk { choose_file, identify_4567, report, saved_fleet }
 
 with test_tabs
 
@@ -25,4 +26,124 @@ test "a recovery that can't be saved doesn't erase another tab's report" {
   report(other, "77", "00123")
   for button in ["Mark as recovered", "Take it off"] { tab.click(button) }
   expect saved_fleet(tab).bikes.size == 61
+}
+
+// Every way to change the records.
+type Change =
+  | new_bike
+  | edited_bike
+  | deleted_bike
+  | new_batch
+  | edited_batch
+  | deleted_batch
+  | recovery
+  | backup
+
+// The sample fleet, and a batch that can be deleted.
+fn depot_records() -> Fleet {
+  Fleet.of(eelbrook.batches + [Batch { ..eelbrook.batches[0], code: "ZZ" }], eelbrook.bikes)
+}
+
+fn open_depot() -> BrowserTab {
+  tab = open_tab("/")
+  tab.store(:local, "fleet", json.encode(depot_records()))
+  tab
+}
+
+fn go_to(tab: BrowserTab, screen: Str) {
+  if tab.is_visible("Cancel") { tab.click("Cancel") }
+  tab.click(role(:link, screen))
+}
+
+fn attempt(tab: BrowserTab, change: Change) {
+  go_to(tab, match change {
+    :new_batch | :edited_batch | :deleted_batch => "Batches"
+    :recovery => "Identify"
+    else => "Missing bikes"
+  })
+
+  match change {
+    :new_bike => report(tab, "77", "00123")
+    :edited_bike => {
+      tab.click("Edit bike 1618")
+      tab.type("Five frame digits", "00123")
+      tab.click("Save")
+    }
+    :deleted_bike => for button in ["Edit bike 1618", "Delete", "Delete it"] { tab.click(button) }
+    :new_batch => {
+      tab.click("Add a batch")
+      for (field, text) in [("Name", "Otter"), ("Frame letters", "MA"), ("Year", "2027")] {
+        tab.type(field, text)
+      }
+
+      tab.click("Save")
+    }
+    :edited_batch => for button in ["Edit batch HA", "Double bar", "Save"] { tab.click(button) }
+    :deleted_batch => for button in ["Edit batch ZZ", "Delete", "Delete it"] { tab.click(button) }
+    :recovery => {
+      identify_4567(tab)
+      for button in ["Mark as recovered", "Take it off"] { tab.click(button) }
+    }
+    :backup => {
+      choose_file(tab, json.encode(Fleet.of(eelbrook.batches, [])).bytes)
+      tab.click("Replace them")
+    }
+  }
+}
+
+fn is_made(change: Change, records: Fleet) -> Bool {
+  match change {
+    :new_bike | :edited_bike => records.bikes.any(bike => bike.serial == "00123")
+    :deleted_bike | :backup => records.bikes.all(bike => bike.plate != 1618)
+    :new_batch => records.batches.any(batch => batch.code == "MA")
+    :edited_batch => records.batches[0].built.has(:double_bar)
+    :deleted_batch => records.batches.all(batch => batch.code != "ZZ")
+    :recovery => records.missing().all(bike => bike.plate != 4567)
+  }
+}
+
+// The records that the tab goes by, whether or not they're saved.
+fn shown_fleet(tab: BrowserTab) -> Fleet {
+  go_to(tab, "Missing bikes")
+  tab.click("Back up")
+  json.decode<Fleet>((tab.downloads().last() else panic("nothing came")).body.utf8_lossy())
+}
+
+fn expect_refusal(tab: BrowserTab, words: Str) {
+  expect tab.texts(css("dialog, .toast")).any(text => text.contains(words))
+  for success in ["is in the register", "is in the key", "is marked as recovered"] {
+    expect not tab.screen().contains(success)
+  }
+}
+
+test "any change that can't be saved is refused, and can be made once there's room" {
+  change = Change.all[each(0..Change.all.size)]
+  tab = open_depot()
+  tab.set_storage_full(true)
+  attempt(tab, change)
+  expect_refusal(tab, "couldn't be saved")
+  expect shown_fleet(tab) == depot_records()
+
+  tab.set_storage_full(false)
+  attempt(tab, change)
+  expect is_made(change, saved_fleet(tab)) and shown_fleet(tab) == saved_fleet(tab)
+}
+
+test "trying any change again keeps what another tab has saved since, unless it replaces everything" {
+  change = Change.all[each(0..Change.all.size)]
+  (tab, other) = (open_depot(), open_tab("/?screen=register"))
+  tab.set_storage_full(true)
+  attempt(tab, change)
+  tab.set_storage_full(false)
+  report(other, "78", "00124")
+
+  attempt(tab, change)
+  if not is_made(change, saved_fleet(tab)) {
+    expect_refusal(tab, "reload")
+    tab.reload()
+    attempt(tab, change)
+  }
+
+  expect is_made(change, saved_fleet(tab))
+  expect saved_fleet(tab).bikes.any(bike => bike.plate == 78) == (change != :backup)
 }
