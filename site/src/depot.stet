@@ -2,39 +2,55 @@
 import storage
 import time { Date }
 import ./rules/eelbrook { eelbrook }
-import ./rules/fleet { Batch, Bike, Fleet }
+import ./rules/fleet { Batch, Bike, Fleet, Refusal }
 
 live saved = storage.slot("fleet", eelbrook)
 
 pub live fleet = @saved.value
 pub live is_unreadable = @saved.is_unreadable
 
-// Returns false if it couldn't be saved. The bike then stays missing, so that its finding stands.
-pub fn recover(plate: Int, day: Date) -> Bool {
-  before = copy @fleet
-  @saved.change(records => records.recover(plate, day))
-  if not @saved.has_failed { return true }
-  @saved.set(before)
-  false
+// A change is either saved or refused, so the page never goes by records that a reload would lose.
+fn save(make_change: pure fn(edit Fleet) fails Refusal) {
+  before = @saved.change(records => {
+    found = copy records
+    make_change(edit records)
+    found
+  })
+
+  undo_if_unsaved(before)
 }
+
+fn undo_if_unsaved(before: Fleet) {
+  if not @saved.has_failed { return }
+
+  // `set` would erase whatever another tab has saved since.
+  @saved.change(records => records = copy before)
+  fail Refusal.not_saved
+}
+
+pub fn recover(plate: Int, day: Date) { save(records => records.recover(plate, day)) }
 
 // `original` is the record as the form found it, or none for a new one.
 pub fn save_bike(bike: Bike, original: Bike?) {
-  @saved.change(records => match original {
+  save(records => match original {
     some(before) => records.correct_bike(before, bike)
     none => records.report(bike)
   })
 }
 
-pub fn delete_bike(plate: Int) { @saved.change(records => records.delete_bike(plate)) }
+pub fn delete_bike(plate: Int) { save(records => records.delete_bike(plate)) }
 
 pub fn save_batch(batch: Batch, original: Batch?) {
-  @saved.change(records => match original {
+  save(records => match original {
     some(before) => records.correct_batch(before, batch)
     none => records.add_batch(batch)
   })
 }
 
-pub fn delete_batch(code: Str) { @saved.change(records => records.delete_batch(code)) }
+pub fn delete_batch(code: Str) { save(records => records.delete_batch(code)) }
 
-pub fn restore(backup: Fleet) { @saved.set(backup) }
+pub fn restore(backup: Fleet) {
+  before = copy @fleet
+  @saved.set(backup)
+  undo_if_unsaved(before)
+}

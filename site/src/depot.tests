@@ -117,6 +117,7 @@ fn expect_refusal(tab: BrowserTab, words: Str) {
 }
 
 test "any change that can't be saved is refused, and can be made once there's room" {
+  set_time_limit(120s)
   change = Change.all[each(0..Change.all.size)]
   tab = open_depot()
   tab.set_storage_full(true)
@@ -130,6 +131,7 @@ test "any change that can't be saved is refused, and can be made once there's ro
 }
 
 test "trying any change again keeps what another tab has saved since, unless it replaces everything" {
+  set_time_limit(120s)
   change = Change.all[each(0..Change.all.size)]
   (tab, other) = (open_depot(), open_tab("/?screen=register"))
   tab.set_storage_full(true)

@@ -49,7 +49,10 @@ pub action mark_recovered(bike: Bike) {
   }
 
   today = locale.local_date(Clock.now()) else panic("the clock has no date")
-  if not depot.recover(bike.plate, today) { return }
+  depot.recover(bike.plate, today) catch refusal {
+    return toasts.show(refusal.message, kind: :error)
+  }
+
   casework.start_over()
   toasts.show("Bike {bike.plate} is marked as recovered.", kind: :success)
 }

@@ -41,5 +41,6 @@ action restore(file: File) {
     accept: "Replace them",
     is_destructive: true,
   )
-  if is_sure { depot.restore(fleet) }
+  if not is_sure { return }
+  depot.restore(fleet) catch refusal { toasts.show(refusal.message, kind: :error) }
 }

@@ -21,7 +21,8 @@ pub view BatchForm(original: Batch?, on.close) {
       else fail calls.invalid("Use two letters, other than I and O.", field: "letters")
     batch = Batch { code, name, year, built: @built }
     depot.save_batch(batch, original) catch refusal {
-      fail calls.invalid(refusal.message, field: "letters")
+      if refusal == :code_taken { fail calls.invalid(refusal.message, field: "letters") }
+      fail calls.invalid(refusal.message)
     }
 
     toasts.show("Batch {code} is in the key.", kind: :success)

@@ -29,7 +29,7 @@ pub view BikeForm(original: Bike?, on.close) {
       accept: "Delete it",
       is_destructive: true,
     ) {
-      depot.delete_bike(plate)
+      depot.delete_bike(plate) catch refusal { return toasts.show(refusal.message, kind: :error) }
       await on.close()
     }
   }
