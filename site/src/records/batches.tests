@@ -75,3 +75,11 @@ test "a batch's form doesn't save over what another tab has changed" {
   expect tab.screen().contains("changed in another tab")
   expect saved_fleet(tab).batches[0].built.has(:double_bar)
 }
+
+test "a batch isn't deleted if another tab has changed it since it was opened" {
+  (tab, other) = (start_batch("MA"), open_tab("/?screen=batches"))
+  for button in ["Save", "Edit batch MA", "Delete"] { tab.click(button) }
+  for button in ["Edit batch MA", "Diamond", "Save"] { other.click(button) }
+  tab.click("Delete it")
+  expect saved_fleet(tab).batches.size == 19 and tab.screen().contains("changed in another tab")
+}

@@ -79,3 +79,17 @@ test "two tabs that each delete a bike delete just those two" {
 
   expect saved_fleet(tab).bikes == eelbrook.bikes.filter(bike => bike.plate is not 1618 | 2315)
 }
+
+test "deleting a bike spares another that has since been given its plate" {
+  (tab, other) = (open_tab("/?screen=register"), open_tab("/?screen=register"))
+  tab.click("Edit bike 1618")
+  other.click("Edit bike 1618")
+  other.type(role(:field, "Plate"), "1617")
+  other.click("Save")
+  report(other, "1618", "00123")
+  records = saved_fleet(other)
+
+  tab.click("Delete")
+  tab.click("Delete it")
+  expect saved_fleet(tab) == records and tab.screen().contains("changed in another tab")
+}

@@ -55,7 +55,7 @@ pub table Refusal | message: Str {
   no_such_batch   | "That batch is no longer in the fleet."
   batch_in_use    | "The register still has bikes from that batch."
   out_of_date     | "This record was changed in another tab. Cancel, and open it again."
-  not_saved | "That couldn't be saved, so nothing has changed. If the browser has room, reload the page and try again."
+  not_saved       | "That couldn't be saved, so nothing has changed. If the browser has room, reload the page and try again."
 }
 
 // Whether a bike that's built with these choices has this feature at all.
