@@ -38,7 +38,7 @@ pub fn save_bike(bike: Bike, original: Bike?) {
   })
 }
 
-pub fn delete_bike(plate: Int) { save(records => records.delete_bike(plate)) }
+pub fn delete_bike(original: Bike) { save(records => records.delete_bike(original)) }
 
 pub fn save_batch(batch: Batch, original: Batch?) {
   save(records => match original {
@@ -47,7 +47,7 @@ pub fn save_batch(batch: Batch, original: Batch?) {
   })
 }
 
-pub fn delete_batch(code: Str) { save(records => records.delete_batch(code)) }
+pub fn delete_batch(original: Batch) { save(records => records.delete_batch(original)) }
 
 pub fn restore(backup: Fleet) {
   before = copy @fleet

@@ -29,14 +29,18 @@ pub view BatchForm(original: Batch?, on.close) {
     on.close()
   }
 
-  action delete(code: Text) {
+  action delete(batch: Batch) {
     skip if running
 
-    if not await dialog.confirm("Delete batch {code}?", accept: "Delete it", is_destructive: true) {
+    if not await dialog.confirm(
+      "Delete batch {batch.code}?",
+      accept: "Delete it",
+      is_destructive: true,
+    ) {
       return
     }
 
-    depot.delete_batch(code) catch refusal { return toasts.show(refusal.message, kind: :error) }
+    depot.delete_batch(batch) catch refusal { return toasts.show(refusal.message, kind: :error) }
     await on.close()
   }
 
@@ -69,7 +73,7 @@ pub view BatchForm(original: Batch?, on.close) {
       </div>
       <footer>
         if original is some(batch) and not depot.fleet.has_bikes_from(batch.code) {
-          <button type="button" class="ghost danger" on.click={delete(batch.code)}>"Delete"</button>
+          <button type="button" class="ghost danger" on.click={delete(batch)}>"Delete"</button>
         }
         <button type="button" on.click={on.close()}>"Cancel"</button>
         <button class="primary">"Save"</button>

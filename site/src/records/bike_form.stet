@@ -21,15 +21,15 @@ pub view BikeForm(original: Bike?, on.close) {
     on.close()
   }
 
-  action delete(plate: Int) {
+  action delete(bike: Bike) {
     skip if running
 
     if await dialog.confirm(
-      "Delete the record of bike {plate}?",
+      "Delete the record of bike {bike.plate}?",
       accept: "Delete it",
       is_destructive: true,
     ) {
-      depot.delete_bike(plate) catch refusal { return toasts.show(refusal.message, kind: :error) }
+      depot.delete_bike(bike) catch refusal { return toasts.show(refusal.message, kind: :error) }
       await on.close()
     }
   }
@@ -74,7 +74,7 @@ pub view BikeForm(original: Bike?, on.close) {
       </fieldset>
       <footer>
         if original is some(bike) {
-          <button type="button" class="ghost danger" on.click={delete(bike.plate)}>"Delete"</button>
+          <button type="button" class="ghost danger" on.click={delete(bike)}>"Delete"</button>
         }
         <button type="button" on.click={on.close()}>"Cancel"</button>
         <button class="primary">"Save"</button>

@@ -145,14 +145,15 @@ pub fn Fleet.correct_batch(edit self, original: Batch, corrected: Batch) {
   @batches[index] = Batch { ..corrected, code: original.code }
 }
 
-pub fn Fleet.delete_batch(edit self, code: Str) {
-  claim fails == any bike in old @bikes { bike.batch == code }
+pub fn Fleet.delete_batch(edit self, original: Batch) {
+  spec is_in_use = any bike in old @bikes { bike.batch == original.code }
+  claim succeeds == ((old @batches).has(original) and not is_in_use)
   claim every batch: Batch {
-    @batches.has(batch) == ((old @batches).has(batch) and (fails or batch.code != code))
+    @batches.has(batch) == ((old @batches).has(batch) and (fails or batch != original))
   }
 
-  if @has_bikes_from(code) { fail Refusal.batch_in_use }
-  index = @batches.find_where(batch => batch.code == code) else return
+  if @has_bikes_from(original.code) { fail Refusal.batch_in_use }
+  index = @batches.find_where(batch => batch.code == original.code) else return
   _ = @batches.remove(index)
 }
 
@@ -180,12 +181,12 @@ pub fn Fleet.recover(edit self, plate: Int, day: Date) {
   @bikes[index].recovered_on = day
 }
 
-pub fn Fleet.delete_bike(edit self, plate: Int) {
+pub fn Fleet.delete_bike(edit self, original: Bike) {
   claim every bike: Bike {
-    @bikes.has(bike) == ((old @bikes).has(bike) and bike.plate != plate)
+    @bikes.has(bike) == ((old @bikes).has(bike) and bike != original)
   }
 
-  index = @bikes.find_where(bike => bike.plate == plate) else return
+  index = @bikes.find_where(bike => bike.plate == original.plate) else return
   _ = @bikes.remove(index)
 }
 
@@ -202,7 +203,7 @@ pub fn Fleet.correct_bike(edit self, original: Bike, corrected: Bike) {
 
   if not @bikes.has(original) { fail Refusal.out_of_date }
   var changed = copy self
-  changed.delete_bike(original.plate)
+  changed.delete_bike(original)
   changed.report(corrected)
   self = changed
 }

@@ -12,7 +12,7 @@ test "the register refuses a repeat, and a bike with no batch" {
   expect fleet.report(Bike { ..bike, serial: "00001" }) fails Refusal.plate_taken
   expect fleet.report(Bike { ..bike, plate: 7 }) fails Refusal.number_taken
   expect fleet.report(Bike { ..bike, plate: 7, batch: "ZZ" }) fails Refusal.no_such_batch
-  expect fleet.delete_batch("HA") fails Refusal.batch_in_use
+  expect fleet.delete_batch(eelbrook.batches[0]) fails Refusal.batch_in_use
 }
 
 test "a refit replaces a bolt-on, and never a weld" {
