@@ -153,7 +153,7 @@ pub fn Fleet.delete_batch(edit self, original: Batch) {
   }
 
   if @has_bikes_from(original.code) { fail Refusal.batch_in_use }
-  index = @batches.find_where(batch => batch.code == original.code) else return
+  index = @batches.find(original) else fail Refusal.out_of_date
   _ = @batches.remove(index)
 }
 
@@ -182,11 +182,12 @@ pub fn Fleet.recover(edit self, plate: Int, day: Date) {
 }
 
 pub fn Fleet.delete_bike(edit self, original: Bike) {
+  claim succeeds == (old @bikes).has(original)
   claim every bike: Bike {
     @bikes.has(bike) == ((old @bikes).has(bike) and bike != original)
   }
 
-  index = @bikes.find_where(bike => bike.plate == original.plate) else return
+  index = @bikes.find(original) else fail Refusal.out_of_date
   _ = @bikes.remove(index)
 }
 
@@ -201,7 +202,6 @@ pub fn Fleet.correct_bike(edit self, original: Bike, corrected: Bike) {
     }
   }
 
-  if not @bikes.has(original) { fail Refusal.out_of_date }
   var changed = copy self
   changed.delete_bike(original)
   changed.report(corrected)
