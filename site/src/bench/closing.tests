@@ -74,3 +74,14 @@ test "a new wreck asks first, and keeps only the examiner's name" {
   expect heading(tab) == "It could be any of 60 bikes"
   expect tab.value("Found at") == "" and tab.value("Examined by") == "Ida"
 }
+
+test "a yes that was left waiting doesn't clear the next wreck" {
+  (tab, other) = (open_tab("/"), open_tab("/"))
+  see(tab, [:beam])
+  tab.click("New wreck")
+  other.click("New wreck")
+  other.click("Clear it")
+  see(other, [:diamond, :rack])
+  tab.click("Clear it")
+  expect other.texts(css(".note strong")) == ["Diamond", "Flat rack"]
+}
