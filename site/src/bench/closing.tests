@@ -1,5 +1,5 @@
 import test_tabs { css, open_tab }
-import ../clerk { heading, identify_4567, read_scrap, saved_fleet, see }
+import ../clerk { heading, identify_4567, read_scrap, report, saved_fleet, see }
 
 with test_tabs
 
@@ -84,4 +84,45 @@ test "a yes that was left waiting doesn't clear the next wreck" {
   see(other, [:diamond, :rack])
   tab.click("Clear it")
   expect other.texts(css(".note strong")) == ["Diamond", "Flat rack"]
+}
+
+test "no way of finishing with a wreck goes ahead if its case has changed since the question" {
+  set_time_limit(120s)
+  (button, yes) = each(
+    ("New wreck", "Clear it"),
+    ("Dredge up a practice wreck", "Clear it"),
+    ("Mark as recovered", "Take it off"),
+  )
+  (tab, other) = (open_tab("/"), open_tab("/"))
+  identify_4567(tab)
+  tab.click(button)
+
+  // Each of these leaves the same bike named.
+  match each(0..4) {
+    0 => see(other, [:beam])
+    1 => read_scrap(other, "TD")
+    2 => {
+      other.click("Finding")
+      other.type("Found at", "Lido")
+    }
+    else => {
+      other.click("Dredge up a practice wreck")
+      other.click("Clear it")
+      identify_4567(other)
+    }
+  }
+
+  case = tab.stored(:local, "case")
+  tab.click(yes)
+  expect tab.stored(:local, "case") == case and tab.stored(:local, "fleet") is none
+  expect tab.screen().contains("changed in another tab")
+}
+
+test "nothing is marked if another bike that fits is reported while the question is open" {
+  (tab, other) = (open_tab("/"), open_tab("/?screen=register"))
+  identify_4567(tab)
+  tab.click("Mark as recovered")
+  report(other, "77", "23915")
+  tab.click("Take it off")
+  expect heading(tab) == "It could be any of 2 bikes"
 }
