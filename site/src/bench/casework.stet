@@ -21,6 +21,7 @@ pub var step = Step.questions
 // A question that the clerk has chosen, in place of the key's own.
 var chosen: Feature? = none
 
+pub live whole_case = @saved.value
 pub live case_number = @saved.value.number
 pub live evidence = @saved.value.evidence
 pub live seen = @evidence.answers.seen()

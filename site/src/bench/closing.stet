@@ -25,7 +25,7 @@ pub action start_practice() {
 
 fn may_clear() -> Bool {
   if not casework.has_work() { return true }
-  await dialog.confirm(
+  await confirm_for_case(
     "Clear the bench?",
     detail: "This wreck's answers and finding will go, so print it first if you need it.",
     accept: "Clear it",
@@ -36,7 +36,7 @@ fn may_clear() -> Bool {
 pub action mark_recovered(bike: Bike) {
   skip if running
 
-  is_sure = await dialog.confirm(
+  is_sure = await confirm_for_case(
     "Take bike {bike.plate} off the missing list?",
     detail: "That clears the bench too, so print the finding first if you need it.",
     accept: "Take it off",
@@ -55,4 +55,21 @@ pub action mark_recovered(bike: Bike) {
 
   casework.start_over()
   toasts.show("Bike {bike.plate} is marked as recovered.", kind: :success)
+}
+
+// A yes is only for the case as it stood when the question was asked.
+fn confirm_for_case(title: Str, detail: Str, accept: Str, is_destructive: Bool = false) -> Bool {
+  asked_about = copy casework.whole_case
+  if not await dialog.confirm(
+    title,
+    detail: detail,
+    accept: accept,
+    is_destructive: is_destructive,
+  ) {
+    return false
+  }
+
+  if casework.whole_case == asked_about { return true }
+  toasts.show("The wreck's case changed in another tab, so nothing was done.", kind: :warning)
+  false
 }
