@@ -126,3 +126,11 @@ test "nothing is marked if another bike that fits is reported while the question
   tab.click("Take it off")
   expect heading(tab) == "It could be any of 2 bikes"
 }
+
+test "where a wreck was found isn't thrown away without asking" {
+  tab = open_tab("/")
+  tab.click("Finding")
+  tab.type("Found at", "Lido")
+  tab.click("Dredge up a practice wreck")
+  expect tab.is_visible("Clear the bench?")
+}

@@ -1,5 +1,5 @@
 import test_tabs { css, open_tab, role }
-import ../clerk { plates, read_scrap, see }
+import ../clerk { heading, plates, read_scrap, see }
 
 with test_tabs
 
@@ -45,4 +45,12 @@ test "a half-entered scrap outlasts another step, and is added on the way to the
   tab.click("Frame number")
   tab.click("See the finding")
   expect plates(tab) == ["4567"]
+}
+
+test "the finding doesn't name a bike that a typed scrap contradicts" {
+  tab = open_tab("/")
+  read_scrap(tab, "3915")
+  tab.type("Characters you can read", "HB")
+  tab.click("Finding")
+  expect heading(tab) == "No missing bike fits"
 }
