@@ -134,3 +134,22 @@ test "where a wreck was found isn't thrown away without asking" {
   tab.click("Dredge up a practice wreck")
   expect tab.is_visible("Clear the bench?")
 }
+
+test "whatever has been entered about a wreck, clearing the bench asks first" {
+  tab = open_tab("/")
+  match each(0..4) {
+    0 => tab.click("Can't tell")
+    1 => read_scrap(tab, "15")
+    2 => {
+      tab.click("Frame number")
+      tab.type("Characters you can read", "15")
+    }
+    else => {
+      tab.click("Finding")
+      tab.type("Found at", "Lido")
+    }
+  }
+
+  tab.click(each("New wreck", "Dredge up a practice wreck"))
+  expect tab.is_visible("Clear the bench?")
+}

@@ -54,3 +54,29 @@ test "the finding doesn't name a bike that a typed scrap contradicts" {
   tab.click("Finding")
   expect heading(tab) == "No missing bike fits"
 }
+
+test "by any way to the finding, a typed scrap either counts or has its mistake explained" {
+  set_time_limit(120s)
+  typed = each("15", "15/")
+  tab = open_tab("/")
+  tab.click("Frame number")
+  tab.type("Characters you can read", typed)
+  tab.click("At the end")
+  match each(0..3) {
+    0 => tab.click("Questions")
+    1 => for screen in ["Batches", "Identify"] { tab.click(screen) }
+    else => tab.reload()
+  }
+
+  match each(0..3) {
+    0 => tab.click("Finding")
+    1 => tab.press_in(css("[role=tab][aria-selected=true]"), "end")
+    else => for button in ["Frame number", "See the finding"] { tab.click(button) }
+  }
+
+  if typed == "15" {
+    expect tab.texts(css(".reasons li")) == ["Frame number ends with 1 5 rules out 57, leaving 3"]
+  } else {
+    expect tab.has_text(role(:alert), "A slash goes between") and tab.count(css(".finding")) == 0
+  }
+}
