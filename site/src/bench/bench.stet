@@ -28,10 +28,11 @@ pub view Bench() {
           </tabs.Tabs>
         </div>
         <tabs.Panel id="steps">
-          if casework.step == :questions { <Questions/> }
-          // This stays drawn, so that a half-typed scrap outlasts a look at another step.
-          <div hidden={casework.step != :number}><FrameNumber key={casework.case_number}/></div>
-          if casework.step == :finding { <Finding/> }
+          match casework.step {
+            :questions => <Questions/>
+            :number => <FrameNumber/>
+            :finding => <Finding/>
+          }
         </tabs.Panel>
       </div>
       if casework.step == :questions { <Notes/> }

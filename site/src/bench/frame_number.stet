@@ -1,26 +1,11 @@
 // The step in which the clerk enters what can be read of the frame number.
 import icons { Icon }
 import ../depot
-import ../rules/scraps { Mistake, Place, Scrap }
+import ../rules/cases { Draft }
+import ../rules/scraps { Place, Scrap }
 import ./casework
 
 pub view FrameNumber() {
-  var typed = ""
-  var place = Place.anywhere
-  var mistake: Mistake? = none
-
-  // Returns false if what's typed isn't a scrap.
-  fn add() -> Bool {
-    scrap = scraps.parse(@typed, @place) catch problem {
-      @mistake = problem
-      return false
-    }
-
-    casework.add_scrap(scrap)
-    (@typed, @place) = ("", :anywhere)
-    true
-  }
-
   <div class="stack">
     <hgroup>
       <p class="kind weld">"Stamped in: firm evidence"</p>
@@ -31,15 +16,15 @@ pub view FrameNumber() {
         ". Add each scrap that you can make out."
       </p>
     </hgroup>
-    <form on.submit={_ = add()}>
+    <form on.submit={_ = casework.add_draft()}>
       <div class="entry">
         <label>
           "Characters you can read"
           <input
             class="stamped"
-            value={edit @typed}
-            on.input={@mistake = none}
-            aria-invalid={@mistake is not none}
+            value={casework.draft.typed}
+            on.input={casework.set_draft(Draft { ..casework.draft, typed: value })}
+            aria-invalid={casework.mistake is not none}
             autocomplete="off"
             autocapitalize="characters"
             spellcheck="false"
@@ -47,15 +32,15 @@ pub view FrameNumber() {
         </label>
         <button>"Add scrap"</button>
       </div>
-      if @mistake is some(mistake) { <p class="danger" role="alert">{mistake.message}</p> }
+      if casework.mistake is some(mistake) { <p class="danger" role="alert">{mistake.message}</p> }
       <div class="row" role="radiogroup" aria-label="Where in the number">
         for option in Place.all {
           <label>
             <input
               type="radio"
               name="place"
-              checked={@place == option}
-              on.change={@place = option}
+              checked={casework.draft.place == option}
+              on.change={casework.set_draft(Draft { ..casework.draft, place: option })}
             />
             {option.label}
           </label>
@@ -68,8 +53,7 @@ pub view FrameNumber() {
         for scrap in casework.evidence.scraps key scrap.describe() { <ScrapRow scrap={scrap}/> }
       </ul>
     }
-    // A scrap that's typed but not yet added would otherwise be left out of the finding.
-    <button class="primary" on.click={if @typed.is_blank() or add() { casework.go_to(:finding) }}>
+    <button class="primary" on.click={casework.go_to(:finding)}>
       "See the finding"<Icon name={icons.arrow_right}/>
     </button>
   </div>

@@ -80,3 +80,10 @@ test "by any way to the finding, a typed scrap either counts or has its mistake 
     expect tab.has_text(role(:alert), "A slash goes between") and tab.count(css(".finding")) == 0
   }
 }
+
+test "a case that was saved with no draft is still read" {
+  tab = open_tab("/")
+  evidence = `{"answers":{"given":[["frame",{"seen":"beam"}]]},"scraps":[]}`
+  tab.store(:local, "case", `{"number":2,"found_at":"","examiner":"","evidence":` + evidence + "}")
+  expect tab.is_visible("Change Frame: Single beam")
+}

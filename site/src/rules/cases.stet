@@ -3,12 +3,17 @@
 import json { Json }
 import ./answers { Answer }
 import ./evidence { Evidence }
-import ./scraps { Scrap }
+import ./scraps { Place, Scrap }
 import ./wrecks { Wreck }
+
+// A scrap that's being typed, and hasn't been added yet.
+pub data Draft { typed: Text = "", place: Place = :anywhere }
+pub Draft is Json
 
 pub type Case {
   pub readonly number: Int = 1,
   pub readonly evidence: Evidence = Evidence {},
+  pub readonly draft: Draft = Draft {},
   pub readonly found_at: Text = "",
   pub readonly examiner: Text = "",
   pub readonly practice: Wreck? = none,
@@ -48,6 +53,8 @@ pub fn Case.remove_scrap(edit self, scrap: Scrap) {
   @evidence.scraps.retain(other => other != scrap)
 }
 
+pub fn Case.set_draft(edit self, draft: Draft) { @draft = draft }
+
 pub fn Case.set_found_at(edit self, place: Str) { @found_at = place }
 
 pub fn Case.set_examiner(edit self, name: Str) { @examiner = name }
@@ -55,14 +62,17 @@ pub fn Case.set_examiner(edit self, name: Str) { @examiner = name }
 pub fn Case.start_over(edit self, practice: Wreck?) {
   // Nothing that was seen on one wreck counts against the next.
   claim @evidence.answers.given.is_empty() and @evidence.scraps.is_empty()
-  claim @practice == practice
+  claim @draft.typed.is_empty() and @practice == practice
 
-  self = Case { number: @number + 1, examiner: @examiner, practice }
+  self = Case { number: @number + 1, draft: Draft {}, examiner: @examiner, practice }
 }
 
-// Whether starting over would throw away anything that was seen on a real wreck.
+// Whether starting over would throw away anything that was entered about a real wreck.
 pub fn Case.has_work(self) -> Bool {
-  claim result == (@practice is none and @evidence.answers.given.size + @evidence.scraps.size > 0)
+  spec entered =
+    @evidence.answers.given.size + @evidence.scraps.size + @draft.typed.size + @found_at.size
+  claim result == (@practice is none and entered > 0)
 
-  @practice is none and not @evidence.is_empty()
+  @practice is none
+    and not (@evidence.is_empty() and @draft.typed.is_empty() and @found_at.is_empty())
 }
