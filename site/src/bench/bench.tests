@@ -86,3 +86,12 @@ test "a key answers the question that's showing, once however long it's held" {
 
   expect tab.texts(css(".note strong")) == ["Bowed", "Can't tell"]
 }
+
+test "the clerk is told if the saved case can't be read" {
+  tab = open_tab("/")
+  tab.store(:local, "case", `{"number":`)
+  tab.reload()
+  expect tab.screen().contains("The saved answers couldn't be read")
+  see(tab, [:beam])
+  expect not tab.screen().contains("The saved answers couldn't be read")
+}

@@ -1,5 +1,5 @@
 import test_tabs { css, open_tab }
-import ../clerk { choose_file }
+import ../clerk { choose_file, report }
 
 with test_tabs
 
@@ -26,6 +26,14 @@ test "some other file changes nothing" {
 test "damaged records aren't passed off as the depot's own" {
   tab = open_tab("/")
   tab.store(:local, "fleet", `{"batches":[`)
+  tab.reload()
+  expect tab.screen().contains("The saved records couldn't be read")
+}
+
+test "reporting a bike doesn't put the sample fleet in place of damaged records" {
+  tab = open_tab("/?screen=register")
+  tab.store(:local, "fleet", `{"batches":[`)
+  report(tab, "77", "00123")
   tab.reload()
   expect tab.screen().contains("The saved records couldn't be read")
 }
