@@ -149,3 +149,22 @@ test "trying any change again keeps what another tab has saved since, unless it 
   expect is_made(change, saved_fleet(tab))
   expect saved_fleet(tab).bikes.any(bike => bike.plate == 78) == (change != :backup)
 }
+
+test "only a backup that's saved replaces records that can't be read" {
+  set_time_limit(120s)
+  (change, is_full) = (Change.all[each(0..Change.all.size)], each(false, true))
+  if change == :deleted_batch { return }  // Every batch of the sample fleet has bikes.
+  tab = open_tab("/")
+  tab.store(:local, "fleet", `{"batches":[`)
+  tab.set_storage_full(is_full)
+  attempt(tab, change)
+
+  is_replaced = change == :backup and not is_full
+  expect tab.screen().contains("this is the sample fleet") == not is_replaced
+  if is_replaced {
+    expect is_made(change, saved_fleet(tab))
+  } else {
+    expect tab.stored(:local, "fleet") == `{"batches":[`
+    expect_refusal(tab, if change == :backup { "couldn't be saved" } else { "restore a backup" })
+  }
+}
