@@ -11,6 +11,7 @@ pub live is_unreadable = @saved.is_unreadable
 
 // A change is either saved or refused, so the page never goes by records that a reload would lose.
 fn save(make_change: pure fn(edit Fleet) fails Refusal) {
+  if @is_unreadable { fail Refusal.unreadable }
   before = @saved.change(records => {
     found = copy records
     make_change(edit records)
@@ -51,6 +52,9 @@ pub fn delete_batch(original: Batch) { save(records => records.delete_batch(orig
 
 pub fn restore(backup: Fleet) {
   before = copy @fleet
+
+  // A slot only saves a changed value, and this one has the sample fleet while it can't be read.
+  if @is_unreadable and backup == before { @saved.set(Fleet.of([], [])) }
   @saved.set(backup)
   undo_if_unsaved(before)
 }

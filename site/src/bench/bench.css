@@ -1,4 +1,4 @@
-.toolbar { margin-bottom: 1rem }
+.alert, .toolbar { margin-bottom: 1rem }
 .toolbar p { flex: 1 1 22rem; font: italic 1.1rem/1.3 var(--font-heading) }
 
 .bench { display: grid; grid-template-columns: minmax(0, 1fr) 28rem; gap: 1.5rem; align-items: start }

@@ -12,6 +12,9 @@ import ./question { Question }
 import ./sketch { Sketch }
 
 pub view Bench() {
+  if casework.is_unreadable {
+    <p class="alert danger">"The saved answers couldn't be read, so the bench is clear."</p>
+  }
   <Toolbar/>
   <div class="bench">
     <div class="stack work" id="work" tabindex="-1">

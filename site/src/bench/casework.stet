@@ -24,6 +24,7 @@ var chosen: Feature? = none
 // Why the scrap that's typed couldn't be added.
 pub var mistake: Mistake? = none
 
+pub live is_unreadable = @saved.is_unreadable
 pub live whole_case = @saved.value
 pub live case_number = @saved.value.number
 pub live evidence = @saved.value.evidence

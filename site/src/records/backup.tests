@@ -37,3 +37,13 @@ test "reporting a bike doesn't put the sample fleet in place of damaged records"
   tab.reload()
   expect tab.screen().contains("The saved records couldn't be read")
 }
+
+test "a depot with damaged records and no backup can start again from the sample" {
+  tab = open_tab("/?screen=register")
+  tab.store(:local, "fleet", `{"batches":[`)
+  tab.click("Back up")
+  choose_file(tab, tab.downloads()[0].body)
+  tab.click("Replace them")
+  report(tab, "77", "00123")
+  expect tab.is_visible("61 missing, 0 recovered")
+}

@@ -56,6 +56,7 @@ pub table Refusal | message: Str {
   batch_in_use    | "The register still has bikes from that batch."
   out_of_date     | "This record was changed in another tab. Cancel, and open it again."
   not_saved       | "That couldn't be saved, so nothing has changed. If the browser has room, reload the page and try again."
+  unreadable      | "The saved records couldn't be read, so restore a backup first."
 }
 
 // Whether a bike that's built with these choices has this feature at all.
