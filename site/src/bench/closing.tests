@@ -153,3 +153,16 @@ test "whatever has been entered about a wreck, clearing the bench asks first" {
   tab.click(each("New wreck", "Dredge up a practice wreck"))
   expect tab.is_visible("Clear the bench?")
 }
+
+test "a bike isn't marked as recovered before the day that it was last seen" {
+  tab = open_tab("/?screen=register")
+  tab.click("Edit bike 4567")
+  tab.type("Last seen on", "2027-09-20")
+  tab.click("Save")
+  tab.click("Identify")
+  identify_4567(tab)
+  tab.click("Mark as recovered")
+  tab.click("Take it off")
+  expect saved_fleet(tab).missing().size == 60
+  expect heading(tab) == "This is bike 4567" and tab.screen().contains("before it was last seen")
+}
