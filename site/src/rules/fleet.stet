@@ -43,6 +43,10 @@ pub type Fleet { pub readonly batches: List<Batch>, pub readonly bikes: List<Bik
   }
   claim every method except [add_batch, correct_batch, delete_batch] { @batches == old @batches }
   claim every method except [report, recover, delete_bike, correct_bike] { @bikes == old @bikes }
+  // This isn't a `where` on Bike, or one such record would make a whole saved fleet unreadable.
+  claim every method {
+    every bike in @bikes { (old @bikes).has(bike) or not bike.is_back_too_early() }
+  }
 
 pub Batch is Json
 pub Bike is Json
@@ -92,6 +96,8 @@ pub fn Bike.number(self) -> Text {
 }
 
 pub fn Bike.is_missing(self) -> Bool { @recovered_on is none }
+
+pub fn Bike.is_back_too_early(self) -> Bool { @recovered_on is some(day) and day < @lost_on }
 
 pub fn Fleet.of(batches: [Batch], bikes: [Bike]) -> Fleet {
   var fleet = Fleet { batches: [], bikes: [] }
