@@ -12,7 +12,7 @@ pub view BikeForm(original: Bike?, on.close) {
   live title = if original is some(bike) { "Bike {bike.plate}" } else { "Report a missing bike" }
 
   fn save(bike: Bike) {
-    if bike.recovered_on is some(day) and day < bike.lost_on {
+    if bike.is_back_too_early() {
       fail calls.invalid("That's before it was last seen.", field: "recovered_on")
     }
 

@@ -58,6 +58,7 @@ pub table Refusal | message: Str {
   number_taken    | "Another bike already has that frame number."
   no_such_batch   | "That batch is no longer in the fleet."
   batch_in_use    | "The register still has bikes from that batch."
+  back_too_early  | "A bike can't be recovered before it was last seen. Check the dates in its record."
   out_of_date     | "This record was changed in another tab. Cancel, and open it again."
   not_saved       | "That couldn't be saved, so nothing has changed. If the browser has room, reload the page and try again."
   unreadable      | "The saved records couldn't be read, so restore a backup first."
@@ -166,9 +167,11 @@ pub fn Fleet.delete_batch(edit self, original: Batch) {
 
 pub fn Fleet.report(edit self, bike: Bike) {
   spec has_batch = any batch in old @batches { batch.code == bike.batch }
-  claim succeeds == (has_batch and every other in old @bikes { are_distinct(other, bike) })
+  spec is_unique = every other in old @bikes { are_distinct(other, bike) }
+  claim succeeds == (has_batch and is_unique and not bike.is_back_too_early())
   claim if fails { identical(self, old self) } else { @bikes == old @bikes + [bike] }
 
+  if bike.is_back_too_early() { fail Refusal.back_too_early }
   if not @batches.any(batch => batch.code == bike.batch) { fail Refusal.no_such_batch }
   if @bikes.any(other => other.plate == bike.plate) { fail Refusal.plate_taken }
   if @bikes.any(other => other.batch == bike.batch and other.serial == bike.serial) {
@@ -179,12 +182,15 @@ pub fn Fleet.report(edit self, bike: Bike) {
 }
 
 pub fn Fleet.recover(edit self, plate: Int, day: Date) {
+  claim fails == any bike in old @bikes { bike.plate == plate and day < bike.lost_on }
   claim @bikes.size == old @bikes.size
   claim every i, bike in old @bikes {
-    @bikes[i] == if bike.plate == plate { Bike { ..bike, recovered_on: day } } else { bike }
+    @bikes[i]
+      == if succeeds and bike.plate == plate { Bike { ..bike, recovered_on: day } } else { bike }
   }
 
   index = @bikes.find_where(bike => bike.plate == plate) else return
+  if day < @bikes[index].lost_on { fail Refusal.back_too_early }
   @bikes[index].recovered_on = day
 }
 
@@ -201,7 +207,8 @@ pub fn Fleet.delete_bike(edit self, original: Bike) {
 pub fn Fleet.correct_bike(edit self, original: Bike, corrected: Bike) {
   spec has_batch = any batch in old @batches { batch.code == corrected.batch }
   spec is_unique = every other in old @bikes { other == original or are_distinct(other, corrected) }
-  claim succeeds == ((old @bikes).has(original) and has_batch and is_unique)
+  spec is_sound = has_batch and is_unique and not corrected.is_back_too_early()
+  claim succeeds == ((old @bikes).has(original) and is_sound)
   claim if fails { identical(self, old self) }
   claim if succeeds {
     every bike: Bike {
