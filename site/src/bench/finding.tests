@@ -94,6 +94,15 @@ test "an answer that's set aside stays out of the finding" {
   expect tab.texts(css(".finding")) == never_given.texts(css(".finding"))
 }
 
+test "a weld whose answer is set aside isn't called unexamined" {
+  tab = open_tab("/")
+  see(tab, [:diamond, :level_bar, :gusset, :rack, :two_legs])
+  tab.click("Change Carrier: Flat rack")
+  tab.click("Can't tell")
+  tab.click("Finding")
+  expect tab.texts(css(".doubts li"))[0] == "These bikes differ in what was set aside: rack legs."
+}
+
 test "when nothing fits, the finding points at what may be wrong" {
   tab = open_tab("/")
   see(tab, [:beam, :hoop])
