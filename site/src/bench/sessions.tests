@@ -6,6 +6,7 @@ import test_tabs { BrowserTab, css, open_tab }
 import ../clerk { heading, plates, read_scrap }
 import ../rules/answers { Answer }
 import ../rules/depots { made_up_answer, made_up_fleet, made_up_scrap, pick }
+import ../rules/eelbrook { eelbrook }
 import ../rules/evidence { Evidence }
 import ../rules/features { Feature }
 import ../rules/fleet { Bike, Fleet }
@@ -30,6 +31,22 @@ test "whatever is done in either of two tabs, the other shows what the plain key
     check_lineup(tabs[1 - turn], fleet, noted)
     check_finding(tabs[1 - turn], fleet, noted)
   }
+}
+
+test "whatever is known of a follow-up whose premise can't be told, the finding says just that" {
+  set_time_limit(120s)
+  (needed, follow_up) = model.follow_ups[each(0..model.follow_ups.size)]
+  tab = open_tab("/")
+  var noted = Evidence {}
+  give(tab, :seen(needed), edit noted)
+  match each(0..3) {
+    0 => {}
+    1 => give(tab, :cant_tell(follow_up), edit noted)
+    else => give(tab, :seen(follow_up.choices()[0]), edit noted)
+  }
+
+  give(tab, :cant_tell(needed.feature), edit noted)
+  check_finding(tab, eelbrook, noted)
 }
 
 // Takes one step on the page, and the same step in `noted`.
@@ -123,7 +140,8 @@ fn countdown(fleet: Fleet, noted: Evidence) -> List<Text> {
 fn doubts(fleet: Fleet, noted: Evidence, bikes: [Bike]) -> List<Text> {
   welds = model.differing_welds(fleet, bikes)
   unseen = welds.filter(weld => model.unseen(noted).has(weld))
-  unasked = welds.filter(weld => not unseen.has(weld))
+  unasked = welds.filter(weld => not noted.answers.given.has(weld))
+  set_aside = welds.filter(weld => noted.answers.given.has(weld) and not model.applies(noted, weld))
 
   var lines = List<Text>()
   if welds.is_empty() { lines.push("These bikes have the same welds.") }
@@ -133,6 +151,10 @@ fn doubts(fleet: Fleet, noted: Evidence, bikes: [Bike]) -> List<Text> {
 
   if unasked.size > 0 {
     lines.push("These bikes differ in what hasn't been examined: {titles(unasked)}.")
+  }
+
+  if set_aside.size > 0 {
+    lines.push("These bikes differ in what was set aside: {titles(set_aside)}.")
   }
 
   positions = model.differing_positions(bikes).map(position => "{position}")
