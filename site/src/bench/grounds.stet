@@ -102,11 +102,18 @@ pub view Uncertainty(bikes: List<Bike>) {
 fn weld_doubts(bikes: [Bike]) -> List<Text> {
   welds = differing_welds(depot.fleet, bikes)
   if welds.is_empty() { return ["These bikes have the same welds."] }
-  unseen = welds.filter(feature => casework.evidence.answers.unseen().has(feature))
-  unasked = welds.filter(feature => not unseen.has(feature))
+  answers = casework.evidence.answers
+  unseen = welds.filter(feature => answers.unseen().has(feature))
+  unasked = welds.filter(feature => not answers.given.has(feature))
+  set_aside = welds.filter(feature => not unseen.has(feature) and not unasked.has(feature))
+  groups = [
+    (unseen, "couldn't be made out"),
+    (unasked, "hasn't been examined"),
+    (set_aside, "was set aside"),
+  ]
 
   var doubts = List<Text>()
-  for (features, state) in [(unseen, "couldn't be made out"), (unasked, "hasn't been examined")] {
+  for (features, state) in groups {
     if not features.is_empty() {
       doubts.push("These bikes differ in what {state}: {titles(features)}.")
     }
