@@ -83,3 +83,11 @@ test "a batch isn't deleted if another tab has changed it since it was opened" {
   tab.click("Delete it")
   expect saved_fleet(tab).batches.size == 19 and tab.screen().contains("changed in another tab")
 }
+
+test "going back asks before it drops a half-entered batch" {
+  tab = open_tab("/")
+  for button in ["Batches", "Add a batch"] { tab.click(button) }
+  tab.type("Name", "Marsh Otter")
+  tab.back()
+  expect tab.is_visible("A new batch") and tab.value("Name") == "Marsh Otter"
+}
