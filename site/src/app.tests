@@ -38,6 +38,29 @@ test "a depot with no records can start from nothing" {
   expect tab.texts(css(".gallery h3")) == ["First"]
 }
 
+test "the browser asks before leaving a record's form, if and only if it has unsaved entries" {
+  set_time_limit(120s)
+  (name, opener, field, entry) = each(
+    ("register", "Report a bike", "Five frame digits", "00123"),
+    ("register", "Edit bike 1618", "Lock", "Keypad box"),
+    ("batches", "Add a batch", "Name", "Marsh Otter"),
+    ("batches", "Edit batch HA", "Double bar", ""),
+  )
+  steps = each(0..3)
+  tab = open_tab("/?screen={name}")
+  tab.click(opener)
+  if steps >= 1 {
+    if entry.is_empty() { tab.click(field) } else { tab.type(field, entry) }
+  }
+
+  if steps == 2 {
+    tab.click(if opener.starts_with("Edit") { "Save" } else { "Cancel" })
+  }
+
+  tab.reload()
+  expect tab.browser_messages().has("Leave site?") == (steps == 1)
+}
+
 test "every screen fits a phone" {
   set_time_limit(120s)
   tab = open_tab("/")
