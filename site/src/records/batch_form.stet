@@ -1,5 +1,6 @@
 // The form that adds a batch or corrects one, by picking its features from the key's drawings.
 import calls
+import form_state
 import widgets/dialog
 import widgets/toasts
 import ../depot
@@ -7,12 +8,14 @@ import ../drawing/drawing { BikeDrawing, ChoiceDrawing }
 import ../rules/features { Choice, Feature }
 import ../rules/fleet { Batch, Code, Name, completed, has_feature }
 import ../words { listed }
+import ./leaving { AskBeforeLeaving }
 
 pub view BatchForm(original: Batch?, on.close) {
   // A new batch is usually a revision of the last one, so that's where it starts.
-  var picks: List<Choice> = original?.built else depot.fleet.batches.last()?.built else []
+  var start: List<Choice> = original?.built else depot.fleet.batches.last()?.built else []
+  var picks = List<Choice>()
 
-  live built = completed(@picks)
+  live built = completed(@start + @picks)
   live twins = depot.fleet.welded_like(@built).filter(twin => twin.code != original?.code)
   live title = if original is some(batch) { "Batch {batch.code}" } else { "A new batch" }
 
@@ -46,7 +49,8 @@ pub view BatchForm(original: Batch?, on.close) {
 
   <dialog.AlertDialog aria-label={@title} class="batch-form" on.close={on.close()}>
     // allow(unchecked-edit): The save is refused unless `original` is still in the fleet.
-    <form on.submit={save(form)}>
+    <form id="batch-form" on.submit={save(form)}>
+      <AskBeforeLeaving has_entries={form_state.is_dirty("batch-form") or not @picks.is_empty()}/>
       <div class="stack summary painted">
         <h2>{@title}</h2>
         <label>"Name" <input name="name" value={original?.name}/></label>

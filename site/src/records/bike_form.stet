@@ -1,11 +1,13 @@
 // The form that reports a missing bike, or corrects its record.
 import calls
+import form_state
 import locale
 import widgets/dialog
 import widgets/toasts
 import ../depot
 import ../rules/features { Feature }
 import ../rules/fleet { Bike }
+import ./leaving { AskBeforeLeaving }
 
 pub view BikeForm(original: Bike?, on.close) {
   var today = locale.local_date(Clock.now())
@@ -36,7 +38,8 @@ pub view BikeForm(original: Bike?, on.close) {
 
   <dialog.AlertDialog aria-label={@title} on.close={on.close()}>
     // allow(unchecked-edit): The save is refused unless `original` is still in the register.
-    <form on.submit={save(form)}>
+    <form id="bike-form" on.submit={save(form)}>
+      <AskBeforeLeaving has_entries={form_state.is_dirty("bike-form")}/>
       <h2>{@title}</h2>
       <div class="field-grid">
         <label>"Plate" <input name="plate" inputmode="numeric" value={original?.plate}/></label>
