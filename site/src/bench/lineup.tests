@@ -29,3 +29,16 @@ test "a long list is cut short until it's asked for" {
   tab.click("Show all 60")
   expect plates(tab).size == 60
 }
+
+test "nothing on the bench is explained only to a mouse" {
+  tab = open_tab("/")
+  see(tab, [:beam, :crate])
+  tab.click(each("Questions", "Frame number", "Finding"))
+
+  // A batch's name and year are on the Batches screen too.
+  expect tab.count(css("[data-tip]:not(button, a, [tabindex], .batches li)")) == 0
+  expect tab.has_text(
+    css(".lineup"),
+    "The hints count the bolt-ons that match each bike's records.",
+  )
+}
