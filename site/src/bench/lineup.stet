@@ -49,6 +49,11 @@ pub view Candidates(bikes: [Bike]) {
   <ol class="candidates">
     for bike in bikes { <Candidate bike={bike}/> }
   </ol>
+  if not bikes.is_empty() and not casework.evidence.hints().is_empty() {
+    <p>
+      <small class="muted">"The hints count the bolt-ons that match each bike's records."</small>
+    </p>
+  }
 }
 
 view Candidate(bike: Bike) {
@@ -59,13 +64,7 @@ view Candidate(bike: Bike) {
     <span class="number-plate">"{bike.plate}"</span>
     <span class="name">{depot.fleet.batch_of(bike).name}</span>
     if @hints > 0 {
-      <small
-        class="hints"
-        class.agrees={@agreeing > 0}
-        data-tip="Bolt-ons that match this bike's records"
-      >
-        "{@agreeing}/{@hints} hints"
-      </small>
+      <small class="hints" class.agrees={@agreeing > 0}>"{@agreeing}/{@hints} hints"</small>
     }
     <MarkedNumber number={bike.number()}/>
   </li>
