@@ -34,6 +34,9 @@ claim before depot.delete_bike(_) { dialog.confirm returned true }
 claim before Fleet.delete_batch(_, _) { dialog.confirm returned true }
 claim before depot.restore(_) { dialog.confirm returned true }
 
+// There's no other way to delete a bike, apart from a correction, which puts it back.
+claim never uses Fleet.delete_bike except [depot.delete_bike, Fleet.correct_bike]
+
 table Screen | title: Str {
   identify   | "Identify"
   register   | "Missing bikes"

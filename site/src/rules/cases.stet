@@ -24,6 +24,7 @@ pub type Case {
   claim every method except [add_scrap, remove_scrap, start_over] {
     @evidence.scraps == old @evidence.scraps
   }
+  claim every method except [set_draft, start_over] { @draft == old @draft }
   claim every method except [start_over] { @number == old @number and @practice == old @practice }
 
 pub Case is Json
