@@ -11,12 +11,26 @@ It's written in Stet, whose pages are experimental. It has only been tried in Ch
     stet prove          # proves the claims
     stet release        # writes the site to site/dist
 
+## Questions for the owner
+
+- **Should a batch with no missing bike count when the next weld is chosen?** It does, since the
+  brief speaks of batches, and the wreck may never have been reported. If only HB and HC have
+  missing bikes, that takes six questions where two would do.
+- **Does a follow-up still apply once its premise is changed to "Can't tell"?** It's set aside, which
+  keeps more bikes in. The alternative is to let "Two legs a side" stand, and imply a rack.
+- **Should a finding name the last missing bike with no evidence at all?** It does, as exactly one
+  fits, and it says that there's no evidence yet.
+- **Should a finding be kept, with the date on which it was reached?** It's dated when its step is
+  opened, and goes when the bench is cleared, so print it first.
+- **Should Escape ask before it closes a half-filled form?** It acts as Cancel, and doesn't.
+
 ## Using it
 
 1. **Questions.** Pick the drawing that matches the wreck, or "Can't tell". The keys are 1, 2, 3
    and ?. Click an earlier answer to change it.
 2. **Frame number.** Add each scrap that you can read. `4?7` has an unreadable character in the
-   middle, and `3/8` is one character that may be either.
+   middle, and `3/8` is one character that may be either. One that's still in the field is added on
+   the way to the finding.
 3. **Finding.** Print it. If it names a bike, you can take that off the missing list.
 
 With no wreck to hand, **dredge up a practice wreck**. It's one of the missing bikes, resprayed and
@@ -24,6 +38,14 @@ muddy, with swapped parts and a rusted number. The finding tells you if you've m
 
 **Batches** and **Missing bikes** are where you add and correct records. Everything is kept in this
 browser alone, so use **Back up** to keep a copy of the records or to move them.
+
+- Every tab shares one bench. A yes to clearing it, marking its bike or deleting a record does
+  nothing if another tab has changed that case or record since.
+- A change to the records that can't be saved is refused, and its form stays open. Answers that
+  can't be saved still count until a reload, and a notice says that they weren't saved.
+- If the saved records can't be read, the sample fleet is shown under a warning, and no record can
+  be changed until a backup is restored.
+- The browser asks before Back or a reload drops a half-filled form.
 
 ## The rules that it keeps
 
@@ -61,14 +83,18 @@ Of the records:
 
 - No two batches share their letters, no two bikes share a plate or a frame number, and every bike
   has a batch.
-- Adding, correcting, recovering or deleting one record changes no other. That's only refused if it
-  would break the rule above, or corrects a record that has changed since it was opened.
+- No report, correction or recovery has a bike recovered before it was last seen. A backup or an
+  older save may still hold such a record.
+- Adding, correcting, recovering or deleting one record changes no other. The rules only refuse that
+  if it would break one of those above, or corrects or deletes a record that has changed since it
+  was opened.
 
 Of every handler on the page, by the claims in site/src/app.stet:
 
 - Only a question's buttons and keys give an answer, and only a scrap's own row removes a scrap.
-- The bench is only cleared after a yes in a dialog, or after finding no evidence of a real wreck on
-  it. "Mark as recovered", deleting a record and restoring a backup each take a yes too.
+- The bench is only cleared after a yes in a dialog, or after finding that it has no answer, scrap,
+  half-typed scrap or "Found at" for a real wreck. "Mark as recovered", deleting a record and
+  restoring a backup each take a yes too.
 
 ### Where the proofs stop
 
@@ -77,9 +103,9 @@ Of every handler on the page, by the claims in site/src/app.stet:
   after that, and when the questions end.
 - **The order of the candidates.** They're sorted by a count of the hints that agree. The counting,
   refits and ties are only tested.
-- **The handlers.** No claim says that one passes on just what was pressed, saves the result, or
-  asks the right question in its dialog. Nor does one stop casework.stet or depot.stet from saving
-  a whole other case or fleet. Those are tested.
+- **The handlers.** No claim says that one passes on just what was pressed, saves the result, asks
+  the right question in its dialog, or notices that the case changed while that was open. Nor does
+  one stop casework.stet or depot.stet from saving a whole other case or fleet. Those are tested.
 - **The views.** No claim says what's drawn, so the finding's words and figures are read back by
   tests.
 - A claim says nothing of a call that panics, and those about handlers rely on Stet's experimental
@@ -92,6 +118,8 @@ Of every handler on the page, by the claims in site/src/app.stet:
   bikes, batches with none missing, and batches that are alike. That also checks which questions
   are follow-ups. Practice wrecks are solved in the same depots.
 - Whole sessions, in two tabs, are compared with that key after each step (bench/sessions.tests).
+- Each change to the records is tried with the storage full, after another tab's save, and with
+  records that can't be read (depot.tests).
 - Turning what's typed into a scrap, the drawings, the printout, the forms, saving and backups.
 
 ### Checked as it runs
@@ -104,14 +132,13 @@ that a batch has one choice for each of its features.
 
 - A follow-up whose premise is changed, even to "Can't tell", is set aside. It stays in sight, and
   counts again if the premise comes back.
-- A batch with no missing bike still counts when the next weld is chosen, since the brief speaks of
-  batches, and the wreck may never have been reported.
 - Bolt-ons are asked about once no weld can split the batches, and only if they'd reorder the bikes.
+- Bikes that agree with as many hints are listed in the order that they were reported or last
+  corrected.
 - Neither a frame number nor a weld outweighs the other. If they disagree, nothing fits, and the
   finding says what to check again, if taking back one clue would let a bike fit.
 - A frame number is two letters and five digits. O and I are read as 0 and 1. Scraps may overlap.
-- A finding goes by elimination among the bikes that were reported missing, and says so. It isn't
-  kept once the bench is cleared, so print it first.
+- A finding goes by elimination among the bikes that were reported missing, and says so.
 
 ## The code
 
