@@ -11,19 +11,6 @@ It's written in Stet, whose pages are experimental. It has only been tried in Ch
     stet prove          # proves the claims
     stet release        # writes the site to site/dist
 
-## Questions for the owner
-
-- **Should a batch with no missing bike count when the next weld is chosen?** It does, since the
-  brief speaks of batches, and the wreck may never have been reported. If only HB and HC have
-  missing bikes, that takes six questions where two would do.
-- **Does a follow-up still apply once its premise is changed to "Can't tell"?** It's set aside, which
-  keeps more bikes in. The alternative is to let "Two legs a side" stand, and imply a rack.
-- **Should a finding name the last missing bike with no evidence at all?** It does, as exactly one
-  fits, and it says that there's no evidence yet.
-- **Should a finding be kept, with the date on which it was reached?** It's dated when its step is
-  opened, and goes when the bench is cleared, so print it first.
-- **Should Escape ask before it closes a half-filled form?** It acts as Cancel, and doesn't.
-
 ## Using it
 
 1. **Questions.** Pick the drawing that matches the wreck, or "Can't tell". The keys are 1, 2, 3
@@ -47,7 +34,47 @@ browser alone, so use **Back up** to keep a copy of the records or to move them.
   be changed until a backup is restored.
 - The browser asks before Back or a reload drops a half-filled form.
 
+## The yard
+
+- **Shelve this wreck** keeps the whole case and clears the bench, without asking. A scrap that's
+  still in the field is added first. An empty bench or a practice wreck can't be shelved.
+- A wreck gets a dated tag when it's first shelved or closed: W1, W2 and so on, never reused. A bike
+  that was last seen after that day never fits it. If that rules out a missing bike, it's the
+  finding's first reason.
+- **Yard** lists the tagged wrecks, newest first. An open one shows its finding's headline against
+  today's records. Open wrecks rule nothing out for each other, and those that name the same bike
+  give each other's tags.
+- **Put on the bench** brings a wreck back as it was left, and first shelves any real work that's
+  there. "New wreck" and practice shelve a tagged wreck. **Discard** removes a shelved one, after a yes.
+- **Mark as recovered** closes the case, and keeps its finding, dated that day, to read and print
+  from the Yard. While a missing bike fits a closed case, its row says "Check again".
+- **Reopen**, after a yes, drops the kept finding, shelves the wreck and makes its bike missing again.
+- While a bike has a closed case, it can't be deleted, and its plate, frame number and "Recovered on"
+  can't change.
+- Any recovered bike can be reported **Missing again**, no earlier than its recovery. Its closed case
+  becomes history, which can be read and printed, is never reopened or checked again, and locks nothing.
+- A finding that names one bike, or none, lists the recovered bikes that would fit as "already
+  recovered". There and in the Yard, more than five plates are just counted.
+- Each of these actions is saved whole or refused whole, and a yes lapses if its case has changed.
+- A backup holds every tagged wreck, with one on the bench as shelved. Restore replaces the yard, and
+  clears a tagged wreck from the bench. Tags go on from the highest given by this browser or that
+  backup. Older saves and backups open with an empty yard.
+
+These must always hold:
+
+1. A bike has at most one closed case, history aside, and is recovered for as long as it has one. A
+   backup that breaks this is refused.
+2. A kept finding never changes, whatever happens to the records.
+3. Moving wrecks between bench and shelf never loses or mixes their evidence.
+
 ## The rules that it keeps
+
+The owner has settled these:
+
+- A batch with no missing bike still counts when the next weld is chosen.
+- A follow-up is set aside once its premise is changed to "Can't tell".
+- A finding names the last missing bike even with no evidence, and says that there's none yet.
+- Escape closes a half-filled form without asking, as Cancel does.
 
 ### Proved
 
