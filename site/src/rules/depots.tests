@@ -3,7 +3,7 @@
 import random { Rng }
 import time { Date }
 import ./answers { Answer, Answers }
-import ./evidence { Evidence }
+import ./evidence { Evidence, Tag }
 import ./features { Choice, Feature, premise }
 import ./fleet { Batch, Bike, Fleet, completed }
 import ./scraps { Mark, Place, Scrap }
@@ -32,8 +32,15 @@ pub fn made_up(seed: Int) -> (Fleet, Evidence) {
     if not evidence.scraps.has(scrap) { evidence.scraps.push(scrap) }
   }
 
+  if rng.below(2) == 0 {
+    evidence.tag = Tag { number: 1, day: day_number(rng.below(4)) }
+  }
+
   (fleet, evidence)
 }
+
+// The bikes were last seen on days 0 to 2.
+pub fn day_number(number: Int) -> Date { some_day.plus_days(number) else panic("not a date") }
 
 pub fn pick<T: Copy + Owned>(items: [T], edit rng: Rng) -> T { items[rng.below(items.size)] }
 
@@ -48,10 +55,10 @@ pub fn made_up_fleet(edit rng: Rng) -> Fleet {
       plate,
       batch: pick(batches, edit rng).code,
       serial: List.filled_by(5, _ => pick(digits, edit rng)).join(""),
-      lost_on: some_day,
+      lost_on: day_number(plate % 3),
       last_dock: "Lido",
       refits: rng.sample(Choice.all, rng.below(8)),
-      recovered_on: if rng.below(4) == 0 { some_day } else { none },
+      recovered_on: if rng.below(4) == 0 { day_number(2) } else { none },
     }
 
     if fleet.bikes.all(other => other.number() != bike.number()) { fleet.report(bike) }
@@ -112,6 +119,9 @@ test "the made-up depots often have each kind of case that the tests rely on" {
     }),
     cases.count(((fleet, evidence)) => {
       evidence.batches(fleet).any(batch => fleet.missing().all(bike => bike.batch != batch.code))
+    }),
+    cases.count(((fleet, evidence)) => {
+      evidence.fitting(fleet) != Evidence { ..evidence, tag: none }.fitting(fleet)
     }),
     cases.count(((_, evidence)) => {
       evidence.answers.given.any((feature, _) => not evidence.answers.applies(feature))

@@ -1,20 +1,28 @@
 // Which batches and bikes fit what's known of a wreck. The promises that this keeps are proved in
 // promises.stet.
 import json { Json }
+import time { Date }
 import ./answers { Answer, Answers }
 import ./features { Choice }
 import ./fleet { Batch, Bike, Fleet }
 import ./scraps { Scrap }
 
-pub data Evidence { answers: Answers = Answers {}, scraps: List<Scrap> = [] }
+pub type TagNumber = Int where it >= 1, "must be 1 or more"
+
+// A wreck was in the yard on the day of its tag, so it isn't a bike that has been seen since.
+pub data Tag { number: TagNumber, day: Date }
+pub Tag is Json
+
+pub data Evidence { answers: Answers = Answers {}, scraps: List<Scrap> = [], tag: Tag? = none }
 pub Evidence is Json
 
 pub type Verdict = no_match | identified(Bike) | uncertain(List<Bike>)
 
 pub fn Evidence.after(self, answer: Answer) -> Evidence {
   claim identical(result.answers, @answers.after(answer)) and result.scraps == @scraps
+  claim result.tag == @tag
 
-  Evidence { answers: @answers.after(answer), scraps: copy @scraps }
+  Evidence { ..copy self, answers: @answers.after(answer) }
 }
 
 pub fn Evidence.is_empty(self) -> Bool { @answers.given.is_empty() and @scraps.is_empty() }
@@ -34,8 +42,14 @@ pub fn Evidence.allows_number(self, number: Str) -> Bool {
   @scraps.all(scrap => scrap.find_in(number) is not none)
 }
 
+fn Evidence.allows_date(self, last_seen: Date) -> Bool {
+  tag = @tag else return true
+  last_seen <= tag.day
+}
+
 pub fn Evidence.allows_bike(self, fleet: Fleet, bike: Bike) -> Bool {
-  @allows_number(bike.number())
+  @allows_date(bike.lost_on)
+    and @allows_number(bike.number())
     and fleet.batches.any(batch => batch.code == bike.batch and @allows_batch(batch))
 }
 

@@ -1,5 +1,6 @@
 // A slow, plain key, written from the brief and README.md. It reads the records' fields and the
 // table of features, and calls none of the code that it checks.
+import time { Date }
 import ./evidence { Evidence }
 import ./features { Choice, Feature }
 import ./fleet { Batch, Bike, Fleet }
@@ -72,10 +73,16 @@ pub fn batches(fleet: Fleet, evidence: Evidence) -> List<Batch> {
   fleet.batches.filter(batch => welds(evidence).all(weld => batch.built.has(weld)))
 }
 
-// The missing bikes that have all of these welds and scraps.
-pub fn having(fleet: Fleet, welded: [Choice], stamped: [Scrap]) -> List<Bike> {
+// The missing bikes that have all of these welds and scraps, and weren't seen after the tag's day.
+pub fn having(
+  fleet: Fleet,
+  welded: [Choice],
+  stamped: [Scrap],
+  tagged_on: Date? = none,
+) -> List<Bike> {
   fleet.bikes.filter(bike => {
     bike.recovered_on is none
+      and not (tagged_on is some(day) and bike.lost_on > day)
       and welded.all(weld => as_built(fleet, bike).has(weld))
       and stamped.all(scrap => is_stamped_with(bike, scrap))
   })
@@ -83,7 +90,7 @@ pub fn having(fleet: Fleet, welded: [Choice], stamped: [Scrap]) -> List<Bike> {
 
 // Those that agree with three hints come first, then two, and so on, each in the register's order.
 pub fn candidates(fleet: Fleet, evidence: Evidence) -> List<Bike> {
-  fitting = having(fleet, welds(evidence), evidence.scraps)
+  fitting = having(fleet, welds(evidence), evidence.scraps, tagged_on: evidence.tag?.day)
   [3, 2, 1, 0].flat_map(hints => {
     fitting.filter(
       bike => bolt_ons_of(fleet, bike).count(part => seen(evidence).has(part)) == hints

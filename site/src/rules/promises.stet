@@ -41,7 +41,8 @@ pub proof fn cant_tell_rules_nothing_out(fleet: Fleet, before: Evidence, feature
 }
 
 // The worst that the key could do is to name the wrong bike. If the wreck is a missing bike, and
-// the clerk is right about its welds and its stamp, that can't happen, whatever is bolted to it.
+// the clerk is right about its welds, its stamp and when it was last seen, that can't happen,
+// whatever is bolted to it.
 pub proof fn the_true_bike_is_never_lost(
   fleet: Fleet,
   evidence: Evidence,
@@ -56,7 +57,7 @@ pub proof fn the_true_bike_is_never_lost(
   claim if evidence.verdict(fleet) is :identified(named) { named == wreck }
 }
 
-// Nor does the key keep a bike that's back in the depot, or that a weld or a scrap contradicts.
+// Nor does the key keep a bike that's recovered, or that a weld, a scrap or the tag contradicts.
 pub proof fn every_candidate_fits(fleet: Fleet, evidence: Evidence, bike: Bike) {
   require evidence.fitting(fleet).has(bike)
   claim fleet.bikes.has(bike) and bike.recovered_on is none
@@ -136,7 +137,8 @@ spec fn is_true_of(evidence: Evidence, bike: Bike, batch: Batch) -> Bool {
     if choice.feature.is_welded and evidence.answers.shows(choice) { batch.built.has(choice) }
   }
 
-  welds_agree and every scrap in evidence.scraps {
+  was_seen_since = evidence.tag is some(tag) and bike.lost_on > tag.day
+  welds_agree and not was_seen_since and every scrap in evidence.scraps {
     any offset in 0..=bike.number().size { is_read_from(scrap, bike.number(), offset) }
   }
 }

@@ -1,4 +1,6 @@
 // What a finding says besides its verdict: how it got there, and what's still in doubt.
+import locale
+import time { Date }
 import ./evidence { Evidence }
 import ./features { Choice, Feature, premise }
 import ./fleet { Bike, Fleet }
@@ -7,7 +9,7 @@ import ./scraps { Scrap, is_read_from, number_size }
 part proofs/reasons
 
 // A piece of firm evidence.
-pub type Clue = weld(Choice) | scrap(Scrap)
+pub type Clue = tagged_on(Date) | weld(Choice) | scrap(Scrap)
 
 // What a clue did to the list of missing bikes, after the clues before it.
 pub data Reason { clue: Clue, ruled_out: Int, left: Int }
@@ -17,6 +19,7 @@ pub data CloseCall { clue: Clue, bikes: List<Bike> }
 
 pub fn Clue.describe(self) -> Text {
   match self {
+    :tagged_on(day) => "Date: missing by {locale.date(day)}, when the wreck was tagged"
     :weld(choice) => "{choice.feature.title}: {choice.label.lower_ascii()}"
     :scrap(scrap) => "Frame number {scrap.describe()}"
   }
@@ -25,6 +28,7 @@ pub fn Clue.describe(self) -> Text {
 // What it means for a clue to agree with a bike's records.
 spec fn agrees(clue: Clue, fleet: Fleet, bike: Bike) -> Bool {
   match clue {
+    :tagged_on(day) => not (bike.lost_on > day)
     :weld(choice) => was_built_with(fleet, bike, choice)
     :scrap(scrap) => any offset in 0..=bike.number().size {
       is_read_from(scrap, bike.number(), offset)
@@ -45,24 +49,51 @@ fn Clue.fits(self, fleet: Fleet, bike: Bike) -> Bool {
   claim result == agrees(self, fleet, bike)
 
   match self {
+    :tagged_on(day) => bike.lost_on <= day
     :weld(choice) => fleet.batch_of(bike).built.has(choice)
     :scrap(scrap) => scrap.find_in(bike.number()) is not none
   }
 }
 
-// Whether a clue is a scrap that was entered, or a weld that was seen and isn't set aside.
+// Whether a clue is the tag's day, a scrap, or a weld that was seen and isn't set aside.
 spec fn is_firm(clue: Clue, evidence: Evidence) -> Bool {
   match clue {
+    :tagged_on(day) => evidence.tag is some(tag) and tag.day == day
     :weld(choice) => choice.feature.is_welded and evidence.answers.shows(choice)
     :scrap(scrap) => evidence.scraps.has(scrap)
   }
 }
 
-pub fn clues(evidence: Evidence) -> List<Clue> {
-  claim every clue: Clue { result.has(clue) == is_firm(clue, evidence) }
+// The clues that the clerk has read from the wreck itself.
+pub fn readings(evidence: Evidence) -> List<Clue> {
+  claim every clue: Clue {
+    result.has(clue) == (is_firm(clue, evidence) and clue is not :tagged_on(_))
+  }
 
   welds = evidence.answers.seen().filter(choice => choice.feature.is_welded)
   welds.map(choice => Clue.weld(choice)) + evidence.scraps.map(scrap => Clue.scrap(scrap))
+}
+
+// Whether a clue is a date that rules out no missing bike, which a finding doesn't mention.
+spec fn is_idle(clue: Clue, fleet: Fleet) -> Bool {
+  clue is :tagged_on(_) and every bike in fleet.bikes {
+    if bike.recovered_on is none { agrees(clue, fleet, bike) }
+  }
+}
+
+fn clues(fleet: Fleet, evidence: Evidence) -> List<Clue> {
+  claim every clue: Clue {
+    result.has(clue) == (is_firm(clue, evidence) and not is_idle(clue, fleet))
+  }
+
+  claim every i in 1..result.size { result[i] is not :tagged_on(_) }
+
+  if evidence.tag is some(tag)
+      and fleet.bikes.any(bike => bike.is_missing() and bike.lost_on > tag.day) {
+    return [Clue.tagged_on(tag.day)] + readings(evidence)
+  }
+
+  readings(evidence)
 }
 
 spec fn survivors(applied: [Clue], fleet: Fleet) -> [Bike] {
@@ -74,10 +105,10 @@ pub fn reasons_for(fleet: Fleet, evidence: Evidence) -> List<Reason> {
   spec missing = fleet.bikes.count(bike => bike.recovered_on is none)
   claim missing - result.sum(reason => reason.ruled_out) == evidence.fitting(fleet).size
   claim if result.last() is some(last) { last.left == evidence.fitting(fleet).size }
-  claim result.size == clues(evidence).size
-  claim every i, reason in result { is_reason_at(reason, clues(evidence), i, fleet) }
+  claim result.size == clues(fleet, evidence).size
+  claim every i, reason in result { is_reason_at(reason, clues(fleet, evidence), i, fleet) }
 
-  all = clues(evidence)
+  all = clues(fleet, evidence)
   var bikes = fleet.missing(), reasons = List<Reason>()
   for at, clue in all {
     invariant bikes == survivors(all[..at], fleet)
@@ -147,7 +178,7 @@ pub fn close_calls(fleet: Fleet, evidence: Evidence) -> List<CloseCall> {
     }
   }
 
-  all = clues(evidence)
+  all = clues(fleet, evidence)
   calls = all.map(clue => CloseCall { clue, bikes: kept_out_by(clue, fleet, evidence) })
   prove every i, clue in all { calls[i].clue == clue }
   calls.filter(call => not call.bikes.is_empty())
@@ -178,6 +209,7 @@ fn without(evidence: Evidence, clue: Clue) -> Evidence {
   }
 
   match clue {
+    :tagged_on(_) => Evidence { ..evidence, tag: none }
     :weld(choice) => evidence.after(:cant_tell(choice.feature))
     :scrap(scrap) => Evidence {
       ..evidence,

@@ -1,6 +1,7 @@
 import ./answers { Answer, Answers }
 import ./depots { made_up }
 import ./eelbrook { eelbrook }
+import ./evidence { Tag }
 import ./model
 import ./samples { noted }
 
@@ -40,20 +41,31 @@ test "what differs among the bikes that are left" {
   expect differing_welds(eelbrook, sprints).is_empty() and differing_positions(sprints) == [7]
 }
 
-fn plain_clues(evidence: Evidence) -> List<Clue> {
-  model.welds(evidence).map(weld => Clue.weld(weld))
+test "the tag's date is the first reason, but only if a bike was last seen after it" {
+  // Bike 1618 was the last to go, on 20 December.
+  (day, ruled_out) = each(("2026-12-19", "1 42"), ("2026-12-20", "43"), ("9999-12-31", "43"))
+  tag = Tag { number: 1, day: Date.parse(day) else panic("not a date") }
+  reasons = reasons_for(eelbrook, Evidence { ..noted([:beam]), tag })
+  expect reasons.map(reason => "{reason.ruled_out}").join(" ") == ruled_out
+}
+
+fn plain_clues(fleet: Fleet, evidence: Evidence) -> List<Clue> {
+  dates = [evidence.tag].filter_map(tag => tag.map(it => Clue.tagged_on(it.day)))
+  dates.filter(date => left_by(fleet, [date]) != left_by(fleet, []))
+    + model.welds(evidence).map(weld => Clue.weld(weld))
     + evidence.scraps.map(scrap => Clue.scrap(scrap))
 }
 
 fn left_by(fleet: Fleet, applied: [Clue]) -> List<Bike> {
   welds = applied.filter_map(clue => if clue is :weld(choice) { choice } else { none })
   stamped = applied.filter_map(clue => if clue is :scrap(scrap) { scrap } else { none })
-  model.having(fleet, welds, stamped)
+  days = applied.filter_map(clue => if clue is :tagged_on(day) { day } else { none })
+  model.having(fleet, welds, stamped, tagged_on: days.first())
 }
 
 test "in any depot, the reasons count down from the missing bikes to the candidates" (seed: Int) {
   (fleet, evidence) = made_up(seed)
-  all = plain_clues(evidence)
+  all = plain_clues(fleet, evidence)
   counts = List.filled_by(all.size + 1, i => left_by(fleet, all[..i]).size)
   expect reasons_for(fleet, evidence) == List.filled_by(all.size, i => {
     Reason { clue: all[i], ruled_out: counts[i] - counts[i + 1], left: counts[i + 1] }
@@ -66,7 +78,7 @@ test "in any depot, a close call has the bikes that fail one clue, or one and it
   seed: Int,
 ) {
   (fleet, evidence) = made_up(seed)
-  all = plain_clues(evidence)
+  all = plain_clues(fleet, evidence)
   calls = all.map(clue => {
     others = all.filter(
       other => other != clue and not model.follow_ups.any(((needed, follow_up)) => {

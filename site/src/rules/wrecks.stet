@@ -5,7 +5,7 @@ import ./answers { Answer, Answers }
 import ./evidence { Evidence }
 import ./features { Choice, Feature }
 import ./fleet { Bike, Fleet, has_feature }
-import ./reasons { Clue, clues }
+import ./reasons { Clue, readings }
 import ./scraps { Mark, Scrap, number_size }
 
 pub data Wreck {
@@ -62,7 +62,8 @@ fn corroded(fleet: Fleet, bike: Bike, visible: [Choice], edit rng: Rng) -> Scrap
 
 // The firm evidence that the clerk couldn't have got from this wreck.
 pub fn Wreck.misread(self, evidence: Evidence) -> List<Clue> {
-  clues(evidence).filter(clue => match clue {
+  readings(evidence).filter(clue => match clue {
+    :tagged_on(_) => false
     :weld(choice) => not @visible.has(choice)
     :scrap(scrap) => scrap.find_in(@bike.number()) is none
   })
