@@ -3,7 +3,9 @@ import icons { Icon }
 import locale
 import ../depot
 import ../drawing/drawing { BikeDrawing }
-import ../rules/fleet { Bike }
+import ../rules/evidence { Evidence, Verdict }
+import ../rules/findings { Grounds, NamedBike }
+import ../words { headline }
 import ./casework
 import ./closing
 import ./grounds { CloseCalls, Hints, Reasons, Uncertainty }
@@ -12,6 +14,7 @@ import ./practice { PracticeResult }
 
 pub view Finding() {
   var today = locale.local_date(Clock.now())
+  live grounds = Grounds.of(depot.fleet, casework.evidence)
 
   <article class="stack finding">
     if casework.practice is some(wreck) { <PracticeResult wreck={wreck}/> }
@@ -20,30 +23,26 @@ pub view Finding() {
       if @today is some(day) { <span class="caption">{locale.date(day)}</span> }
     </header>
     match casework.verdict {
-      :identified(bike) => {
-        <Headline stamp="Identified" title="This is bike {bike.plate}">
-          "It's the only missing bike that fits. That assumes the wreck has been reported missing."
-        </Headline>
-        <Particulars bike={bike}/>
-        <Reasons/>
-        <Hints named={bike}/>
-        <CloseCalls title="What this finding leans on"/>
-      }
+      :identified(bike) => <Identification
+        named={NamedBike.of(depot.fleet, bike)}
+        grounds={@grounds}
+        evidence={casework.evidence}
+      />
       :uncertain(bikes) => {
-        <Headline stamp="Unsettled" title="It could be any of {bikes.size} bikes">
+        <Headline stamp="Unsettled" verdict={casework.verdict}>
           "No bike can be named while more than one fits."
         </Headline>
-        <Reasons/>
-        <Hints named={none}/>
+        <Reasons grounds={@grounds} evidence={casework.evidence}/>
+        <Hints evidence={casework.evidence}/>
         <Uncertainty bikes={bikes}/>
       }
       :no_match => {
-        <Headline stamp="No match" title="No missing bike fits">
+        <Headline stamp="No match" verdict={casework.verdict}>
           "Something was misread, or the bike was never reported missing, or it isn't one of ours."
         </Headline>
-        <Reasons/>
-        <Hints named={none}/>
-        <CloseCalls title="What to check again"/>
+        <Reasons grounds={@grounds} evidence={casework.evidence}/>
+        <Hints evidence={casework.evidence}/>
+        <CloseCalls title="What to check again" grounds={@grounds}/>
       }
     }
     <Signature/>
@@ -58,25 +57,31 @@ pub view Finding() {
   </article>
 }
 
-view Headline(stamp: Str, title: Str, children: view()) {
+view Identification(named: NamedBike, grounds: Grounds, evidence: Evidence) {
+  <Headline stamp="Identified" verdict={:identified(named.bike)}>
+    "It's the only missing bike that fits. That assumes the wreck has been reported missing."
+  </Headline>
+  <Particulars named={named} evidence={evidence}/>
+  <Reasons grounds={grounds} evidence={evidence}/>
+  <Hints evidence={evidence} recorded={named.parts}/>
+  <CloseCalls title="What this finding leans on" grounds={grounds}/>
+}
+
+view Headline(stamp: Str, verdict: Verdict, children: view()) {
   <div class="headline">
-    <hgroup><h2>{title}</h2><p>children()</p></hgroup>
-    <span class="rubber-stamp" class.settled={casework.verdict is :identified(_)}>{stamp}</span>
+    <hgroup><h2>{headline(verdict)}</h2><p>children()</p></hgroup>
+    <span class="rubber-stamp" class.settled={verdict is :identified(_)}>{stamp}</span>
   </div>
 }
 
-view Particulars(bike: Bike) {
-  live batch = depot.fleet.batch_of(bike)
-
+view Particulars(named: NamedBike, evidence: Evidence) {
   <div class="particulars painted">
-    <BikeDrawing
-      parts={depot.fleet.parts_of(bike)}
-      label="Bike {bike.plate}, as its records have it"
-    />
+    bike = named.bike
+    <BikeDrawing parts={named.parts} label="Bike {bike.plate}, as its records have it"/>
     <dl>
       <dt>"Plate"</dt><dd><span class="number-plate">"{bike.plate}"</span></dd>
-      <dt>"Stamped"</dt><dd><MarkedNumber number={bike.number()}/></dd>
-      <dt>"Batch"</dt><dd>"{@batch.name}, {@batch.year}"</dd>
+      <dt>"Stamped"</dt><dd><MarkedNumber number={bike.number()} scraps={evidence.scraps}/></dd>
+      <dt>"Batch"</dt><dd>"{named.batch_name}, {named.year}"</dd>
       <dt>"Last seen"</dt><dd>"{bike.last_dock}, {locale.date(bike.lost_on)}"</dd>
     </dl>
   </div>

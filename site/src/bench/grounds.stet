@@ -1,22 +1,19 @@
 // The sections of a finding that give its reasons and its doubts.
 import ../depot
+import ../rules/evidence { Evidence }
 import ../rules/features { Choice, Feature }
+import ../rules/findings { Grounds }
 import ../rules/fleet { Bike }
-import ../rules/reasons {
-  CloseCall, close_calls, differing_positions, differing_welds, reasons_for,
-}
+import ../rules/reasons { differing_positions, differing_welds }
 import ../rules/scraps { number_size }
-import ../words { listed }
+import ../words { describe_plates, listed }
 import ./casework
 import ./lineup { Candidates }
 
-// Beyond this many, a sentence counts the bikes and doesn't name them.
-const most_named = 5
-
-pub view Reasons() {
-  live reasons = reasons_for(depot.fleet, casework.evidence)
-  live total = depot.fleet.missing().size
-  live unseen = casework.evidence.answers.unseen()
+pub view Reasons(grounds: Grounds, evidence: Evidence) {
+  live reasons = grounds.reasons
+  live total = grounds.missing
+  live unseen = evidence.answers.unseen()
 
   <section>
     <h3>"Firm evidence, against {@total.with_noun("missing bike", "missing bikes")}"</h3>
@@ -38,51 +35,38 @@ pub view Reasons() {
   </section>
 }
 
-pub view Hints(named: Bike?) {
-  live hints = casework.evidence.hints()
+// `recorded` has the parts of the bike that's named, if one is.
+pub view Hints(evidence: Evidence, recorded: [Choice] = []) {
+  live hints = evidence.hints()
 
   if not @hints.is_empty() {
     <section>
       <h3>"Bolt-on parts, which ruled nothing out"</h3>
       <ul class="bolt-ons">
-        for hint in @hints { <li>{describe_hint(hint, named)}</li> }
+        for hint in @hints { <li>{describe_hint(hint, recorded)}</li> }
       </ul>
     </section>
   }
 }
 
-fn describe_hint(hint: Choice, named: Bike?) -> Text {
-  bike = named else return hint.label
-  match depot.fleet.parts_of(bike).first_where(part => part.feature == hint.feature) {
-    some(recorded) if recorded != hint =>
-      "{hint.label}: probably swapped, as the records say {recorded.label.lower_ascii()}."
-    else => "{hint.label}: agrees with the records."
-  }
+fn describe_hint(hint: Choice, parts: [Choice]) -> Text {
+  recorded = parts.first_where(part => part.feature == hint.feature) else return hint.label
+  if recorded == hint { return "{hint.label}: agrees with the records." }
+  "{hint.label}: probably swapped, as the records say {recorded.label.lower_ascii()}."
 }
 
-pub view CloseCalls(title: Str) {
-  live calls = close_calls(depot.fleet, casework.evidence)
-
+pub view CloseCalls(title: Str, grounds: Grounds) {
   <section>
     <h3>{title}</h3>
-    if @calls.is_empty() {
+    if grounds.leanings.is_empty() {
       <p>"Leaving out any one piece of evidence gives the same result."</p>
     }
     <ul class="close-calls">
-      for i, call in @calls key i { <li>{describe_call(call)}</li> }
+      for i, call in grounds.leanings key i {
+        <li>"“{call.clue.describe()}” is all that rules out {describe_plates(call.plates)}."</li>
+      }
     </ul>
   </section>
-}
-
-fn describe_call(call: CloseCall) -> Text {
-  plates = call.bikes.map(bike => "{bike.plate}")
-  bikes = match plates.size {
-    1 => "bike {plates[0]}"
-    count if count <= most_named => "bikes {listed(plates)}"
-    count => "{count} bikes"
-  }
-
-  "“{call.clue.describe()}” is all that rules out {bikes}."
 }
 
 pub view Uncertainty(bikes: List<Bike>) {

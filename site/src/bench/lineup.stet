@@ -1,6 +1,7 @@
 // The batches and the missing bikes that still fit.
 import ../depot
 import ../rules/fleet { Bike }
+import ../rules/scraps { Scrap }
 import ./casework
 
 const short_list_size = 6
@@ -66,16 +67,16 @@ view Candidate(bike: Bike) {
     if @hints > 0 {
       <small class="hints" class.agrees={@agreeing > 0}>"{@agreeing}/{@hints} hints"</small>
     }
-    <MarkedNumber number={bike.number()}/>
+    <MarkedNumber number={bike.number()} scraps={casework.evidence.scraps}/>
   </li>
 }
 
 // A frame number, with the characters that the clerk has read picked out.
-pub view MarkedNumber(number: Str) {
+pub view MarkedNumber(number: Str, scraps: [Scrap]) {
   <span class="stamped">
     for position in 0..number.size {
       character = number[position..position + 1]
-      if casework.evidence.scraps.any(scrap => scrap.covers(number, position)) {
+      if scraps.any(scrap => scrap.covers(number, position)) {
         <mark>{character}</mark>
       } else {
         {character}
