@@ -2,7 +2,7 @@
 // through the methods here, and app.stet says which of them may call what.
 import json { Json }
 import ./answers { Answer }
-import ./evidence { Evidence }
+import ./evidence { Evidence, Tag }
 import ./scraps { Place, Scrap }
 import ./wrecks { Wreck }
 
@@ -10,7 +10,10 @@ import ./wrecks { Wreck }
 pub data Draft { typed: Text = "", place: Place = :anywhere }
 pub Draft is Json
 
+pub fn Draft.scrap(self) -> Scrap? { scraps.parse(@typed, @place) catch _ { return none } }
+
 pub type Case {
+  // Goes up whenever the bench is cleared, or another wreck is put on it.
   pub readonly number: Int = 1,
   pub readonly evidence: Evidence = Evidence {},
   pub readonly draft: Draft = Draft {},
@@ -21,15 +24,26 @@ pub type Case {
   claim every method except [give, start_over] {
     identical(@evidence.answers, old @evidence.answers)
   }
-  claim every method except [add_scrap, remove_scrap, start_over] {
+  claim every method except [add_scrap, add_draft, remove_scrap, start_over] {
     @evidence.scraps == old @evidence.scraps
   }
-  claim every method except [set_draft, start_over] { @draft == old @draft }
+  claim every method except [set_draft, add_draft, start_over] { @draft == old @draft }
+  claim every method except [start_over] { @evidence.tag == old @evidence.tag }
   claim every method except [start_over] { @number == old @number and @practice == old @practice }
 
 pub Case is Json
 
 pub fn Case.new() -> Case { Case {} }
+
+pub fn Case.tag_number(self) -> Int? { @evidence.tag?.number }
+
+// A wreck that already has a tag keeps it.
+pub fn Case.tagged(self, fresh: Tag) -> Case {
+  Case { ..self, evidence: Evidence { ..@evidence, tag: @evidence.tag else fresh } }
+}
+
+// This case, as the next on the bench after another.
+pub fn Case.following(self, other: Case) -> Case { Case { ..self, number: other.number + 1 } }
 
 pub fn Case.give(edit self, answer: Answer) {
   claim identical(@evidence, (old @evidence).after(answer))
@@ -56,6 +70,14 @@ pub fn Case.remove_scrap(edit self, scrap: Scrap) {
 
 pub fn Case.set_draft(edit self, draft: Draft) { @draft = draft }
 
+// Returns false, and changes nothing, if something is typed that isn't a scrap.
+pub fn Case.add_draft(edit self) -> Bool {
+  if @draft.typed.is_blank() { return true }
+  @add_scrap(@draft.scrap() else return false)
+  @draft = Draft {}
+  true
+}
+
 pub fn Case.set_found_at(edit self, place: Str) { @found_at = place }
 
 pub fn Case.set_examiner(edit self, name: Str) { @examiner = name }
@@ -63,16 +85,16 @@ pub fn Case.set_examiner(edit self, name: Str) { @examiner = name }
 pub fn Case.start_over(edit self, practice: Wreck?) {
   // Nothing that was seen on one wreck counts against the next.
   claim @evidence.answers.given.is_empty() and @evidence.scraps.is_empty()
-  claim @draft.typed.is_empty() and @practice == practice
+  claim @evidence.tag is none and @draft.typed.is_empty() and @practice == practice
 
   self = Case { number: @number + 1, draft: Draft {}, examiner: @examiner, practice }
 }
 
-// Whether starting over would throw away anything that was entered about a real wreck.
+// Whether starting over would throw away a tag, or anything that was entered about a real wreck.
 pub fn Case.has_work(self) -> Bool {
   spec entered =
     @evidence.answers.given.size + @evidence.scraps.size + @draft.typed.size + @found_at.size
-  claim result == (@practice is none and entered > 0)
+  claim result == (@practice is none and (entered > 0 or @evidence.tag is not none))
 
   @practice is none
     and not (@evidence.is_empty() and @draft.typed.is_empty() and @found_at.is_empty())

@@ -60,6 +60,9 @@ pub table Refusal | message: Str {
   batch_in_use    | "The register still has bikes from that batch."
   back_too_early  | "A bike can't be recovered before it was last seen. Check the dates in its record."
   out_of_date     | "This record was changed in another tab. Cancel, and open it again."
+  case_changed    | "The wreck's case changed in another tab, so nothing was done."
+  no_real_work    | "An empty bench or a practice wreck can't be shelved."
+  bad_scrap       | "The wreck on the bench can't be shelved until its half-typed scrap is corrected or deleted."
   not_saved       | "That couldn't be saved, so nothing has changed. If the browser has room, reload the page and try again."
   unreadable      | "The saved records couldn't be read, so restore a backup first."
 }

@@ -1,0 +1,78 @@
+// The yard book: every tagged wreck, along with the records and the bench. They're one value so
+// that an action which touches several of them is saved whole.
+import time { Date }
+import ./cases { Case }
+import ./evidence { Tag }
+import ./fleet { Fleet, Refusal }
+import ./wrecks { Wreck }
+
+pub data Entry { case: Case }
+  where case.evidence.tag is not none and case.practice is none, "must be a real wreck with a tag"
+
+pub type Book {
+  pub readonly fleet: Fleet,
+  // Each is under its tag's number. One that's on the bench stays here too.
+  pub readonly wrecks: Map<Int, Entry> = Map(),
+  pub readonly last_tag: Int = 0,
+  pub readonly bench: Case = Case(),
+}
+  claim @last_tag >= 0
+  claim every number, entry in @wrecks { entry.case.tag_number() == number and number <= @last_tag }
+  claim if @bench.tag_number() is some(number) { @wrecks.has(number) and @bench.practice is none }
+  // A new tag is always the one after the last, so none is reused.
+  claim every method { @last_tag >= old @last_tag }
+
+pub fn Book.new(fleet: Fleet) -> Book { Book { fleet } }
+
+pub fn Entry.tag(self) -> Tag { @case.evidence.tag else panic("every entry has a tag") }
+
+pub fn Book.is_shelved(self, number: Int) -> Bool {
+  @wrecks.has(number) and @bench.tag_number() != number
+}
+
+// Takes in the work that has been done at the bench. Returns false, and changes nothing, if that's
+// of a wreck which has since left it.
+pub fn Book.catch_up(edit self, work: Case) -> Bool {
+  if work.number < @bench.number { return false }
+  if work.evidence.tag is some(tag) {
+    if @bench.evidence.tag != tag or work.practice is not none { return false }
+    @wrecks[tag.number] = Entry { case: work }
+  }
+
+  @bench = work
+  true
+}
+
+// Leaves the bench clear, or with a practice wreck. Returns the number of the shelved wreck's tag.
+pub fn Book.shelve(edit self, today: Date, practice: Wreck? = none) -> Int {
+  if not @bench.has_work() { fail Refusal.no_real_work }
+  var case = copy @bench
+  if not case.add_draft() { fail Refusal.bad_scrap }
+  number = @file(Entry { case: case.tagged(@next_tag(today)) })
+  @bench.start_over(practice)
+  number
+}
+
+fn Book.next_tag(self, today: Date) -> Tag { Tag { number: @last_tag + 1, day: today } }
+
+fn Book.file(edit self, take entry: Entry) -> Int {
+  number = entry.tag().number
+  @wrecks[number] = entry
+  @last_tag = max(@last_tag, number)
+  number
+}
+
+// Returns the number of the wreck that was shelved to make room, if one was.
+pub fn Book.put_on_bench(edit self, number: Int, today: Date) -> Int? {
+  if not @is_shelved(number) { fail Refusal.case_changed }
+  shelved = if @bench.has_work() { some(@shelve(today)) } else { none }
+  @bench = @wrecks[number].case.following(@bench)
+  shelved
+}
+
+// `entry` is the wreck as it was when the clerk was asked.
+pub fn Book.discard(edit self, entry: Entry) {
+  number = entry.tag().number
+  if @wrecks.get(number) != entry or not @is_shelved(number) { fail Refusal.case_changed }
+  _ = @wrecks.swap_remove(number)
+}
