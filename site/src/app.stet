@@ -11,6 +11,7 @@ import ./bench/question { Question }
 import ./depot
 import ./records/batches { Batches }
 import ./records/register { Register }
+import ./rules/book { Book }
 import ./rules/cases { Case }
 import ./rules/fleet { Fleet }
 
@@ -25,8 +26,10 @@ claim never uses Case.give except [Question, keys.press]
 // A scrap only goes by its own Remove button, or when the bench is cleared.
 claim never uses Case.remove_scrap except [frame_number.ScrapRow]
 
-// The bench is only cleared if the clerk agrees, or has nothing to lose.
-claim before Case.start_over(_, _) { dialog.confirm returned true or Case.has_work returned false }
+// The bench is only cleared if the clerk agrees or has nothing to lose, or its case is in the yard.
+claim before Case.start_over(_, _) {
+  dialog.confirm returned true or Case.has_work returned false or Book.file returned _
+}
 
 // It also takes a yes to act on a finding, delete a record or restore a backup.
 claim before Fleet.recover(_, _, _) { dialog.confirm returned true }

@@ -1,6 +1,7 @@
 // What the page tests' clerk does again and again.
 import json
 import test_tabs { BrowserTab, css, role }
+import ./rules/book { Book }
 import ./rules/features { Choice }
 import ./rules/fleet { Fleet }
 
@@ -23,7 +24,7 @@ pub fn read_scrap(tab: BrowserTab, typed: Str) {
 }
 
 pub fn saved_fleet(tab: BrowserTab) -> Fleet {
-  json.decode<Fleet>(tab.stored(:local, "fleet") else panic("nothing has been saved"))
+  json.decode_saved<Book>(tab.stored(:local, "fleet") else panic("nothing has been saved")).fleet
 }
 
 pub fn identify_4567(tab: BrowserTab) {
@@ -47,3 +48,9 @@ pub fn choose_file(tab: BrowserTab, contents: [u8]) {
   tab.add_file("fleet.json", "application/json", contents)
   tab.type(css("input[type=file]"), "fleet.json")
 }
+
+pub fn was_told(tab: BrowserTab, words: Str) -> Bool {
+  tab.texts(css("dialog, .toast")).any(text => text.contains(words))
+}
+
+pub fn fit_count(tab: BrowserTab) -> Text { tab.texts(css(".lineup h3"))[1] }

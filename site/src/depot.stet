@@ -1,32 +1,44 @@
-// The fleet's records, as they're kept in this browser.
+// The fleet's records and the yard, as they're kept in this browser.
 import storage
 import time { Date }
+import ./rules/book { Book }
+import ./rules/cases { Case }
 import ./rules/eelbrook { eelbrook }
 import ./rules/fleet { Batch, Bike, Fleet, Refusal }
+import ./rules/wrecks { Wreck }
 
-live saved = storage.slot("fleet", eelbrook)
+live saved = storage.slot("fleet", Book(eelbrook))
 
-pub live fleet = @saved.value
+pub live book = @saved.value
+pub live fleet = @book.fleet
 pub live is_unreadable = @saved.is_unreadable
 
 // A change is either saved or refused, so the page never goes by records that a reload would lose.
-fn save(make_change: pure fn(edit Fleet) fails Refusal) {
+fn save<R: Owned, E>(make_change: pure fn(edit Book) -> R fails E) -> R fails E | Refusal {
   if @is_unreadable { fail Refusal.unreadable }
-  before = @saved.change(records => {
+  (before, outcome) = @saved.change(records => {
     found = copy records
-    make_change(edit records)
-    found
+    (found, make_change(edit records))
   })
 
   undo_if_unsaved(before)
+  outcome
 }
 
-fn undo_if_unsaved(before: Fleet) {
+fn undo_if_unsaved(before: Book) {
   if not @saved.has_failed { return }
 
   // `set` would erase whatever another tab has saved since.
   @saved.change(records => records = copy before)
   fail Refusal.not_saved
+}
+
+// `work` is the case that's on the bench.
+pub fn shelve(work: Case, today: Date, practice: Wreck?) -> Int {
+  save(records => {
+    if not records.catch_up(work) { fail Refusal.case_changed }
+    records.shelve(today, practice: practice)
+  })
 }
 
 pub fn recover(plate: Int, day: Date) { save(records => records.recover(plate, day)) }
@@ -51,10 +63,10 @@ pub fn save_batch(batch: Batch, original: Batch?) {
 pub fn delete_batch(original: Batch) { save(records => records.delete_batch(original)) }
 
 pub fn restore(backup: Fleet) {
-  before = copy @fleet
+  before = copy @book
 
   // A slot only saves a changed value, and this one has the sample fleet while it can't be read.
-  if @is_unreadable and backup == before { @saved.set(Fleet.of([], [])) }
-  @saved.set(backup)
+  if @is_unreadable and backup == before.fleet { @saved.set(Book(Fleet.of([], []))) }
+  @saved.change(records => records.restore(backup))
   undo_if_unsaved(before)
 }

@@ -7,6 +7,8 @@ pub fn listed(items: [Text]) -> Text {
   "{items[..items.size - 1].join(", ")} and {items[items.size - 1]}"
 }
 
+pub fn tag_name(number: Int) -> Text { "W{number}" }
+
 pub fn headline(verdict: Verdict) -> Text {
   match verdict {
     :identified(bike) => "This is bike {bike.plate}"

@@ -1,6 +1,8 @@
 // The screen on which a wreck is identified.
 import icons { Icon }
+import locale
 import widgets/tabs
+import ../words { tag_name }
 import ./casework { Step }
 import ./closing
 import ./finding { Finding }
@@ -13,7 +15,14 @@ import ./sketch { Sketch }
 
 pub view Bench() {
   if casework.is_unreadable {
-    <p class="alert danger">"The saved answers couldn't be read, so the bench is clear."</p>
+    <p class="alert danger">
+      "The saved answers couldn't be read, so "
+      if casework.evidence.tag is some(tag) {
+        "{tag_name(tag.number)} is as it was last shelved."
+      } else {
+        "the bench is clear."
+      }
+    </p>
   }
   <Toolbar/>
   <div class="bench">
@@ -50,7 +59,9 @@ pub view Bench() {
 view Toolbar() {
   <div class="row toolbar screen-only">
     <p>
-      if casework.practice is none {
+      if casework.evidence.tag is some(tag) {
+        "{tag_name(tag.number)} is on the bench. It was tagged on {locale.date(tag.day)}."
+      } else if casework.practice is none {
         "Paint and plates come off, but welds don't. Say what you see, and the key finds the bike."
       } else {
         "This wreck is one of the missing bikes. Which? Practice never changes the register."
@@ -58,6 +69,9 @@ view Toolbar() {
     </p>
     <button class="outlined" on.click={closing.start_practice()}>
       <Icon name={icons.anchor}/>"Dredge up a practice wreck"
+    </button>
+    <button class="outlined" disabled={not casework.has_work()} on.click={closing.shelve()}>
+      <Icon name={icons.archive}/>"Shelve this wreck"
     </button>
     <button class="outlined" on.click={closing.start_new_wreck()}>
       <Icon name={icons.rotate_ccw}/>

@@ -1,9 +1,14 @@
 // The case of the wreck that's on the bench, which outlasts a reload.
+//
+// The yard book says which wreck that is, so moving one takes a single save. The work that's done
+// on it is saved here, so that a key press doesn't rewrite the whole book. Once the book has a case
+// with a higher number, this one no longer counts.
 import storage
 import ../depot
 import ../rules/answers { Answer }
 import ../rules/cases { Case, Draft }
 import ../rules/features { Feature, premise }
+import ../rules/fleet { Refusal }
 import ../rules/questions { next_question }
 import ../rules/scraps { Mistake, Scrap }
 import ../rules/wrecks { Wreck }
@@ -25,17 +30,23 @@ var chosen: Feature? = none
 pub var mistake: Mistake? = none
 
 pub live is_unreadable = @saved.is_unreadable
-pub live whole_case = @saved.value
-pub live case_number = @saved.value.number
-pub live evidence = @saved.value.evidence
+
+pub live whole_case = if @saved.value.number < depot.book.bench.number {
+  depot.book.bench
+} else {
+  @saved.value
+}
+
+pub live case_number = @whole_case.number
+pub live evidence = @whole_case.evidence
 pub live seen = @evidence.answers.seen()
 pub live batches = @evidence.batches(depot.fleet)
 pub live candidates = @evidence.candidates(depot.fleet)
 pub live verdict = @evidence.verdict(depot.fleet)
-pub live practice = @saved.value.practice
-pub live draft = @saved.value.draft
-pub live found_at = @saved.value.found_at
-pub live examiner = @saved.value.examiner
+pub live practice = @whole_case.practice
+pub live draft = @whole_case.draft
+pub live found_at = @whole_case.found_at
+pub live examiner = @whole_case.examiner
 
 pub live question: Feature? = match @chosen {
   some(feature) if @evidence.answers.applies(feature) => feature
@@ -63,13 +74,22 @@ pub fn ask(feature: Feature) {
   go_to(:questions)
 }
 
+// What was meant for one wreck never goes into the case of the next.
+fn change(make_change: pure fn(edit Case)) {
+  shown = copy @whole_case
+  @saved.change(case => {
+    if case.number < shown.number { case = copy shown }
+    if case.number == shown.number { make_change(edit case) }
+  })
+}
+
 pub fn give(answer: Answer) {
-  @saved.change(case => case.give(answer))
+  change(case => case.give(answer))
   @chosen = none
 }
 
 pub fn set_draft(edited: Draft) {
-  @saved.change(case => case.set_draft(edited))
+  change(case => case.set_draft(edited))
   @mistake = none
 }
 
@@ -80,21 +100,41 @@ pub fn add_draft() -> Bool {
     return false
   }
 
-  @saved.change(case => case.add_scrap(scrap))
+  change(case => case.add_scrap(scrap))
   set_draft(Draft {})
   true
 }
 
-pub fn remove_scrap(scrap: Scrap) { @saved.change(case => case.remove_scrap(scrap)) }
+pub fn remove_scrap(scrap: Scrap) { change(case => case.remove_scrap(scrap)) }
 
-pub fn set_found_at(place: Str) { @saved.change(case => case.set_found_at(place)) }
+pub fn set_found_at(place: Str) { change(case => case.set_found_at(place)) }
 
-pub fn set_examiner(name: Str) { @saved.change(case => case.set_examiner(name)) }
+pub fn set_examiner(name: Str) { change(case => case.set_examiner(name)) }
 
-pub fn has_work() -> Bool { @saved.value.has_work() }
+pub fn has_work() -> Bool { @whole_case.has_work() }
 
 pub fn start_over(practice: Wreck? = none) {
-  @saved.change(case => case.start_over(practice))
+  change(case => case.start_over(practice))
+  begin()
+}
+
+fn begin() {
   (@chosen, @mistake) = (none, none)
   go_to(:questions)
+}
+
+// The case to move off the bench. It has to be the one that's saved, since a tab whose save failed
+// doesn't hear what the others have added.
+pub fn hand_over() -> Case {
+  shown = copy @whole_case
+  @saved.change(_ => {})
+  if @saved.has_failed { fail Refusal.not_saved }
+  if @whole_case != shown { fail Refusal.case_changed }
+  shown
+}
+
+// Starts work on the case that the book has just put on the bench.
+pub fn take_up() {
+  change(_ => {})
+  begin()
 }

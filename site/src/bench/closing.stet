@@ -1,17 +1,19 @@
 // The ways to finish with a wreck. Each asks first if it would throw away the clerk's work.
 import locale
+import time { Date }
 import widgets/dialog
 import widgets/toasts
 import ../depot
 import ../rules/evidence { Verdict }
-import ../rules/fleet { Bike }
-import ../rules/wrecks { dredge }
+import ../rules/fleet { Bike, Refusal }
+import ../rules/wrecks { Wreck, dredge }
+import ../words { tag_name }
 import ./casework
 
 pub action start_new_wreck() {
   skip if running
 
-  if await may_clear() { casework.start_over() }
+  await clear_bench(none)
 }
 
 pub action start_practice() {
@@ -20,7 +22,12 @@ pub action start_practice() {
   wreck = dredge(depot.fleet, Random.below(1 << 40))
     else return toasts.show("No bike is missing, so there's nothing to dredge up.")
 
-  if await may_clear() { casework.start_over(practice: wreck) }
+  await clear_bench(wreck)
+}
+
+fn clear_bench(practice: Wreck?) {
+  if casework.evidence.tag is not none { return shelve(practice: practice) }
+  if await may_clear() { casework.start_over(practice: practice) }
 }
 
 fn may_clear() -> Bool {
@@ -31,6 +38,30 @@ fn may_clear() -> Bool {
     accept: "Clear it",
     is_destructive: true,
   )
+}
+
+pub fn shelve(practice: Wreck? = none) {
+  number = depot.shelve(casework.hand_over(), today(), practice) catch refusal {
+    return explain(refusal)
+  }
+
+  casework.take_up()
+  announce_shelving(number)
+}
+
+fn announce_shelving(number: Int) {
+  toasts.show("The wreck that was on the bench is shelved as {tag_name(number)}.", kind: :success)
+}
+
+fn explain(refusal: Refusal) {
+  toasts.show(refusal.message, kind: if refusal == :case_changed { :warning } else { :error })
+
+  // The way to the finding stops at the scrap, and says what's wrong with it.
+  if refusal == :bad_scrap { casework.go_to(:finding) }
+}
+
+fn today() -> Date {
+  locale.local_date(Clock.now()) else panic("the clock has no date")
 }
 
 pub action mark_recovered(bike: Bike) {
@@ -48,8 +79,7 @@ pub action mark_recovered(bike: Bike) {
     return
   }
 
-  today = locale.local_date(Clock.now()) else panic("the clock has no date")
-  depot.recover(bike.plate, today) catch refusal {
+  depot.recover(bike.plate, today()) catch refusal {
     return toasts.show(refusal.message, kind: :error)
   }
 
@@ -70,6 +100,6 @@ fn confirm_for_case(title: Str, detail: Str, accept: Str, is_destructive: Bool =
   }
 
   if casework.whole_case == asked_about { return true }
-  toasts.show("The wreck's case changed in another tab, so nothing was done.", kind: :warning)
+  explain(:case_changed)
   false
 }

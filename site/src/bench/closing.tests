@@ -1,5 +1,7 @@
 import test_tabs { css, open_tab }
-import ../clerk { heading, identify_4567, read_scrap, report, saved_fleet, see }
+import ../clerk {
+  fit_count, heading, identify_4567, read_scrap, report, saved_fleet, see, was_told,
+}
 
 with test_tabs
 
@@ -165,4 +167,63 @@ test "a bike isn't marked as recovered before the day that it was last seen" {
   tab.click("Take it off")
   expect saved_fleet(tab).missing().size == 60
   expect heading(tab) == "This is bike 4567" and tab.screen().contains("before it was last seen")
+}
+
+test "shelving announces a new tag, and clears the bench in every tab without asking" {
+  (tab, other) = (open_tab("/"), open_tab("/"))
+  for number in 1..=2 {
+    expect tab.is_disabled("Shelve this wreck")
+    see(other, [:beam])
+    tab.click("Shelve this wreck")
+    expect was_told(tab, "shelved as W{number}.") and fit_count(other) == "60 of 60 missing bikes"
+    tab.reload()
+  }
+
+  tab.click("Dredge up a practice wreck")
+  see(tab, [:beam])
+  expect tab.is_disabled("Shelve this wreck")
+}
+
+test "a mistyped scrap is explained, and keeps its wreck on the bench" {
+  tab = open_tab("/")
+  tab.click("Frame number")
+  tab.type("Characters you can read", "3/")
+  for button in ["Questions", "Shelve this wreck"] { tab.click(button) }
+  expect tab.screen().contains("A slash goes between") and tab.stored(:local, "fleet") is none
+  expect tab.value("Characters you can read") == "3/"
+}
+
+test "a shelved wreck is off the bench, even if only the book's save went through" {
+  tab = open_tab("/")
+  see(tab, [:beam])
+  work = tab.stored(:local, "case")
+  tab.click("Shelve this wreck")
+  tab.store(:local, "case", work)
+  tab.reload()
+  see(tab, [:rack])
+  expect tab.texts(css(".note strong")) == ["Flat rack"]
+}
+
+test "an answer that couldn't be saved is shelved once there's room, but never over another tab's" {
+  (tab, other) = (open_tab("/"), open_tab("/"))
+  tab.set_storage_full(true)
+  see(tab, [:beam])
+  tab.set_storage_full(false)
+  has_rival = each(false, true)
+  if has_rival { see(other, [:rack]) }
+  tab.click("Shelve this wreck")
+  expect was_told(tab, if has_rival { "couldn't be saved" } else { "shelved as W1" })
+  expect other.is_visible("Change Carrier: Flat rack") == has_rival
+}
+
+test "a tab that hasn't heard of the next wreck doesn't answer for it, or shelve it" {
+  tab = open_tab("/")
+  see(tab, [:beam])
+  next = `{"number":2,"found_at":"Lido"}`
+  tab.store(:local, "case", next, is_heard: false)
+  tab.click(each("Can't tell", "Shelve this wreck"))
+  tab.reload()
+  expect tab.count(css(".note")) == 0 and tab.stored(:local, "fleet") is none
+  tab.click("Finding")
+  expect tab.value("Found at") == "Lido"
 }

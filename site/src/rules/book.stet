@@ -1,9 +1,10 @@
 // The yard book: every tagged wreck, along with the records and the bench. They're one value so
 // that an action which touches several of them is saved whole.
+import json { Json }
 import time { Date }
 import ./cases { Case }
 import ./evidence { Tag }
-import ./fleet { Fleet, Refusal }
+import ./fleet { Batch, Bike, Fleet, Refusal }
 import ./wrecks { Wreck }
 
 pub data Entry { case: Case }
@@ -21,6 +22,15 @@ pub type Book {
   claim if @bench.tag_number() is some(number) { @wrecks.has(number) and @bench.practice is none }
   // A new tag is always the one after the last, so none is reused.
   claim every method { @last_tag >= old @last_tag }
+
+pub Entry is Json
+
+// Before there was a yard, only the fleet was saved.
+pub Book is Json {
+  is_saved = true
+  version = 2
+  fn upgrade(take old: Fleet) -> Book { Book { fleet: old } }
+}
 
 pub fn Book.new(fleet: Fleet) -> Book { Book { fleet } }
 
@@ -76,3 +86,23 @@ pub fn Book.discard(edit self, entry: Entry) {
   if @wrecks.get(number) != entry or not @is_shelved(number) { fail Refusal.case_changed }
   _ = @wrecks.swap_remove(number)
 }
+
+pub fn Book.recover(edit self, plate: Int, day: Date) { @fleet.recover(plate, day) }
+
+pub fn Book.report(edit self, bike: Bike) { @fleet.report(bike) }
+
+pub fn Book.correct_bike(edit self, original: Bike, corrected: Bike) {
+  @fleet.correct_bike(original, corrected)
+}
+
+pub fn Book.delete_bike(edit self, original: Bike) { @fleet.delete_bike(original) }
+
+pub fn Book.add_batch(edit self, batch: Batch) { @fleet.add_batch(batch) }
+
+pub fn Book.correct_batch(edit self, original: Batch, corrected: Batch) {
+  @fleet.correct_batch(original, corrected)
+}
+
+pub fn Book.delete_batch(edit self, original: Batch) { @fleet.delete_batch(original) }
+
+pub fn Book.restore(edit self, backup: Fleet) { @fleet = backup }

@@ -10,7 +10,9 @@ import ./wrecks { Wreck }
 pub data Draft { typed: Text = "", place: Place = :anywhere }
 pub Draft is Json
 
-pub fn Draft.scrap(self) -> Scrap? { scraps.parse(@typed, @place) catch _ { return none } }
+pub fn Draft.scrap(self) -> Scrap? {
+  scraps.parse(@typed, @place) catch _ { return none }
+}
 
 pub type Case {
   // Goes up whenever the bench is cleared, or another wreck is put on it.

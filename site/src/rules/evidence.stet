@@ -25,7 +25,9 @@ pub fn Evidence.after(self, answer: Answer) -> Evidence {
   Evidence { ..copy self, answers: @answers.after(answer) }
 }
 
-pub fn Evidence.is_empty(self) -> Bool { @answers.given.is_empty() and @scraps.is_empty() and @tag is none }
+pub fn Evidence.is_empty(self) -> Bool {
+  @answers.given.is_empty() and @scraps.is_empty() and @tag is none
+}
 
 pub fn Evidence.allows_batch(self, batch: Batch) -> Bool {
   claim result == every choice: Choice {

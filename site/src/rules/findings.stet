@@ -25,7 +25,8 @@ pub fn Grounds.of(fleet: Fleet, evidence: Evidence) -> Grounds {
   Grounds {
     missing: fleet.missing().size,
     reasons: reasons_for(fleet, evidence),
-    leanings: close_calls(fleet, evidence).map(call => Leaning { clue: call.clue, plates: Plates.of(call.bikes) }),
+    leanings: close_calls(fleet, evidence)
+      .map(call => Leaning { clue: call.clue, plates: Plates.of(call.bikes) }),
   }
 }
 
