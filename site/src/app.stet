@@ -14,6 +14,7 @@ import ./records/register { Register }
 import ./rules/book { Book }
 import ./rules/cases { Case }
 import ./rules/fleet { Fleet }
+import ./yard/yard { Yard }
 
 // The screen is in the query and not the path, so the page works from any folder of any file host.
 const config = site.Config { base: "./" }
@@ -31,8 +32,9 @@ claim before Case.start_over(_, _) {
   dialog.confirm returned true or Case.has_work returned false or Book.file returned _
 }
 
-// It also takes a yes to act on a finding, delete a record or restore a backup.
+// It also takes a yes to act on a finding, discard a wreck, delete a record or restore a backup.
 claim before Fleet.recover(_, _, _) { dialog.confirm returned true }
+claim before Book.discard(_, _) { dialog.confirm returned true }
 claim before depot.delete_bike(_) { dialog.confirm returned true }
 claim before Fleet.delete_batch(_, _) { dialog.confirm returned true }
 claim before depot.restore(_) { dialog.confirm returned true }
@@ -42,6 +44,7 @@ claim never uses Fleet.delete_bike except [depot.delete_bike, Fleet.correct_bike
 
 table Screen | title: Str {
   identify   | "Identify"
+  yard       | "Yard"
   register   | "Missing bikes"
   batches    | "Batches"
 }
@@ -72,6 +75,7 @@ view Page() {
       }
       match @screen {
         :identify => <Bench/>
+        :yard => <Yard/>
         :register => <Register/>
         :batches => <Batches/>
       }

@@ -54,3 +54,13 @@ pub fn was_told(tab: BrowserTab, words: Str) -> Bool {
 }
 
 pub fn fit_count(tab: BrowserTab) -> Text { tab.texts(css(".lineup h3"))[1] }
+
+pub fn press(tab: BrowserTab, buttons: [Str]) { for button in buttons { tab.click(button) } }
+
+// Goes to the Yard, and reads each row's tag, state and finding.
+pub fn yard_rows(tab: BrowserTab) -> List<Text> {
+  tab.click(role(:link, "Yard"))
+  if tab.is_visible("No wreck has been shelved or closed.") { return [] }
+  cells = tab.texts(css("tbody td, tbody th"))
+  List.filled_by(cells.size / 6, i => "{cells[6 * i]} | {cells[6 * i + 3]} | {cells[6 * i + 4]}")
+}

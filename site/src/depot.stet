@@ -1,7 +1,7 @@
 // The fleet's records and the yard, as they're kept in this browser.
 import storage
 import time { Date }
-import ./rules/book { Book }
+import ./rules/book { Book, Entry }
 import ./rules/cases { Case }
 import ./rules/eelbrook { eelbrook }
 import ./rules/fleet { Batch, Bike, Fleet, Refusal }
@@ -40,6 +40,15 @@ pub fn shelve(work: Case, today: Date, practice: Wreck?) -> Int {
     records.shelve(today, practice: practice)
   })
 }
+
+pub fn put_on_bench(number: Int, work: Case, today: Date) -> Int? {
+  save(records => {
+    if not records.catch_up(work) { fail Refusal.case_changed }
+    records.put_on_bench(number, today)
+  })
+}
+
+pub fn discard(entry: Entry) { save(records => records.discard(entry)) }
 
 pub fn recover(plate: Int, day: Date) { save(records => records.recover(plate, day)) }
 

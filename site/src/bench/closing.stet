@@ -1,5 +1,6 @@
 // The ways to finish with a wreck. Each asks first if it would throw away the clerk's work.
 import locale
+import router
 import time { Date }
 import widgets/dialog
 import widgets/toasts
@@ -47,6 +48,17 @@ pub fn shelve(practice: Wreck? = none) {
 
   casework.take_up()
   announce_shelving(number)
+}
+
+pub fn put_on_bench(number: Int) {
+  shelved = depot.put_on_bench(number, casework.hand_over(), today()) catch refusal {
+    if refusal == :bad_scrap { router.push("?screen=identify") }
+    return explain(refusal)
+  }
+
+  router.push("?screen=identify")
+  casework.take_up()
+  if shelved is some(other) { announce_shelving(other) }
 }
 
 fn announce_shelving(number: Int) {

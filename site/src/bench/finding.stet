@@ -1,11 +1,12 @@
 // The finding, which is laid out to be printed.
 import icons { Icon }
 import locale
+import time { Date }
 import ../depot
 import ../drawing/drawing { BikeDrawing }
-import ../rules/evidence { Evidence, Verdict }
+import ../rules/evidence { Evidence, Tag, Verdict }
 import ../rules/findings { Grounds, NamedBike }
-import ../words { headline }
+import ../words { headline, tag_name }
 import ./casework
 import ./closing
 import ./grounds { CloseCalls, Hints, Reasons, Uncertainty }
@@ -18,10 +19,7 @@ pub view Finding() {
 
   <article class="stack finding">
     if casework.practice is some(wreck) { <PracticeResult wreck={wreck}/> }
-    <header>
-      <span class="caption">"Eelbrook City Bikes · Recovery finding"</span>
-      if @today is some(day) { <span class="caption">{locale.date(day)}</span> }
-    </header>
+    <Letterhead tag={casework.evidence.tag} dated={@today}/>
     match casework.verdict {
       :identified(bike) => <Identification
         named={NamedBike.of(depot.fleet, bike)}
@@ -55,6 +53,16 @@ pub view Finding() {
       }
     </div>
   </article>
+}
+
+view Letterhead(tag: Tag?, dated: Date?) {
+  <header>
+    <span class="caption">"Eelbrook City Bikes · Recovery finding"</span>
+    if tag is some(tied) {
+      <span class="caption">"{tag_name(tied.number)}, tagged {locale.date(tied.day)}"</span>
+    }
+    if dated is some(day) { <span class="caption">{locale.date(day)}</span> }
+  </header>
 }
 
 view Identification(named: NamedBike, grounds: Grounds, evidence: Evidence) {

@@ -53,6 +53,12 @@ pub fn Book.catch_up(edit self, work: Case) -> Bool {
   true
 }
 
+pub fn Book.caught_up(self, work: Case) -> Book {
+  var current = copy self
+  _ = current.catch_up(work)
+  current
+}
+
 // Leaves the bench clear, or with a practice wreck. Returns the number of the shelved wreck's tag.
 pub fn Book.shelve(edit self, today: Date, practice: Wreck? = none) -> Int {
   if not @bench.has_work() { fail Refusal.no_real_work }

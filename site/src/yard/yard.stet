@@ -1,0 +1,113 @@
+// The list of tagged wrecks.
+import fields
+import locale
+import time { Date }
+import extra/data_table { DataTable }
+import widgets/dialog
+import widgets/toasts
+import ../bench/casework
+import ../bench/closing
+import ../depot
+import ../rules/book { Book, Entry }
+import ../words { headline, tag_name }
+
+data Row { number: Int, tag: Text, tagged_on: Date, found_at: Text, state: Text }
+Row is fields.Fields
+
+pub view Yard() {
+  live current = depot.book.caught_up(casework.whole_case)
+
+  // A finding takes a search of the register, so it's only worked out for the rows that show.
+  live columns = [
+    data_table.column("tag", "Tag"),
+    data_table.column("tagged_on", "Tagged on"),
+    data_table.column("found_at", "Found at"),
+    data_table.column("state", "State", filter: true),
+    data_table.column("finding", "Finding", has_data: false),
+    data_table.column("buttons", "Actions", has_data: false),
+  ]
+  live table = data_table.table(
+    @current.wrecks.map((_, entry) => row_for(@current, entry)),
+    row => row.tag,
+    @columns,
+    default_sort: "-tag",
+  )
+
+  <div class="stack">
+    <header class="screen-head">
+      <hgroup>
+        <h2>"Yard"</h2>
+        <p>"Every tagged wreck. An open one is judged against today's records."</p>
+      </hgroup>
+    </header>
+    <div class="sheet" tabindex="-1">
+      <DataTable table={@table} label="Tagged wrecks" empty="No wreck has been shelved or closed.">
+        view cell(row, field) {
+          entry = @current.wrecks.get(row.number) else return
+          match field {
+            "tagged_on" => "{locale.date(row.tagged_on)}"
+            "state" => <span class="badge">{row.state}</span>
+            "finding" => <Summary current={@current} entry={entry}/>
+            "buttons" => <Buttons current={@current} entry={entry}/>
+            else => "{@table.cell_text(row, field)}"
+          }
+        }
+      </DataTable>
+    </div>
+  </div>
+}
+
+fn row_for(current: Book, entry: Entry) -> Row {
+  tag = entry.tag()
+  Row {
+    number: tag.number,
+    tag: tag_name(tag.number),
+    tagged_on: tag.day,
+    found_at: entry.case.found_at,
+    state: if current.is_shelved(tag.number) { "Shelved" } else { "On the bench" },
+  }
+}
+
+view Summary(current: Book, entry: Entry) {
+  <div class="summary">
+    <p>{headline(entry.case.evidence.verdict(current.fleet))}</p>
+  </div>
+}
+
+view Buttons(current: Book, entry: Entry) {
+  live number = entry.tag().number
+
+  <div class="row buttons">
+    if current.is_shelved(@number) {
+      <button
+        class="small outlined"
+        aria-label="Put on the bench: {tag_name(@number)}"
+        on.click={closing.put_on_bench(@number)}
+      >
+        "Put on the bench"
+      </button>
+      <button
+        class="small ghost"
+        aria-label="Discard {tag_name(@number)}"
+        on.click={discard(entry)}
+      >
+        "Discard"
+      </button>
+    }
+  </div>
+}
+
+action discard(entry: Entry) {
+  skip if running
+
+  name = tag_name(entry.tag().number)
+  is_sure = await dialog.confirm(
+    "Discard {name}?",
+    detail: "Its case will go, and its tag won't be used again.",
+    accept: "Discard it",
+    is_destructive: true,
+  )
+  if not is_sure { return }
+  depot.discard(entry) catch refusal { return toasts.show(refusal.message, kind: :error) }
+  toasts.show("{name} is discarded.", kind: :success)
+}

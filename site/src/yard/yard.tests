@@ -1,0 +1,79 @@
+import test_tabs { BrowserTab, css, open_tab, role, wait }
+import ../clerk { fit_count, heading, press, read_scrap, see, was_told, yard_rows }
+
+with test_tabs
+
+test "a wreck comes back as it was left, and the one on the bench is shelved for it" {
+  tab = open_tab("/")
+  see(tab, [:diamond, :level_bar])
+  press(tab, ["Change Frame: Diamond", "Single beam", "Seat stays", "Can't tell", "Frame number"])
+  tab.type("Characters you can read", "27")
+  tab.click("Shelve this wreck")
+  see(tab, [:twin_loop])
+  press(tab, ["Yard", "Put on the bench: W1"])
+  expect was_told(tab, "shelved as W2.")
+  expect tab.texts(css(".note strong")) == ["Single beam", "Level bar", "Can't tell"]
+  expect tab.texts(css(".set-aside strong")) == ["Level bar"]
+  expect fit_count(tab) == "9 of 60 missing bikes"
+  tab.click("Frame number")
+  expect tab.is_visible("Remove contains 2 7") and tab.value("Characters you can read") == ""
+  expect yard_rows(tab) == [
+    "W2 | Shelved | It could be any of 21 bikes",
+    "W1 | On the bench | It could be any of 9 bikes",
+  ]
+  expect tab.is_visible("Discard W2") and not tab.is_visible("Discard W1")
+}
+
+test "each way of clearing the bench shelves a tagged wreck, with its new work and its first date" {
+  tab = open_tab("/")
+  see(tab, [:beam])
+  press(tab, ["Shelve this wreck", "Yard", "Put on the bench: W1"])
+  wait(24h)
+  see(tab, [:rack])
+  tab.click("Finding")
+  tab.type("Examined by", "Ida")
+  tab.click(each("Shelve this wreck", "New wreck", "Dredge up a practice wreck"))
+  expect fit_count(tab) == "60 of 60 missing bikes"
+  tab.click("Finding")
+  tab.type("Examined by", "Max")
+  expect yard_rows(tab) == ["W1 | Shelved | It could be any of 5 bikes"]
+  press(tab, ["Put on the bench: W1", "Finding"])
+  expect tab.texts(css(".finding header span"))[1..] == ["W1, tagged Mar 1, 2027", "Mar 2, 2027"]
+  expect tab.value("Examined by") == "Ida" and yard_rows(tab).size == 1
+}
+
+test "the newest wreck is first, even past W9" {
+  set_time_limit(120s)
+  (tab, other) = (open_tab("/"), open_tab("/"))
+  expect yard_rows(other) == []
+  for _ in 0..11 { press(tab, ["Bowed", "Shelve this wreck"]) }
+  expect yard_rows(other).map(row => row.cut(' ').0.text()) == List.filled_by(11, i => "W{11 - i}")
+}
+
+test "a wreck isn't discarded without a yes, or if it has been taken up since the question" {
+  (tab, other) = (open_tab("/"), open_tab("/?screen=yard"))
+  see(tab, [:beam])
+  press(tab, ["Shelve this wreck", "Yard", "Discard W1", "Cancel", "Discard W1"])
+  other.click("Put on the bench: W1")
+  if each(false, true) { press(other, ["Bowed", "Shelve this wreck"]) }
+  tab.click("Discard it")
+  expect was_told(tab, "changed in another tab") and yard_rows(other).size == 1
+}
+
+test "a mistyped scrap on the bench keeps another wreck off it" {
+  tab = open_tab("/")
+  press(tab, ["Bowed", "Shelve this wreck", "Frame number"])
+  tab.type("Characters you can read", "3/")
+  press(tab, ["Yard", "Put on the bench: W1"])
+  expect tab.value("Characters you can read") == "3/" and tab.screen().contains("A slash goes")
+  expect yard_rows(tab).size == 1 and tab.is_visible("Put on the bench: W1")
+}
+
+test "if the work on a tagged wreck can't be read, it's as it was last shelved" {
+  tab = open_tab("/")
+  press(tab, ["Bowed", "Shelve this wreck", "Yard", "Put on the bench: W1"])
+  tab.store(:local, "case", `{"number":`)
+  tab.reload()
+  expect tab.screen().contains("W1 is as it was last shelved")
+  expect tab.texts(css(".note strong")) == ["Bowed"]
+}
