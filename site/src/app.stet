@@ -5,6 +5,7 @@ import widgets/dialog
 import widgets/toasts
 import widgets/tooltips
 import ./bench/bench { Bench }
+import ./bench/casework
 import ./bench/frame_number
 import ./bench/keys
 import ./bench/question { Question }
@@ -28,9 +29,8 @@ claim never uses Case.give except [Question, keys.press]
 claim never uses Case.remove_scrap except [frame_number.ScrapRow]
 
 // The bench is only cleared if the clerk agrees or has nothing to lose, or its case is in the yard.
-claim before Case.start_over(_, _) {
-  dialog.confirm returned true or Case.has_work returned false or Book.file returned _
-}
+claim before casework.start_over(_) { dialog.confirm returned true or Case.has_work returned false }
+claim never uses Case.start_over except [casework.start_over, Book.file]
 
 // It also takes a yes to act on a finding, discard a wreck, delete a record or restore a backup.
 claim before Fleet.recover(_, _, _) { dialog.confirm returned true }

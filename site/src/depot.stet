@@ -33,24 +33,27 @@ fn undo_if_unsaved(before: Book) {
   fail Refusal.not_saved
 }
 
-// `work` is the case that's on the bench.
-pub fn shelve(work: Case, today: Date, practice: Wreck?) -> Int {
+// Saves a change that takes a wreck off the bench. `work` is that wreck's case.
+fn save_move<R: Owned>(work: Case, make_move: pure fn(edit Book) -> R fails Refusal) -> R {
   save(records => {
     if not records.catch_up(work) { fail Refusal.case_changed }
-    records.shelve(today, practice: practice)
+    make_move(edit records)
   })
+}
+
+pub fn shelve(work: Case, today: Date, practice: Wreck?) -> Int {
+  save_move(work, records => records.shelve(today, practice: practice))
 }
 
 pub fn put_on_bench(number: Int, work: Case, today: Date) -> Int? {
-  save(records => {
-    if not records.catch_up(work) { fail Refusal.case_changed }
-    records.put_on_bench(number, today)
-  })
+  save_move(work, records => records.put_on_bench(number, today))
+}
+
+pub fn close(work: Case, bike: Bike, today: Date) -> Int {
+  save_move(work, records => records.close(bike, today))
 }
 
 pub fn discard(entry: Entry) { save(records => records.discard(entry)) }
-
-pub fn recover(plate: Int, day: Date) { save(records => records.recover(plate, day)) }
 
 // `original` is the record as the form found it, or none for a new one.
 pub fn save_bike(bike: Bike, original: Bike?) {

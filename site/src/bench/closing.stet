@@ -5,7 +5,6 @@ import time { Date }
 import widgets/dialog
 import widgets/toasts
 import ../depot
-import ../rules/evidence { Verdict }
 import ../rules/fleet { Bike, Refusal }
 import ../rules/wrecks { Wreck, dredge }
 import ../words { tag_name }
@@ -66,7 +65,10 @@ fn announce_shelving(number: Int) {
 }
 
 fn explain(refusal: Refusal) {
-  toasts.show(refusal.message, kind: if refusal == :case_changed { :warning } else { :error })
+  toasts.show(
+    refusal.message,
+    kind: if refusal is :case_changed | :finding_changed { :warning } else { :error },
+  )
 
   // The way to the finding stops at the scrap, and says what's wrong with it.
   if refusal == :bad_scrap { casework.go_to(:finding) }
@@ -81,22 +83,20 @@ pub action mark_recovered(bike: Bike) {
 
   is_sure = await confirm_for_case(
     "Take bike {bike.plate} off the missing list?",
-    detail: "That clears the bench too, so print the finding first if you need it.",
+    detail: "That closes the case and clears the bench. The finding is kept in the Yard.",
     accept: "Take it off",
   )
   if not is_sure { return }
 
-  if casework.verdict != Verdict.identified(bike) {
-    toasts.show("The finding changed in another tab, so nothing was marked.", kind: :warning)
-    return
+  number = depot.close(casework.hand_over(), bike, today()) catch refusal {
+    return explain(refusal)
   }
 
-  depot.recover(bike.plate, today()) catch refusal {
-    return toasts.show(refusal.message, kind: :error)
-  }
-
-  casework.start_over()
-  toasts.show("Bike {bike.plate} is marked as recovered.", kind: :success)
+  casework.take_up()
+  toasts.show(
+    "Bike {bike.plate} is marked as recovered, and {tag_name(number)} is closed.",
+    kind: :success,
+  )
 }
 
 // A yes is only for the case as it stood when the question was asked.

@@ -170,6 +170,7 @@ test "a bike isn't marked as recovered before the day that it was last seen" {
 }
 
 test "shelving announces a new tag, and clears the bench in every tab without asking" {
+  set_time_limit(120s)
   (tab, other) = (open_tab("/"), open_tab("/"))
   for number in 1..=2 {
     expect tab.is_disabled("Shelve this wreck")

@@ -4,8 +4,9 @@ import locale
 import time { Date }
 import ../depot
 import ../drawing/drawing { BikeDrawing }
+import ../rules/cases { Case }
 import ../rules/evidence { Evidence, Tag, Verdict }
-import ../rules/findings { Grounds, NamedBike }
+import ../rules/findings { Grounds, KeptFinding, NamedBike }
 import ../words { headline, tag_name }
 import ./casework
 import ./closing
@@ -45,7 +46,7 @@ pub view Finding() {
     }
     <Signature/>
     <div class="row screen-only">
-      <button class="primary" on.click={Window.print()}><Icon name={icons.printer}/>"Print"</button>
+      <PrintButton/>
       if casework.verdict is :identified(bike) and casework.practice is none {
         <button on.click={closing.mark_recovered(bike)}>
           <Icon name={icons.check}/>"Mark as recovered"
@@ -53,6 +54,21 @@ pub view Finding() {
       }
     </div>
   </article>
+}
+
+// Nothing here may read today's records, or the bench.
+pub view ClosedFinding(case: Case, kept: KeptFinding) {
+  <article class="stack finding">
+    <Letterhead tag={case.evidence.tag} dated={kept.day}/>
+    <Identification named={kept.named} grounds={kept.grounds} evidence={case.evidence}/>
+    <div class="signature screen-only"><SignatureLines case={case}/></div>
+    <PaperSignature case={case}/>
+    <div class="row screen-only"><PrintButton/></div>
+  </article>
+}
+
+view PrintButton() {
+  <button class="primary" on.click={Window.print()}><Icon name={icons.printer}/>"Print"</button>
 }
 
 view Letterhead(tag: Tag?, dated: Date?) {
@@ -106,9 +122,17 @@ view Signature() {
   </div>
 
   // On paper, a field would cut off a long entry.
+  <PaperSignature case={casework.whole_case}/>
+}
+
+view PaperSignature(case: Case) {
   <div class="signature paper-only">
-    <p><small>"Found at "</small>{casework.found_at}</p>
-    <p><small>"Examined by "</small>{casework.examiner}</p>
+    <SignatureLines case={case}/>
     <p><small>"Signed"</small></p>
   </div>
+}
+
+view SignatureLines(case: Case) {
+  <p><small>"Found at "</small>{case.found_at}</p>
+  <p><small>"Examined by "</small>{case.examiner}</p>
 }

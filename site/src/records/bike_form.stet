@@ -5,8 +5,10 @@ import locale
 import widgets/dialog
 import widgets/toasts
 import ../depot
+import ../rules/book { Locked }
 import ../rules/features { Feature }
-import ../rules/fleet { Bike }
+import ../rules/fleet { Bike, Refusal }
+import ../words { tag_name }
 import ./leaving { AskBeforeLeaving }
 
 pub view BikeForm(original: Bike?, on.close) {
@@ -14,11 +16,14 @@ pub view BikeForm(original: Bike?, on.close) {
   live title = if original is some(bike) { "Bike {bike.plate}" } else { "Report a missing bike" }
 
   fn save(bike: Bike) {
-    if bike.is_back_too_early() {
-      fail calls.invalid("That's before it was last seen.", field: "recovered_on")
+    depot.save_bike(bike, original) catch problem {
+      fail match problem {
+        Locked(lock) => calls.invalid(describe_lock(lock))
+        Refusal(:back_too_early) => calls.invalid("That's before it was last seen.", field: "recovered_on")
+        Refusal(refusal) => calls.invalid(refusal.message)
+      }
     }
 
-    depot.save_bike(bike, original) catch refusal { fail calls.invalid(refusal.message) }
     toasts.show("Bike {bike.plate} is in the register.", kind: :success)
     on.close()
   }
@@ -31,7 +36,15 @@ pub view BikeForm(original: Bike?, on.close) {
       accept: "Delete it",
       is_destructive: true,
     ) {
-      depot.delete_bike(bike) catch refusal { return toasts.show(refusal.message, kind: :error) }
+      depot.delete_bike(bike) catch problem {
+        message = match problem {
+          Locked(lock) => describe_lock(lock)
+          Refusal(refusal) => "{refusal.message}"
+        }
+
+        return toasts.show(message, kind: :error)
+      }
+
       await on.close()
     }
   }
@@ -84,6 +97,10 @@ pub view BikeForm(original: Bike?, on.close) {
       </footer>
     </form>
   </dialog.AlertDialog>
+}
+
+fn describe_lock(lock: Locked) -> Text {
+  "Case {tag_name(lock.tag)} is closed on this bike, so the bike can't be deleted, and its plate, frame number and “Recovered on” can't change. Reopen the case in the Yard first."
 }
 
 view Refit(feature: Feature, original: Bike?) {

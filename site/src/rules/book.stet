@@ -3,12 +3,18 @@
 import json { Json }
 import time { Date }
 import ./cases { Case }
-import ./evidence { Tag }
+import ./evidence { Tag, Verdict }
+import ./findings { Grounds, KeptFinding, NamedBike }
 import ./fleet { Batch, Bike, Fleet, Refusal }
 import ./wrecks { Wreck }
 
-pub data Entry { case: Case }
+pub type State = open | closed(KeptFinding)
+
+pub data Entry { case: Case, state: State = :open }
   where case.evidence.tag is not none and case.practice is none, "must be a real wreck with a tag"
+
+// The refusal of a change to a bike that has this closed case.
+pub data Locked { tag: Int }
 
 pub type Book {
   pub readonly fleet: Fleet,
@@ -19,10 +25,19 @@ pub type Book {
 }
   claim @last_tag >= 0
   claim every number, entry in @wrecks { entry.case.tag_number() == number and number <= @last_tag }
-  claim if @bench.tag_number() is some(number) { @wrecks.has(number) and @bench.practice is none }
+  claim if @bench.tag_number() is some(number) {
+    @wrecks.get(number) is some(entry) and entry.case == @bench and entry.state == :open
+  }
+  // A bike has at most one closed case, and is recovered for as long as it has one.
+  claim every one, entry in @wrecks {
+    if entry.closed_on() is some(plate) {
+      is_recovered(@fleet, plate) and every another, other in @wrecks { one == another or other.closed_on() != plate }
+    }
+  }
   // A new tag is always the one after the last, so none is reused.
   claim every method { @last_tag >= old @last_tag }
 
+pub State is Json
 pub Entry is Json
 
 // Before there was a yard, only the fleet was saved.
@@ -36,8 +51,34 @@ pub fn Book.new(fleet: Fleet) -> Book { Book { fleet } }
 
 pub fn Entry.tag(self) -> Tag { @case.evidence.tag else panic("every entry has a tag") }
 
+// The plate of the bike, if the case is closed.
+pub fn Entry.closed_on(self) -> Int? {
+  :closed(finding) = @state else return none
+  finding.named.bike.plate
+}
+
+pub fn Entry.kept_finding(self) -> read KeptFinding? {
+  match @state {
+    :open => none
+    :closed(finding) => finding
+  }
+}
+
+fn is_recovered(fleet: Fleet, plate: Int) -> Bool {
+  fleet.bikes.any(bike => bike.plate == plate and bike.recovered_on is not none)
+}
+
+// The number of the bike's closed case.
+pub fn Book.closed_case(self, plate: Int) -> Int? {
+  for number, entry in @wrecks {
+    if entry.closed_on() == plate { return number }
+  }
+
+  none
+}
+
 pub fn Book.is_shelved(self, number: Int) -> Bool {
-  @wrecks.has(number) and @bench.tag_number() != number
+  @wrecks.get(number) is some(entry) and entry.state is :open and @bench.tag_number() != number
 }
 
 // Takes in the work that has been done at the bench. Returns false, and changes nothing, if that's
@@ -64,17 +105,17 @@ pub fn Book.shelve(edit self, today: Date, practice: Wreck? = none) -> Int {
   if not @bench.has_work() { fail Refusal.no_real_work }
   var case = copy @bench
   if not case.add_draft() { fail Refusal.bad_scrap }
-  number = @file(Entry { case: case.tagged(@next_tag(today)) })
-  @bench.start_over(practice)
-  number
+  @file(Entry { case: case.tagged(@next_tag(today)) }, practice: practice)
 }
 
 fn Book.next_tag(self, today: Date) -> Tag { Tag { number: @last_tag + 1, day: today } }
 
-fn Book.file(edit self, take entry: Entry) -> Int {
+// Moves the bench's wreck to the yard, as this entry.
+fn Book.file(edit self, take entry: Entry, practice: Wreck? = none) -> Int {
   number = entry.tag().number
   @wrecks[number] = entry
   @last_tag = max(@last_tag, number)
+  @bench.start_over(practice)
   number
 }
 
@@ -83,6 +124,7 @@ pub fn Book.put_on_bench(edit self, number: Int, today: Date) -> Int? {
   if not @is_shelved(number) { fail Refusal.case_changed }
   shelved = if @bench.has_work() { some(@shelve(today)) } else { none }
   @bench = @wrecks[number].case.following(@bench)
+  @wrecks[number] = Entry { case: @bench }
   shelved
 }
 
@@ -93,15 +135,35 @@ pub fn Book.discard(edit self, entry: Entry) {
   _ = @wrecks.swap_remove(number)
 }
 
-pub fn Book.recover(edit self, plate: Int, day: Date) { @fleet.recover(plate, day) }
+// Marks the bike that the bench's finding names as recovered. Returns the number of the case's tag.
+pub fn Book.close(edit self, bike: Bike, today: Date) -> Int {
+  if @bench.practice is not none { fail Refusal.no_real_work }
+  if @bench.evidence.verdict(@fleet) != Verdict.identified(bike) { fail Refusal.finding_changed }
+  case = @bench.tagged(@next_tag(today))
+  finding = KeptFinding {
+    day: today,
+    named: NamedBike.of(@fleet, bike),
+    grounds: Grounds.of(@fleet, case.evidence),
+  }
+
+  @fleet.recover(bike.plate, today)
+  @file(Entry { case, state: :closed(finding) })
+}
 
 pub fn Book.report(edit self, bike: Bike) { @fleet.report(bike) }
 
 pub fn Book.correct_bike(edit self, original: Bike, corrected: Bike) {
+  is_same_recovery = corrected.plate == original.plate
+    and corrected.number() == original.number()
+    and corrected.recovered_on == original.recovered_on
+  if not is_same_recovery and @closed_case(original.plate) is some(tag) { fail Locked { tag } }
   @fleet.correct_bike(original, corrected)
 }
 
-pub fn Book.delete_bike(edit self, original: Bike) { @fleet.delete_bike(original) }
+pub fn Book.delete_bike(edit self, original: Bike) {
+  if @closed_case(original.plate) is some(tag) { fail Locked { tag } }
+  @fleet.delete_bike(original)
+}
 
 pub fn Book.add_batch(edit self, batch: Batch) { @fleet.add_batch(batch) }
 

@@ -1,5 +1,7 @@
 // All that a finding takes from the records, as plain values. A finding is drawn from these and its
 // own case, so one that's kept doesn't follow the records.
+import json { Json }
+import time { Date }
 import ./evidence { Evidence }
 import ./features { Choice }
 import ./fleet { Bike, Fleet }
@@ -16,6 +18,15 @@ pub data Leaning { clue: Clue, plates: Plates }
 pub data Grounds { missing: Int, reasons: List<Reason>, leanings: List<Leaning> }
 
 pub data NamedBike { bike: Bike, batch_name: Text, year: Int, parts: List<Choice> }
+
+// A finding as it stood on the day that its case was closed.
+pub data KeptFinding { day: Date, named: NamedBike, grounds: Grounds }
+
+pub Plates is Json
+pub Leaning is Json
+pub Grounds is Json
+pub NamedBike is Json
+pub KeptFinding is Json
 
 pub fn Plates.of(bikes: [Bike]) -> Plates {
   if bikes.size > most_named { :counted(bikes.size) } else { :named(bikes.map(bike => bike.plate)) }

@@ -61,6 +61,7 @@ pub table Refusal | message: Str {
   back_too_early  | "A bike can't be recovered before it was last seen. Check the dates in its record."
   out_of_date     | "This record was changed in another tab. Cancel, and open it again."
   case_changed    | "The wreck's case changed in another tab, so nothing was done."
+  finding_changed | "The finding changed in another tab, so nothing was marked."
   no_real_work    | "An empty bench or a practice wreck can't be shelved."
   bad_scrap       | "The wreck on the bench can't be shelved until its half-typed scrap is corrected or deleted."
   not_saved       | "That couldn't be saved, so nothing has changed. If the browser has room, reload the page and try again."

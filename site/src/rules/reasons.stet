@@ -1,4 +1,5 @@
 // What a finding says besides its verdict: how it got there, and what's still in doubt.
+import json { Json }
 import locale
 import time { Date }
 import ./evidence { Evidence }
@@ -13,6 +14,9 @@ pub type Clue = tagged_on(Date) | weld(Choice) | scrap(Scrap)
 
 // What a clue did to the list of missing bikes, after the clues before it.
 pub data Reason { clue: Clue, ruled_out: Int, left: Int }
+
+pub Clue is Json
+pub Reason is Json
 
 // The bikes that nothing keeps out but this clue, along with its follow-up if it has one.
 pub data CloseCall { clue: Clue, bikes: List<Bike> }

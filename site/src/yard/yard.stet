@@ -1,12 +1,15 @@
-// The list of tagged wrecks.
+// The list of tagged wrecks, and the findings that are kept.
 import fields
+import icons { Icon }
 import locale
+import router
 import time { Date }
 import extra/data_table { DataTable }
 import widgets/dialog
 import widgets/toasts
 import ../bench/casework
 import ../bench/closing
+import ../bench/finding { ClosedFinding }
 import ../depot
 import ../rules/book { Book, Entry }
 import ../words { headline, tag_name }
@@ -15,6 +18,23 @@ data Row { number: Int, tag: Text, tagged_on: Date, found_at: Text, state: Text 
 Row is fields.Fields
 
 pub view Yard() {
+  live opened = router.query("finding")?.to_int()
+
+  if @opened is some(number)
+      and depot.book.wrecks.get(number) is some(entry)
+      and entry.kept_finding() is some(kept) {
+    <div class="stack kept">
+      <a class="screen-only" href="?screen=yard">
+        <Icon name={icons.arrow_left}/>" Back to the Yard"
+      </a>
+      <div class="sheet"><ClosedFinding case={entry.case} kept={kept}/></div>
+    </div>
+  } else {
+    <Wrecks/>
+  }
+}
+
+view Wrecks() {
   live current = depot.book.caught_up(casework.whole_case)
 
   // A finding takes a search of the register, so it's only worked out for the rows that show.
@@ -46,7 +66,9 @@ pub view Yard() {
           entry = @current.wrecks.get(row.number) else return
           match field {
             "tagged_on" => "{locale.date(row.tagged_on)}"
-            "state" => <span class="badge">{row.state}</span>
+            "state" => <span class="badge" class.success={entry.state is :closed(_)}>
+              {row.state}
+            </span>
             "finding" => <Summary current={@current} entry={entry}/>
             "buttons" => <Buttons current={@current} entry={entry}/>
             else => "{@table.cell_text(row, field)}"
@@ -64,13 +86,19 @@ fn row_for(current: Book, entry: Entry) -> Row {
     tag: tag_name(tag.number),
     tagged_on: tag.day,
     found_at: entry.case.found_at,
-    state: if current.is_shelved(tag.number) { "Shelved" } else { "On the bench" },
+    state: match entry.state {
+      :open => if current.is_shelved(tag.number) { "Shelved" } else { "On the bench" }
+      :closed(_) => "Closed"
+    },
   }
 }
 
 view Summary(current: Book, entry: Entry) {
   <div class="summary">
-    <p>{headline(entry.case.evidence.verdict(current.fleet))}</p>
+    match entry.state {
+      :open => <p>{headline(entry.case.evidence.verdict(current.fleet))}</p>
+      :closed(kept) => <p>"Bike {kept.named.bike.plate}, recovered on {locale.date(kept.day)}"</p>
+    }
   </div>
 }
 
@@ -78,6 +106,15 @@ view Buttons(current: Book, entry: Entry) {
   live number = entry.tag().number
 
   <div class="row buttons">
+    if entry.kept_finding() is not none {
+      <a
+        class="button small outlined"
+        aria-label="Read the finding: {tag_name(@number)}"
+        href="?screen=yard&finding={@number}"
+      >
+        "Read the finding"
+      </a>
+    }
     if current.is_shelved(@number) {
       <button
         class="small outlined"

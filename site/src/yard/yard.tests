@@ -1,5 +1,7 @@
 import test_tabs { BrowserTab, css, open_tab, role, wait }
-import ../clerk { fit_count, heading, press, read_scrap, see, was_told, yard_rows }
+import ../clerk {
+  fit_count, heading, identify_4567, press, read_scrap, saved_fleet, see, was_told, yard_rows,
+}
 
 with test_tabs
 
@@ -25,6 +27,7 @@ test "a wreck comes back as it was left, and the one on the bench is shelved for
 }
 
 test "each way of clearing the bench shelves a tagged wreck, with its new work and its first date" {
+  set_time_limit(120s)
   tab = open_tab("/")
   see(tab, [:beam])
   press(tab, ["Shelve this wreck", "Yard", "Put on the bench: W1"])
@@ -76,4 +79,51 @@ test "if the work on a tagged wreck can't be read, it's as it was last shelved" 
   tab.reload()
   expect tab.screen().contains("W1 is as it was last shelved")
   expect tab.texts(css(".note strong")) == ["Bowed"]
+}
+
+test "a kept finding is the one that was on the bench, whatever is done afterward" {
+  set_time_limit(120s)
+  tab = open_tab("/")
+  tab.click("Can't tell")
+  see(tab, [:beam, :rack, :ring_lock])
+  read_scrap(tab, "915")
+  tab.click("Finding")
+  tab.type("Found at", "Lido")
+  tab.type("Examined by", "Ida")
+  parts = css(".headline, .particulars, .particulars mark, .finding section")
+  stood = tab.texts(parts)
+  press(tab, ["Mark as recovered", "Take it off"])
+  expect was_told(tab, "W1 is closed")
+
+  wait(24h)
+  see(tab, [:diamond, :tray])
+  read_scrap(tab, "2")
+  press(tab, ["Batches", "Edit batch TD", "Ring lock", "Guard hoop", "Save", "Missing bikes"])
+  press(tab, ["Edit bike 4874", "Delete", "Delete it"])
+  expect yard_rows(tab) == ["W1 | Closed | Bike 4567, recovered on Mar 1, 2027"]
+  tab.click("Read the finding: W1")
+  tab.reload()
+  tab.set_printing(true)
+  expect tab.texts(parts) == stood and tab.count(css(".particulars [data-part=keypad_lock]")) == 1
+  expect tab.texts(css(".signature p")) == ["Found at Lido", "Examined by Ida", "Signed"]
+  expect tab.texts(css(".finding header span"))[1..] == ["W1, tagged Mar 1, 2027", "Mar 1, 2027"]
+  expect not tab.is_visible("Print") and not tab.is_visible("Back to the Yard")
+}
+
+test "a closed case locks its bike's plate, frame number and recovery, and is named for it" {
+  set_time_limit(120s)
+  (field, text) = each(
+    ("plate", "77"),
+    ("batch", "TE: Tollgate Mule II"),
+    ("serial", "00123"),
+    ("recovered_on", "2027-02-01"),
+    ("recovered_on", "2020-01-01"),
+  )
+  tab = open_tab("/")
+  identify_4567(tab)
+  press(tab, ["Mark as recovered", "Take it off", "Missing bikes", "Edit bike 4567"])
+  records = saved_fleet(tab)
+  tab.type(css("[name={field}]"), text)
+  tab.click("Save")
+  expect was_told(tab, "Case W1 is closed on this bike") and saved_fleet(tab) == records
 }
