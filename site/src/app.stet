@@ -32,9 +32,10 @@ claim never uses Case.remove_scrap except [frame_number.ScrapRow]
 claim before casework.start_over(_) { dialog.confirm returned true or Case.has_work returned false }
 claim never uses Case.start_over except [casework.start_over, Book.file]
 
-// It also takes a yes to act on a finding, discard a wreck, delete a record or restore a backup.
+// It also takes a yes to act on a finding, discard or reopen a case, delete a record or restore a backup.
 claim before Fleet.recover(_, _, _) { dialog.confirm returned true }
 claim before Book.discard(_, _) { dialog.confirm returned true }
+claim before Fleet.undo_recovery(_, _) { dialog.confirm returned true }
 claim before depot.delete_bike(_) { dialog.confirm returned true }
 claim before Fleet.delete_batch(_, _) { dialog.confirm returned true }
 claim before depot.restore(_) { dialog.confirm returned true }

@@ -55,6 +55,8 @@ pub fn close(work: Case, bike: Bike, today: Date) -> Int {
 
 pub fn discard(entry: Entry) { save(records => records.discard(entry)) }
 
+pub fn reopen(entry: Entry) { save(records => records.reopen(entry)) }
+
 // `original` is the record as the form found it, or none for a new one.
 pub fn save_bike(bike: Bike, original: Bike?) {
   save(records => match original {

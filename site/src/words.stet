@@ -1,5 +1,5 @@
 import ./rules/evidence { Verdict }
-import ./rules/findings { Plates }
+import ./rules/findings { Mention, Plates }
 
 // Joins items as a sentence would.
 pub fn listed(items: [Text]) -> Text {
@@ -19,10 +19,19 @@ pub fn headline(verdict: Verdict) -> Text {
 
 pub fn describe_plates(plates: Plates) -> Text {
   match plates {
-    :named([plate]) => "bike {plate}"
-    :named(several) => "bikes {listed(several.map(plate => "{plate}"))}"
+    :named([only]) => "bike {describe_mention(only)}"
+    :named(several) => "bikes {listed(several.map(describe_mention))}"
     :counted(count) => "{count} bikes"
   }
+}
+
+fn describe_mention(mention: Mention) -> Text {
+  tag = mention.tag else return "{mention.plate}"
+  "{mention.plate} ({tag_name(tag)})"
+}
+
+pub fn describe_rivals(tags: [Int]) -> Text {
+  "The same bike is named by {listed(tags.map(tag_name))}."
 }
 
 expect listed([]) == "" and listed(["a"]) == "a"

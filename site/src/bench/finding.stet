@@ -7,16 +7,19 @@ import ../drawing/drawing { BikeDrawing }
 import ../rules/cases { Case }
 import ../rules/evidence { Evidence, Tag, Verdict }
 import ../rules/findings { Grounds, KeptFinding, NamedBike }
-import ../words { headline, tag_name }
+import ../words { describe_rivals, headline, tag_name }
 import ./casework
 import ./closing
-import ./grounds { CloseCalls, Hints, Reasons, Uncertainty }
+import ./grounds { AlreadyRecovered, CloseCalls, Hints, Reasons, Uncertainty }
 import ./lineup { MarkedNumber }
 import ./practice { PracticeResult }
 
 pub view Finding() {
   var today = locale.local_date(Clock.now())
-  live grounds = Grounds.of(depot.fleet, casework.evidence)
+  live found = depot.book.grounds(casework.evidence)
+
+  // A practice wreck has no claim on a bike, so it has no rivals.
+  live grounds = if casework.practice is none { @found } else { Grounds { ..@found, rivals: [] } }
 
   <article class="stack finding">
     if casework.practice is some(wreck) { <PracticeResult wreck={wreck}/> }
@@ -42,6 +45,7 @@ pub view Finding() {
         <Reasons grounds={@grounds} evidence={casework.evidence}/>
         <Hints evidence={casework.evidence}/>
         <CloseCalls title="What to check again" grounds={@grounds}/>
+        <AlreadyRecovered grounds={@grounds}/>
       }
     }
     <Signature/>
@@ -85,10 +89,14 @@ view Identification(named: NamedBike, grounds: Grounds, evidence: Evidence) {
   <Headline stamp="Identified" verdict={:identified(named.bike)}>
     "It's the only missing bike that fits. That assumes the wreck has been reported missing."
   </Headline>
+  if not grounds.rivals.is_empty() {
+    <p class="alert warning rivals">{describe_rivals(grounds.rivals)}</p>
+  }
   <Particulars named={named} evidence={evidence}/>
   <Reasons grounds={grounds} evidence={evidence}/>
   <Hints evidence={evidence} recorded={named.parts}/>
   <CloseCalls title="What this finding leans on" grounds={grounds}/>
+  <AlreadyRecovered grounds={grounds}/>
 }
 
 view Headline(stamp: Str, verdict: Verdict, children: view()) {

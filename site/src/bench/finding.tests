@@ -1,5 +1,8 @@
+import json
 import test_tabs { BrowserTab, css, open_tab }
 import ../clerk { heading, read_scrap, see }
+import ../rules/eelbrook { eelbrook }
+import ../rules/fleet { Fleet }
 
 with test_tabs
 
@@ -134,4 +137,18 @@ test "a printout has the finding and who made it, and no controls" {
   for control in ["Print", "Questions", "The bike so far", "Which bike was this?"] {
     expect not tab.is_visible(control)
   }
+}
+
+test "recovered bikes that would fit are named up to five, unless the finding is unsettled" {
+  (count, expected) = each(
+    (4, ""),
+    (5, "The evidence would fit bikes 1019, 1050, 1304, 1311 and 1355, already recovered."),
+    (6, "The evidence would fit 6 bikes, already recovered."),
+  )
+  var fleet = Fleet.of(eelbrook.batches, eelbrook.bikes[..6])
+  for bike in eelbrook.bikes[..count] { fleet.recover(bike.plate, bike.lost_on) }
+  tab = open_tab("/")
+  tab.store(:local, "fleet", json.encode(fleet))
+  tab.click("Finding")
+  expect tab.texts(css(".already-recovered")).join("") == expected
 }

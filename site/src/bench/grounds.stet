@@ -69,6 +69,17 @@ pub view CloseCalls(title: Str, grounds: Grounds) {
   </section>
 }
 
+pub view AlreadyRecovered(grounds: Grounds) {
+  if not grounds.already_recovered.is_empty() {
+    <section>
+      <h3>"Already recovered"</h3>
+      <ul class="already-recovered">
+        <li>"The evidence would fit {describe_plates(grounds.already_recovered)}, already recovered."</li>
+      </ul>
+    </section>
+  }
+}
+
 pub view Uncertainty(bikes: List<Bike>) {
   <section>
     <h3>"What remains uncertain"</h3>

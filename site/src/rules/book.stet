@@ -3,9 +3,10 @@
 import json { Json }
 import time { Date }
 import ./cases { Case }
-import ./evidence { Tag, Verdict }
-import ./findings { Grounds, KeptFinding, NamedBike }
+import ./evidence { Evidence, Tag, Verdict }
+import ./findings { Grounds, KeptFinding, Leaning, Mention, NamedBike, Plates }
 import ./fleet { Batch, Bike, Fleet, Refusal }
+import ./reasons { close_calls, reasons_for }
 import ./wrecks { Wreck }
 
 pub type State = open | closed(KeptFinding)
@@ -81,6 +82,29 @@ pub fn Book.is_shelved(self, number: Int) -> Bool {
   @wrecks.get(number) is some(entry) and entry.state is :open and @bench.tag_number() != number
 }
 
+pub fn Book.plates(self, bikes: [Bike]) -> Plates {
+  Plates.of(bikes, bike => Mention { plate: bike.plate, tag: @closed_case(bike.plate) })
+}
+
+// The tags of the other open wrecks that name the bike which this evidence names, in order.
+pub fn Book.rivals(self, evidence: Evidence) -> List<Int> {
+  [bike] = evidence.fitting(@fleet) else return []
+  @wrecks.keys().filter(number => {
+    entry = @wrecks[number]
+    entry.state is :open and evidence.tag?.number != number and entry.case.evidence.names(@fleet, bike)
+  }).sorted()
+}
+
+pub fn Book.grounds(self, evidence: Evidence) -> Grounds {
+  Grounds {
+    missing: @fleet.missing().size,
+    reasons: reasons_for(@fleet, evidence),
+    leanings: close_calls(@fleet, evidence).map(call => Leaning { clue: call.clue, plates: @plates(call.bikes) }),
+    already_recovered: @plates(evidence.already_recovered(@fleet)),
+    rivals: @rivals(evidence),
+  }
+}
+
 // Takes in the work that has been done at the bench. Returns false, and changes nothing, if that's
 // of a wreck which has since left it.
 pub fn Book.catch_up(edit self, work: Case) -> Bool {
@@ -143,11 +167,20 @@ pub fn Book.close(edit self, bike: Bike, today: Date) -> Int {
   finding = KeptFinding {
     day: today,
     named: NamedBike.of(@fleet, bike),
-    grounds: Grounds.of(@fleet, case.evidence),
+    grounds: @grounds(case.evidence),
   }
 
   @fleet.recover(bike.plate, today)
   @file(Entry { case, state: :closed(finding) })
+}
+
+// `entry` is the closed case as it was when the clerk was asked.
+pub fn Book.reopen(edit self, entry: Entry) {
+  number = entry.tag().number
+  if @wrecks.get(number) != entry { fail Refusal.case_changed }
+  plate = entry.closed_on() else fail Refusal.case_changed
+  @wrecks[number] = Entry { case: @wrecks[number].case }
+  @fleet.undo_recovery(plate)
 }
 
 pub fn Book.report(edit self, bike: Bike) { @fleet.report(bike) }

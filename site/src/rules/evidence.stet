@@ -68,6 +68,18 @@ pub fn Evidence.fitting(self, fleet: Fleet) -> List<Bike> {
   fleet.bikes.filter(bike => bike.is_missing() and @allows_bike(fleet, bike))
 }
 
+// Whether this is the one bike that fits. Most evidence fails the first test, which is quick.
+pub fn Evidence.names(self, fleet: Fleet, bike: Bike) -> Bool {
+  claim result == (@fitting(fleet) == [bike])
+
+  @allows_bike(fleet, bike) and @fitting(fleet) == [bike]
+}
+
+// The bikes that would fit, if they were still missing.
+pub fn Evidence.already_recovered(self, fleet: Fleet) -> List<Bike> {
+  fleet.bikes.filter(bike => not bike.is_missing() and @allows_bike(fleet, bike))
+}
+
 pub fn Evidence.hints(self) -> List<Choice> {
   claim every choice: Choice {
     result.has(choice) == (@answers.shows(choice) and not choice.feature.is_welded)

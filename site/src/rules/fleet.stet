@@ -42,7 +42,7 @@ pub type Fleet { pub readonly batches: List<Batch>, pub readonly bikes: List<Bik
     any batch in @batches { batch.code == bike.batch }
   }
   claim every method except [add_batch, correct_batch, delete_batch] { @batches == old @batches }
-  claim every method except [report, recover, delete_bike, correct_bike] { @bikes == old @bikes }
+  claim every method except [report, recover, undo_recovery, delete_bike, correct_bike] { @bikes == old @bikes }
   // This isn't a `where` on Bike, or one such record would make a whole saved fleet unreadable.
   claim every method {
     every bike in @bikes { (old @bikes).has(bike) or not bike.is_back_too_early() }
@@ -196,6 +196,16 @@ pub fn Fleet.recover(edit self, plate: Int, day: Date) {
   index = @bikes.find_where(bike => bike.plate == plate) else return
   if day < @bikes[index].lost_on { fail Refusal.back_too_early }
   @bikes[index].recovered_on = day
+}
+
+pub fn Fleet.undo_recovery(edit self, plate: Int) {
+  claim @bikes.size == old @bikes.size
+  claim every i, bike in old @bikes {
+    @bikes[i] == if bike.plate == plate { Bike { ..bike, recovered_on: none } } else { bike }
+  }
+
+  index = @bikes.find_where(bike => bike.plate == plate) else return
+  @bikes[index].recovered_on = none
 }
 
 pub fn Fleet.delete_bike(edit self, original: Bike) {

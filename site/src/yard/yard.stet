@@ -12,7 +12,7 @@ import ../bench/closing
 import ../bench/finding { ClosedFinding }
 import ../depot
 import ../rules/book { Book, Entry }
-import ../words { headline, tag_name }
+import ../words { describe_plates, describe_rivals, headline, tag_name }
 
 data Row { number: Int, tag: Text, tagged_on: Date, found_at: Text, state: Text }
 Row is fields.Fields
@@ -94,10 +94,22 @@ fn row_for(current: Book, entry: Entry) -> Row {
 }
 
 view Summary(current: Book, entry: Entry) {
+  live evidence = entry.case.evidence
+
   <div class="summary">
     match entry.state {
-      :open => <p>{headline(entry.case.evidence.verdict(current.fleet))}</p>
-      :closed(kept) => <p>"Bike {kept.named.bike.plate}, recovered on {locale.date(kept.day)}"</p>
+      :open => {
+        rivals = current.rivals(@evidence)
+        <p>{headline(@evidence.verdict(current.fleet))}</p>
+        if not rivals.is_empty() { <p class="warning">{describe_rivals(rivals)}</p> }
+      }
+      :closed(kept) => {
+        doubts = current.plates(@evidence.fitting(current.fleet))
+        <p>"Bike {kept.named.bike.plate}, recovered on {locale.date(kept.day)}"</p>
+        if not doubts.is_empty() {
+          <p class="warning">"Check again: {describe_plates(doubts)} would fit too."</p>
+        }
+      }
     }
   </div>
 }
@@ -114,6 +126,15 @@ view Buttons(current: Book, entry: Entry) {
       >
         "Read the finding"
       </a>
+    }
+    if entry.closed_on() is some(plate) {
+      <button
+        class="small ghost"
+        aria-label="Reopen {tag_name(@number)}"
+        on.click={reopen(entry, plate)}
+      >
+        "Reopen"
+      </button>
     }
     if current.is_shelved(@number) {
       <button
@@ -147,4 +168,19 @@ action discard(entry: Entry) {
   if not is_sure { return }
   depot.discard(entry) catch refusal { return toasts.show(refusal.message, kind: :error) }
   toasts.show("{name} is discarded.", kind: :success)
+}
+
+action reopen(entry: Entry, plate: Int) {
+  skip if running
+
+  name = tag_name(entry.tag().number)
+  is_sure = await dialog.confirm(
+    "Reopen {name}?",
+    detail: "Its kept finding will go, the wreck will be shelved, and bike {plate} will be missing again.",
+    accept: "Reopen it",
+    is_destructive: true,
+  )
+  if not is_sure { return }
+  depot.reopen(entry) catch refusal { return toasts.show(refusal.message, kind: :error) }
+  toasts.show("{name} is shelved, and bike {plate} is missing again.", kind: :success)
 }

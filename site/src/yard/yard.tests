@@ -1,6 +1,7 @@
 import test_tabs { BrowserTab, css, open_tab, role, wait }
 import ../clerk {
-  fit_count, heading, identify_4567, press, read_scrap, saved_fleet, see, was_told, yard_rows,
+  fit_count, heading, identify_4567, press, read_scrap, report, saved_fleet, see, was_told,
+  yard_rows,
 }
 
 with test_tabs
@@ -126,4 +127,43 @@ test "a closed case locks its bike's plate, frame number and recovery, and is na
   tab.type(css("[name={field}]"), text)
   tab.click("Save")
   expect was_told(tab, "Case W1 is closed on this bike") and saved_fleet(tab) == records
+}
+
+test "a closed case is to be checked again if a bike that fits is reported, and can be reopened" {
+  tab = open_tab("/")
+  identify_4567(tab)
+  press(tab, ["Mark as recovered", "Take it off", "Missing bikes"])
+  report(tab, "77", "23915")
+  expect yard_rows(tab)[0].ends_with("Check again: bike 77 would fit too.")
+  press(tab, ["Reopen W1", "Cancel", "Reopen W1", "Reopen it"])
+  expect yard_rows(tab) == ["W1 | Shelved | It could be any of 2 bikes"]
+  tab.visit("/?screen=yard&finding=1")
+  expect tab.count(css(".finding")) == 0 and tab.is_visible("Discard W1")
+}
+
+test "a yes to reopening lapses if the case has been reopened since, even if it's closed again" {
+  set_time_limit(120s)
+  (tab, other) = (open_tab("/"), open_tab("/?screen=yard"))
+  identify_4567(tab)
+  press(tab, ["Mark as recovered", "Take it off", "Yard", "Reopen W1"])
+  press(other, ["Reopen W1", "Reopen it"])
+  if each(false, true) {
+    press(other, ["Put on the bench: W1", "Finding", "Mark as recovered", "Take it off"])
+  }
+
+  saved = tab.stored(:local, "fleet")
+  tab.click("Reopen it")
+  expect was_told(tab, "changed in another tab") and tab.stored(:local, "fleet") == saved
+}
+
+test "a wreck on the bench is a rival by its latest evidence" {
+  tab = open_tab("/")
+  identify_4567(tab)
+  press(tab, ["Shelve this wreck", "Bowed", "Shelve this wreck", "Yard", "Put on the bench: W2"])
+  identify_4567(tab)
+  expect tab.texts(css(".rivals")) == ["The same bike is named by W1."]
+  expect yard_rows(tab) == [
+    "W2 | On the bench | This is bike 4567 The same bike is named by W1.",
+    "W1 | Shelved | This is bike 4567 The same bike is named by W2.",
+  ]
 }
