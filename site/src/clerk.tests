@@ -64,3 +64,10 @@ pub fn yard_rows(tab: BrowserTab) -> List<Text> {
   cells = tab.texts(css("tbody td, tbody th"))
   List.filled_by(cells.size / 6, i => "{cells[6 * i]} | {cells[6 * i + 3]} | {cells[6 * i + 4]}")
 }
+
+pub fn report_again(tab: BrowserTab, plate: Int, day: Str) {
+  tab.click("Missing again: bike {plate}")
+  tab.type(role(:field, "Last dock"), "Lido")
+  tab.type("Last seen on", day)
+  tab.click("Save")
+}

@@ -4,7 +4,7 @@ import time { Date }
 import ./rules/book { Book, Entry }
 import ./rules/cases { Case }
 import ./rules/eelbrook { eelbrook }
-import ./rules/fleet { Batch, Bike, Fleet, Refusal }
+import ./rules/fleet { Batch, Bike, Fleet, Name, Refusal }
 import ./rules/wrecks { Wreck }
 
 live saved = storage.slot("fleet", Book(eelbrook))
@@ -56,6 +56,10 @@ pub fn close(work: Case, bike: Bike, today: Date) -> Int {
 pub fn discard(entry: Entry) { save(records => records.discard(entry)) }
 
 pub fn reopen(entry: Entry) { save(records => records.reopen(entry)) }
+
+pub fn report_again(original: Bike, last_dock: Name, lost_on: Date) {
+  save(records => records.report_again(original, last_dock, lost_on))
+}
 
 // `original` is the record as the form found it, or none for a new one.
 pub fn save_bike(bike: Bike, original: Bike?) {

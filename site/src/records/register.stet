@@ -8,11 +8,12 @@ import ../depot
 import ../rules/fleet { Bike }
 import ./backup { BackupButtons }
 import ./bike_form { BikeForm }
+import ./missing_again { MissingAgainForm }
 
 data Row { plate: Text, number: Text, batch: Text, last_dock: Text, lost_on: Date, status: Text }
 Row is fields.Fields
 
-type Form = closed | adding | editing(Bike)
+type Form = closed | adding | editing(Bike) | missing_again(Bike)
 
 pub view Register() {
   var open_form = Form.closed
@@ -33,10 +34,9 @@ pub view Register() {
     default_sort: "-lost_on",
   )
 
-  fn correct(plate: Str) {
-    @open_form =
-      :editing(depot.fleet.bikes.first_where(bike => "{bike.plate}" == plate) else return)
-  }
+  fn correct(plate: Str) { @open_form = :editing(find_bike(plate) else return) }
+
+  fn report_again(plate: Str) { @open_form = :missing_again(find_bike(plate) else return) }
 
   <div class="stack">
     <header class="screen-head">
@@ -55,9 +55,18 @@ pub view Register() {
         view cell(row, field) {
           match field {
             "plate" => <span class="number-plate">{row.plate}</span>
-            "status" => <span class="badge" class.success={row.status != "Missing"}>
-              {row.status}
-            </span>
+            "status" => <div class="row">
+              <span class="badge" class.success={row.status != "Missing"}>{row.status}</span>
+              if row.status != "Missing" {
+                <button
+                  class="small outlined"
+                  aria-label="Missing again: bike {row.plate}"
+                  on.click={report_again(row.plate)}
+                >
+                  "Missing again"
+                </button>
+              }
+            </div>
             "actions" => <button
               class="ghost icon small"
               aria-label="Edit bike {row.plate}"
@@ -74,9 +83,14 @@ pub view Register() {
     match @open_form {
       :closed => {}
       :adding => <BikeForm original={none} on.close={@open_form = :closed}/>
+      :missing_again(bike) => <MissingAgainForm bike={bike} on.close={@open_form = :closed}/>
       :editing(bike) => <BikeForm original={bike} on.close={@open_form = :closed}/>
     }
   </div>
+}
+
+fn find_bike(plate: Str) -> Bike? {
+  depot.fleet.bikes.first_where(bike => "{bike.plate}" == plate)
 }
 
 fn row_for(bike: Bike) -> Row {

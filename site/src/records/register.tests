@@ -1,5 +1,5 @@
 import test_tabs { css, open_tab, role }
-import ../clerk { plates, report, saved_fleet, see }
+import ../clerk { plates, report, report_again, saved_fleet, see }
 import ../rules/eelbrook { eelbrook }
 
 with test_tabs
@@ -92,4 +92,15 @@ test "deleting a bike spares another that has since been given its plate" {
   tab.click("Delete")
   tab.click("Delete it")
   expect saved_fleet(tab) == records and tab.screen().contains("changed in another tab")
+}
+
+test "a bike that was recovered with no case can go missing again on the same day" {
+  tab = open_tab("/?screen=register")
+  expect not tab.is_visible("Missing again: bike 1618")
+  tab.click("Edit bike 1618")
+  tab.type(css("[name=recovered_on]"), "2027-01-05")
+  tab.click("Save")
+  report_again(tab, 1618, "2027-01-05")
+  expect tab.texts(css("tbody td, tbody th"))[..6]
+    == ["1618", "HC28120", "Harrow Roadster III", "Lido", "Jan 5, 2027", "Missing"]
 }

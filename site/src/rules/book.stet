@@ -5,11 +5,12 @@ import time { Date }
 import ./cases { Case }
 import ./evidence { Evidence, Tag, Verdict }
 import ./findings { Grounds, KeptFinding, Leaning, Mention, NamedBike, Plates }
-import ./fleet { Batch, Bike, Fleet, Refusal }
+import ./fleet { Batch, Bike, Fleet, Name, Refusal }
 import ./reasons { close_calls, reasons_for }
 import ./wrecks { Wreck }
 
-pub type State = open | closed(KeptFinding)
+// A closed case becomes history if its bike goes missing again.
+pub type State = open | closed(KeptFinding) | history(KeptFinding)
 
 pub data Entry { case: Case, state: State = :open }
   where case.evidence.tag is not none and case.practice is none, "must be a real wreck with a tag"
@@ -61,7 +62,7 @@ pub fn Entry.closed_on(self) -> Int? {
 pub fn Entry.kept_finding(self) -> read KeptFinding? {
   match @state {
     :open => none
-    :closed(finding) => finding
+    :closed(finding) | :history(finding) => finding
   }
 }
 
@@ -181,6 +182,16 @@ pub fn Book.reopen(edit self, entry: Entry) {
   plate = entry.closed_on() else fail Refusal.case_changed
   @wrecks[number] = Entry { case: @wrecks[number].case }
   @fleet.undo_recovery(plate)
+}
+
+pub fn Book.report_again(edit self, original: Bike, last_dock: Name, lost_on: Date) {
+  recovered_on = original.recovered_on else fail Refusal.out_of_date
+  if lost_on < recovered_on { fail Refusal.lost_too_early }
+  closed = @closed_case(original.plate)
+  @fleet.correct_bike(original, Bike { ..original, last_dock, lost_on, recovered_on: none })
+  if closed is some(number) and @wrecks[number].state is :closed(finding) {
+    @wrecks[number].state = :history(finding)
+  }
 }
 
 pub fn Book.report(edit self, bike: Bike) { @fleet.report(bike) }

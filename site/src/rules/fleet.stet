@@ -59,6 +59,7 @@ pub table Refusal | message: Str {
   no_such_batch   | "That batch is no longer in the fleet."
   batch_in_use    | "The register still has bikes from that batch."
   back_too_early  | "A bike can't be recovered before it was last seen. Check the dates in its record."
+  lost_too_early  | "That's before it was recovered."
   out_of_date     | "This record was changed in another tab. Cancel, and open it again."
   case_changed    | "The wreck's case changed in another tab, so nothing was done."
   finding_changed | "The finding changed in another tab, so nothing was marked."

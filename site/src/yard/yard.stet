@@ -12,6 +12,7 @@ import ../bench/closing
 import ../bench/finding { ClosedFinding }
 import ../depot
 import ../rules/book { Book, Entry }
+import ../rules/findings { KeptFinding }
 import ../words { describe_plates, describe_rivals, headline, tag_name }
 
 data Row { number: Int, tag: Text, tagged_on: Date, found_at: Text, state: Text }
@@ -89,6 +90,7 @@ fn row_for(current: Book, entry: Entry) -> Row {
     state: match entry.state {
       :open => if current.is_shelved(tag.number) { "Shelved" } else { "On the bench" }
       :closed(_) => "Closed"
+      :history(_) => "History"
     },
   }
 }
@@ -105,13 +107,18 @@ view Summary(current: Book, entry: Entry) {
       }
       :closed(kept) => {
         doubts = current.plates(@evidence.fitting(current.fleet))
-        <p>"Bike {kept.named.bike.plate}, recovered on {locale.date(kept.day)}"</p>
+        <p>{describe_recovery(kept)}</p>
         if not doubts.is_empty() {
           <p class="warning">"Check again: {describe_plates(doubts)} would fit too."</p>
         }
       }
+      :history(kept) => <p>{describe_recovery(kept)}</p>
     }
   </div>
+}
+
+fn describe_recovery(kept: KeptFinding) -> Text {
+  "Bike {kept.named.bike.plate}, recovered on {locale.date(kept.day)}"
 }
 
 view Buttons(current: Book, entry: Entry) {

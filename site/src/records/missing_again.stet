@@ -1,0 +1,47 @@
+// The form that reports a recovered bike as missing again.
+import calls
+import form_state
+import locale
+import time { Date }
+import widgets/dialog
+import widgets/toasts
+import ../depot
+import ../rules/fleet { Bike, Name }
+import ../words { tag_name }
+import ./leaving { AskBeforeLeaving }
+
+pub view MissingAgainForm(bike: Bike, on.close) {
+  var today = locale.local_date(Clock.now())
+  live title = "Bike {bike.plate} is missing again"
+
+  fn save(last_dock: Name, lost_on: Date) {
+    depot.report_again(bike, last_dock, lost_on) catch refusal {
+      if refusal == :lost_too_early { fail calls.invalid(refusal.message, field: "lost_on") }
+      fail calls.invalid(refusal.message)
+    }
+
+    toasts.show("Bike {bike.plate} is back on the missing list.", kind: :success)
+    on.close()
+  }
+
+  <dialog.AlertDialog aria-label={@title} on.close={on.close()}>
+    <form id="missing-again-form" on.submit={save(form)}>
+      <AskBeforeLeaving has_entries={form_state.is_dirty("missing-again-form")}/>
+      <h2>{@title}</h2>
+      <p>
+        if bike.recovered_on is some(day) { "It was recovered on {locale.date(day)}." }
+        if depot.book.closed_case(bike.plate) is some(number) {
+          " Its case {tag_name(number)} will become history, which can't be reopened."
+        }
+      </p>
+      <div class="field-grid">
+        <label>"Last dock" <input name="last_dock"/></label>
+        <label>"Last seen on" <input name="lost_on" type="date" value={@today}/></label>
+      </div>
+      <footer>
+        <button type="button" on.click={on.close()}>"Cancel"</button>
+        <button class="primary">"Save"</button>
+      </footer>
+    </form>
+  </dialog.AlertDialog>
+}
