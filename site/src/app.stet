@@ -30,15 +30,16 @@ claim never uses Case.remove_scrap except [frame_number.ScrapRow]
 
 // The bench is only cleared if the clerk agrees or has nothing to lose, or its case is in the yard.
 claim before casework.start_over(_) { dialog.confirm returned true or Case.has_work returned false }
-claim never uses Case.start_over except [casework.start_over, Book.file]
+claim never uses Case.start_over except [casework.start_over, Book.file, depot.restore]
 
-// It also takes a yes to act on a finding, discard or reopen a case, delete a record or restore a backup.
+// It also takes a yes to act on a finding, discard or reopen a case, delete a record or restore a
+// backup.
 claim before Fleet.recover(_, _, _) { dialog.confirm returned true }
 claim before Book.discard(_, _) { dialog.confirm returned true }
 claim before Fleet.undo_recovery(_, _) { dialog.confirm returned true }
 claim before depot.delete_bike(_) { dialog.confirm returned true }
 claim before Fleet.delete_batch(_, _) { dialog.confirm returned true }
-claim before depot.restore(_) { dialog.confirm returned true }
+claim before depot.restore(_, _) { dialog.confirm returned true }
 
 // There's no other way to delete a bike, apart from a correction, which puts it back.
 claim never uses Fleet.delete_bike except [depot.delete_bike, Fleet.correct_bike]

@@ -55,7 +55,9 @@ pub fn was_told(tab: BrowserTab, words: Str) -> Bool {
 
 pub fn fit_count(tab: BrowserTab) -> Text { tab.texts(css(".lineup h3"))[1] }
 
-pub fn press(tab: BrowserTab, buttons: [Str]) { for button in buttons { tab.click(button) } }
+pub fn press(tab: BrowserTab, buttons: [Str]) {
+  for button in buttons { tab.click(button) }
+}
 
 // Goes to the Yard, and reads each row's tag, state and finding.
 pub fn yard_rows(tab: BrowserTab) -> List<Text> {

@@ -9,6 +9,9 @@ import ./rules/wrecks { Wreck }
 
 live saved = storage.slot("fleet", Book(eelbrook))
 
+// A spare copy of the book's last tag, so that none is reused even if the book can't be read.
+live tags_given = storage.slot("tags", 0, shows_notice: false)
+
 pub live book = @saved.value
 pub live fleet = @book.fleet
 pub live is_unreadable = @saved.is_unreadable
@@ -22,7 +25,12 @@ fn save<R: Owned, E>(make_change: pure fn(edit Book) -> R fails E) -> R fails E 
   })
 
   undo_if_unsaved(before)
+  note_last_tag()
   outcome
+}
+
+fn note_last_tag() {
+  if @book.last_tag > @tags_given.value { @tags_given.set(@book.last_tag) }
 }
 
 fn undo_if_unsaved(before: Book) {
@@ -80,11 +88,12 @@ pub fn save_batch(batch: Batch, original: Batch?) {
 
 pub fn delete_batch(original: Batch) { save(records => records.delete_batch(original)) }
 
-pub fn restore(backup: Fleet) {
-  before = copy @book
+pub fn restore(backup: Book, work: Case) {
+  (before, highest) = (copy @book, @tags_given.value)
 
   // A slot only saves a changed value, and this one has the sample fleet while it can't be read.
-  if @is_unreadable and backup == before.fleet { @saved.set(Book(Fleet.of([], []))) }
-  @saved.change(records => records.restore(backup))
+  if @is_unreadable and backup == before { @saved.set(Book(Fleet.of([], []))) }
+  @saved.change(records => records.restore(backup, work, highest))
   undo_if_unsaved(before)
+  note_last_tag()
 }

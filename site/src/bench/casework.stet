@@ -6,6 +6,7 @@
 import storage
 import ../depot
 import ../rules/answers { Answer }
+import ../rules/book { Book }
 import ../rules/cases { Case, Draft }
 import ../rules/features { Feature, premise }
 import ../rules/fleet { Refusal }
@@ -111,16 +112,20 @@ pub fn set_found_at(place: Str) { change(case => case.set_found_at(place)) }
 
 pub fn set_examiner(name: Str) { change(case => case.set_examiner(name)) }
 
+// The yard book, with the work that has been done on the bench since it was saved.
+pub fn current_book() -> Book { depot.book.caught_up(@whole_case) }
+
 pub fn has_work() -> Bool { @whole_case.has_work() }
 
 pub fn start_over(practice: Wreck? = none) {
   change(case => case.start_over(practice))
   begin()
+  Window.focus("work")
 }
 
 fn begin() {
   (@chosen, @mistake) = (none, none)
-  go_to(:questions)
+  show(:questions)
 }
 
 // The case to move off the bench. It has to be the one that's saved, since a tab whose save failed

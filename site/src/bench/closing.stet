@@ -46,6 +46,7 @@ pub fn shelve(practice: Wreck? = none) {
   }
 
   casework.take_up()
+  Window.focus("work")
   announce_shelving(number)
 }
 
@@ -57,6 +58,7 @@ pub fn put_on_bench(number: Int) {
 
   router.push("?screen=identify")
   casework.take_up()
+  Window.focus("work")
   if shelved is some(other) { announce_shelving(other) }
 }
 
@@ -93,6 +95,7 @@ pub action mark_recovered(bike: Bike) {
   }
 
   casework.take_up()
+  Window.focus("work")
   toasts.show(
     "Bike {bike.plate} is marked as recovered, and {tag_name(number)} is closed.",
     kind: :success,

@@ -74,7 +74,9 @@ pub view AlreadyRecovered(grounds: Grounds) {
     <section>
       <h3>"Already recovered"</h3>
       <ul class="already-recovered">
-        <li>"The evidence would fit {describe_plates(grounds.already_recovered)}, already recovered."</li>
+        <li>
+          "The evidence would fit {describe_plates(grounds.already_recovered)}, already recovered."
+        </li>
       </ul>
     </section>
   }

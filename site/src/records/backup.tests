@@ -1,5 +1,7 @@
-import test_tabs { css, open_tab }
-import ../clerk { choose_file, report }
+import json
+import test_tabs { BrowserTab, css, open_tab }
+import ../clerk { choose_file, fit_count, identify_4567, press, report, see, was_told, yard_rows }
+import ../rules/eelbrook { eelbrook }
 
 with test_tabs
 
@@ -12,7 +14,9 @@ test "a backup carries the records to another browser" {
 
   other = open_tab("/?screen=register", browser: "other")
   choose_file(other, tab.downloads()[0].body)
-  expect other.texts(css(".toast, dialog p")) == ["The file has 18 batches and 59 bikes."]
+  expect other.texts(css(".toast, dialog p")) == [
+    "The file has 18 batches, 59 bikes and 0 tagged wrecks. It replaces the whole yard, kept findings too, and clears a tagged wreck from the bench.",
+  ]
   other.click("Replace them")
   expect other.is_visible("59 missing, 0 recovered")
 }
@@ -46,4 +50,99 @@ test "a depot with damaged records and no backup can start again from the sample
   tab.click("Replace them")
   report(tab, "77", "00123")
   expect tab.is_visible("61 missing, 0 recovered")
+}
+
+fn back_up(tab: BrowserTab) -> Text {
+  press(tab, ["Missing bikes", "Back up"])
+  tab.downloads().last()?.text() else panic("nothing came")
+}
+
+fn restore_from(tab: BrowserTab, file: Str) {
+  tab.click("Missing bikes")
+  choose_file(tab, file.bytes)
+  tab.click("Replace them")
+}
+
+fn shelve_another(tab: BrowserTab) { press(tab, ["Identify", "Bowed", "Shelve this wreck"]) }
+
+test "a backup has the bench's wreck as shelved, and restoring it reuses no tag" {
+  set_time_limit(120s)
+  tab = open_tab("/")
+  see(tab, [:beam])
+  tab.click("Shelve this wreck")
+  see(tab, [:twin_loop])
+  press(tab, ["Yard", "Put on the bench: W1", "Frame number"])
+  tab.type("Characters you can read", "27")
+  file = back_up(tab)
+  press(tab, ["Yard", "Discard W2", "Discard it", "Identify", "New wreck"])
+  see(tab, [:diamond])
+  tab.click("Shelve this wreck")
+  expect yard_rows(tab).map(row => row[..2].text()) == ["W3", "W1"]
+
+  tab.click("Put on the bench: W3")
+  restore_from(tab, file)
+  expect yard_rows(tab)
+    == ["W2 | Shelved | It could be any of 21 bikes", "W1 | Shelved | It could be any of 9 bikes"]
+  tab.click("Identify")
+  expect fit_count(tab) == "60 of 60 missing bikes"
+  shelve_another(tab)
+  expect was_told(tab, "shelved as W4.")
+
+  // An older backup is just a fleet. An untagged wreck stays on the bench.
+  see(tab, [:beam])
+  restore_from(tab, json.encode(eelbrook))
+  expect yard_rows(tab) == []
+  press(tab, ["Identify", "Shelve this wreck"])
+  expect yard_rows(tab) == ["W5 | Shelved | It could be any of 17 bikes"]
+}
+
+test "another browser gets the kept findings, and doesn't reuse a discarded wreck's tag" {
+  tab = open_tab("/")
+  identify_4567(tab)
+  press(tab, ["Mark as recovered", "Take it off"])
+  shelve_another(tab)
+  press(tab, ["Yard", "Discard W2", "Discard it"])
+  other = open_tab("/", browser: "other")
+  restore_from(other, back_up(tab))
+  shelve_another(other)
+  expect was_told(other, "shelved as W3.")
+  for either in [tab, other] { press(either, ["Yard", "Read the finding: W1"]) }
+  expect other.texts(css(".finding")) == tab.texts(css(".finding"))
+}
+
+test "restoring over a damaged book still clears a tagged wreck, and reuses no tag" {
+  tab = open_tab("/")
+  shelve_another(tab)
+  press(tab, ["Yard", "Put on the bench: W1"])
+  tab.store(:local, "fleet", `{"batches":[`)
+  tab.reload()
+  restore_from(tab, json.encode(eelbrook))
+  shelve_another(tab)
+  expect was_told(tab, "shelved as W2.")
+}
+
+test "a yes to restoring lapses if another tab has shelved a wreck since" {
+  (tab, other) = (open_tab("/?screen=register"), open_tab("/"))
+  choose_file(tab, json.encode(eelbrook).bytes)
+  shelve_another(other)
+  tab.click("Replace them")
+  expect was_told(tab, "changed in another tab") and yard_rows(tab).size == 1
+}
+
+test "a backup whose closed cases break the rule is refused in plain words" {
+  set_time_limit(120s)
+  tab = open_tab("/")
+  identify_4567(tab)
+  press(tab, ["Mark as recovered", "Take it off"])
+  file = back_up(tab)
+  closed = json.parse(file).at("wrecks").item(0).json()
+  twin = closed.replace(`"tag":{"number":1`, `"tag":{"number":2`)
+  (from, to, words) = each(
+    (closed, "{closed},{twin}", "more than one closed case for bike 4567."),
+    (closed, "{closed},{closed}", "two of its wrecks have the tag W1."),
+    (`,"recovered_on":"2027-03-01"`, "", "4567, but doesn't list that bike as recovered."),
+    (`"bike":{"plate":4567`, `"bike":{"plate":7`, "7, but doesn't list that bike as recovered."),
+  )
+  choose_file(tab, file.replace(from, to).bytes)
+  expect was_told(tab, words) and not tab.is_visible("Replace them")
 }

@@ -19,7 +19,8 @@ pub view BikeForm(original: Bike?, on.close) {
     depot.save_bike(bike, original) catch problem {
       fail match problem {
         Locked(lock) => calls.invalid(describe_lock(lock))
-        Refusal(:back_too_early) => calls.invalid("That's before it was last seen.", field: "recovered_on")
+        Refusal(:back_too_early) =>
+          calls.invalid("That's before it was last seen.", field: "recovered_on")
         Refusal(refusal) => calls.invalid(refusal.message)
       }
     }

@@ -25,6 +25,7 @@ pub view MissingAgainForm(bike: Bike, on.close) {
   }
 
   <dialog.AlertDialog aria-label={@title} on.close={on.close()}>
+    // allow(unchecked-edit): It only suggests today, and is refused if the bike's record has changed.
     <form id="missing-again-form" on.submit={save(form)}>
       <AskBeforeLeaving has_entries={form_state.is_dirty("missing-again-form")}/>
       <h2>{@title}</h2>

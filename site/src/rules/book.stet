@@ -18,6 +18,9 @@ pub data Entry { case: Case, state: State = :open }
 // The refusal of a change to a bike that has this closed case.
 pub data Locked { tag: Int }
 
+// Why a backup's wrecks can't go in a book.
+pub type Flaw = repeated_tag(tag: Int) | two_closed_cases(plate: Int) | not_recovered(plate: Int)
+
 pub type Book {
   pub readonly fleet: Fleet,
   // Each is under its tag's number. One that's on the bench stays here too.
@@ -31,9 +34,11 @@ pub type Book {
     @wrecks.get(number) is some(entry) and entry.case == @bench and entry.state == :open
   }
   // A bike has at most one closed case, and is recovered for as long as it has one.
+  // allow(slow-guard): Cases are closed by hand, so there are hundreds.
   claim every one, entry in @wrecks {
     if entry.closed_on() is some(plate) {
-      is_recovered(@fleet, plate) and every another, other in @wrecks { one == another or other.closed_on() != plate }
+      is_recovered(@fleet, plate)
+        and every another, other in @wrecks { one == another or other.closed_on() != plate }
     }
   }
   // A new tag is always the one after the last, so none is reused.
@@ -50,6 +55,24 @@ pub Book is Json {
 }
 
 pub fn Book.new(fleet: Fleet) -> Book { Book { fleet } }
+
+pub fn Book.of(fleet: Fleet, entries: [Entry], tags_given: Int) -> Book {
+  var book = Book { fleet, last_tag: max(0, tags_given) }
+  for entry in entries { book.admit(entry) }
+  book
+}
+
+fn Book.admit(edit self, entry: Entry) {
+  number = entry.tag().number
+  if @wrecks.has(number) { fail Flaw.repeated_tag(number) }
+  if entry.closed_on() is some(plate) {
+    if @closed_case(plate) is not none { fail Flaw.two_closed_cases(plate) }
+    if not is_recovered(@fleet, plate) { fail Flaw.not_recovered(plate) }
+  }
+
+  @wrecks[number] = entry
+  @last_tag = max(@last_tag, number)
+}
 
 pub fn Entry.tag(self) -> Tag { @case.evidence.tag else panic("every entry has a tag") }
 
@@ -90,17 +113,22 @@ pub fn Book.plates(self, bikes: [Bike]) -> Plates {
 // The tags of the other open wrecks that name the bike which this evidence names, in order.
 pub fn Book.rivals(self, evidence: Evidence) -> List<Int> {
   [bike] = evidence.fitting(@fleet) else return []
-  @wrecks.keys().filter(number => {
-    entry = @wrecks[number]
-    entry.state is :open and evidence.tag?.number != number and entry.case.evidence.names(@fleet, bike)
-  }).sorted()
+  @wrecks.keys()
+    .filter(number => {
+      entry = @wrecks[number]
+      entry.state is :open
+        and evidence.tag?.number != number
+        and entry.case.evidence.names(@fleet, bike)
+    })
+    .sorted()
 }
 
 pub fn Book.grounds(self, evidence: Evidence) -> Grounds {
   Grounds {
     missing: @fleet.missing().size,
     reasons: reasons_for(@fleet, evidence),
-    leanings: close_calls(@fleet, evidence).map(call => Leaning { clue: call.clue, plates: @plates(call.bikes) }),
+    leanings: close_calls(@fleet, evidence)
+      .map(call => Leaning { clue: call.clue, plates: @plates(call.bikes) }),
     already_recovered: @plates(evidence.already_recovered(@fleet)),
     rivals: @rivals(evidence),
   }
@@ -180,7 +208,7 @@ pub fn Book.reopen(edit self, entry: Entry) {
   number = entry.tag().number
   if @wrecks.get(number) != entry { fail Refusal.case_changed }
   plate = entry.closed_on() else fail Refusal.case_changed
-  @wrecks[number] = Entry { case: @wrecks[number].case }
+  @wrecks[number].state = :open
   @fleet.undo_recovery(plate)
 }
 
@@ -217,4 +245,11 @@ pub fn Book.correct_batch(edit self, original: Batch, corrected: Batch) {
 
 pub fn Book.delete_batch(edit self, original: Batch) { @fleet.delete_batch(original) }
 
-pub fn Book.restore(edit self, backup: Fleet) { @fleet = backup }
+// `work` is the case on the bench, and `tags_given` is the highest tag that this browser has given.
+// A book that couldn't be read knows neither.
+pub fn Book.restore(edit self, backup: Book, work: Case, tags_given: Int) {
+  is_tagged_work = work.evidence.tag is not none and work.number >= @bench.number
+  var bench = if is_tagged_work { copy work } else { copy @bench }
+  if bench.evidence.tag is not none { bench.start_over(none) }
+  self = Book { ..backup, last_tag: max(backup.last_tag, max(@last_tag, tags_given)), bench }
+}

@@ -42,7 +42,9 @@ pub type Fleet { pub readonly batches: List<Batch>, pub readonly bikes: List<Bik
     any batch in @batches { batch.code == bike.batch }
   }
   claim every method except [add_batch, correct_batch, delete_batch] { @batches == old @batches }
-  claim every method except [report, recover, undo_recovery, delete_bike, correct_bike] { @bikes == old @bikes }
+  claim every method except [report, recover, undo_recovery, delete_bike, correct_bike] {
+    @bikes == old @bikes
+  }
   // This isn't a `where` on Bike, or one such record would make a whole saved fleet unreadable.
   claim every method {
     every bike in @bikes { (old @bikes).has(bike) or not bike.is_back_too_early() }

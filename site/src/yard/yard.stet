@@ -36,7 +36,7 @@ pub view Yard() {
 }
 
 view Wrecks() {
-  live current = depot.book.caught_up(casework.whole_case)
+  live current = casework.current_book()
 
   // A finding takes a search of the register, so it's only worked out for the rows that show.
   live columns = [

@@ -1,0 +1,22 @@
+// What a backup's file holds. One from before there was a yard has only the fleet's fields.
+import format { Flat }
+import json { Json }
+import ./book { Book, Entry }
+import ./fleet { Fleet }
+
+pub data Backup { fleet: Flat<Fleet>, wrecks: List<Entry> = [], last_tag: Int = 0 }
+pub Backup is Json { is_saved = true }
+
+pub fn Backup.of(current: Book) -> Backup {
+  wrecks = current.wrecks.map((number, entry) => {
+    var case = copy entry.case
+
+    // The wreck on the bench goes as if it were shelved. A mistyped scrap stays in its field.
+    if current.bench.tag_number() == number { _ = case.add_draft() }
+    Entry { ..entry, case }
+  })
+
+  Backup { fleet: Flat(current.fleet), wrecks, last_tag: current.last_tag }
+}
+
+pub fn Backup.to_book(self) -> Book { Book.of(@fleet.value, @wrecks, @last_tag) }
