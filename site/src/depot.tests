@@ -1,6 +1,6 @@
 import json
 import test_tabs { BrowserTab, css, open_tab, role }
-import ./clerk { choose_file, identify_4567, report, saved_fleet }
+import ./clerk { choose_file, identify_4567, press, read_scrap, report, saved_fleet, yard_rows }
 
 with test_tabs
 
@@ -166,5 +166,52 @@ test "only a backup that's saved replaces records that can't be read" {
   } else {
     expect tab.stored(:local, "fleet") == `{"batches":[`
     expect_refusal(tab, if change == :backup { "couldn't be saved" } else { "restore a backup" })
+  }
+}
+
+// The bench, the Yard and the missing list, as a tab shows them.
+fn everything_shown(tab: BrowserTab) -> List<Text> {
+  go_to(tab, "Identify")
+  tab.click("Frame number")
+  bench = tab.texts(css(".toolbar p, .scraps li, .lineup")) + [tab.value("Characters you can read")]
+  bench + yard_rows(tab) + [json.encode(shown_fleet(tab))]
+}
+
+test "with the storage full, each of the yard's actions is refused whole, and works once there's room" {
+  set_time_limit(240s)
+  tab = open_tab("/")
+  identify_4567(tab)
+  press(tab, ["Mark as recovered", "Take it off", "Bowed", "Shelve this wreck"])
+  read_scrap(tab, "23934")
+  action = each(0..7)
+  if action <= 1 { tab.type("Characters you can read", "TD") }
+  if action == 5 {
+    press(tab, ["Shelve this wreck", "Yard", "Put on the bench: W3"])
+  }
+
+  tab.reload()
+  before = everything_shown(tab)
+
+  tab.set_storage_full(true)
+  act_in_yard(tab, action)
+  expect_refusal(tab, "couldn't be saved, so nothing has changed")
+  expect everything_shown(tab) == before
+  tab.reload()
+  expect everything_shown(tab) == before
+
+  tab.set_storage_full(false)
+  act_in_yard(tab, action)
+  expect everything_shown(tab) != before
+}
+
+fn act_in_yard(tab: BrowserTab, action: Int) {
+  match action {
+    0 => press(tab, ["Identify", "Shelve this wreck"])
+    1 => press(tab, ["Yard", "Put on the bench: W2"])
+    2 => press(tab, ["Identify", "Finding", "Mark as recovered", "Take it off"])
+    3 => press(tab, ["Yard", "Reopen W1", "Reopen it"])
+    4 => press(tab, ["Yard", "Discard W2", "Discard it"])
+    5 => press(tab, ["Identify", "Dredge up a practice wreck"])
+    else => clerk.report_again(tab, 4567, "2027-03-01")
   }
 }
