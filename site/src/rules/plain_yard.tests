@@ -1,0 +1,212 @@
+// A slow, plain yard, written from the ticket. The book has to agree with it after every step.
+import json
+import random { Rng }
+import time { Date }
+import ./backups { Backup }
+import ./book { Book }
+import ./cases { Draft }
+import ./depots { day_number, made_up_answer, made_up_fleet, pick }
+import ./evidence { Evidence, Tag }
+import ./findings { KeptFinding, Mention, Plates }
+import ./fleet { Bike, Fleet }
+import ./model
+import ./scraps
+
+data Papers { evidence: Evidence = Evidence {}, typed: Text = "", found_at: Text = "" }
+type Standing = shelved | closed(plate: Int) | history
+data Stored { papers: Papers, standing: Standing, kept: KeptFinding? = none }
+
+// Here a wreck is either on the bench or stored, and never both.
+data PlainYard {
+  bikes: List<Bike>,
+  today: Date,
+  bench: Papers = Papers {},
+  stored: Map<Int, Stored> = Map(),
+  tags_given: Int = 0,
+}
+
+test "whatever is done in a made-up depot, the book agrees with a plain yard" (seed: Int) {
+  set_time_limit(120s)
+  var rng = random.new(seed)
+  var book = Book(made_up_fleet(edit rng))
+  var plain = PlainYard { bikes: copy book.fleet.bikes, today: day_number(1) }
+  var backup = (json.encode(Backup.of(book)), copy plain)
+  for _ in 0..60 {
+    match rng.below(20) {
+      0 => plain.today = plain.today.plus_days(1) else panic("not a date")
+      1 => backup = (json.encode(Backup.of(book)), copy plain)
+      2 => if rng.below(3) == 0 { plain.restore(edit book, backup.0, backup.1) }
+      3..=6 => plain.examine(edit book, edit rng)
+      7..=8 => expect (some(book.shelve(plain.today)) catch _ { none }) == plain.shelve()
+      9..=12 => plain.close(edit book)
+      13..=16 => plain.handle_wreck(edit book, edit rng)
+      else => plain.handle_bike(edit book, edit rng)
+    }
+
+    plain.compare(book)
+  }
+
+  expect json.decode_saved<Book>(json.encode(book)) == book
+}
+
+fn PlainYard.examine(edit self, edit book: Book, edit rng: Rng) {
+  bike = copy rng.choice(@bikes) else return
+  answer = made_up_answer(model.as_built(book.fleet, bike), edit rng)
+  var work = copy book.bench
+  work.give(answer)
+  @bench.evidence.answers.given[answer.feature()] = answer
+  work.set_found_at("by {bike.plate}")
+  @bench.found_at = "by {bike.plate}"
+  if @bench.evidence.scraps.is_empty() {
+    typed = bike.number()[rng.below(5)..].text()
+    if rng.below(3) == 0 {
+      work.set_draft(Draft { typed })
+      @bench.typed = typed
+    } else {
+      work.add_scrap(scraps.parse(typed, :anywhere))
+      @bench.evidence.scraps.push(scraps.parse(typed, :anywhere))
+    }
+  }
+
+  expect book.catch_up(work)
+}
+
+fn PlainYard.store(edit self, standing: Standing) -> Int {
+  tag = @bench.evidence.tag else Tag { number: @tags_given + 1, day: @today }
+  @tags_given = max(@tags_given, tag.number)
+  @bench.evidence.tag = tag
+  @stored[tag.number] = Stored { papers: replace(edit @bench, Papers {}), standing }
+  tag.number
+}
+
+fn PlainYard.shelve(edit self) -> Int? {
+  if @bench == (Papers {}) { return none }
+  if @bench.typed != "" {
+    scrap = scraps.parse(replace(edit @bench.typed, ""), :anywhere)
+    if not @bench.evidence.scraps.has(scrap) { @bench.evidence.scraps.push(scrap) }
+  }
+
+  @store(:shelved)
+}
+
+fn PlainYard.close(edit self, edit book: Book) {
+  fitting = model.candidates(book.fleet, @bench.evidence)
+  bike = fitting.first() else return
+  closed = some(book.close(bike, @today)) catch _ { none }
+  expect (closed is not none) == (fitting.size == 1 and bike.lost_on <= @today)
+  number = closed else return
+  expect number == @store(:closed(bike.plate))
+  @stored[number].kept = book.wrecks[number].kept_finding()
+  @set_recovery(bike.plate, @today)
+}
+
+fn PlainYard.set_recovery(edit self, plate: Int, take day: Date?) {
+  for edit bike in @bikes {
+    if bike.plate == plate { bike.recovered_on = day }
+  }
+}
+
+fn PlainYard.handle_wreck(edit self, edit book: Book, edit rng: Rng) {
+  number = rng.choice(book.wrecks.keys()) else return
+  (entry, standing) = (copy book.wrecks[number], @stored.get(number)?.standing)
+  match rng.below(4) {
+    0 => if standing == Standing.shelved {
+      book.discard(entry)
+      _ = @stored.swap_remove(number)
+    } else {
+      expect book.discard(entry) fails _
+    }
+    1 => if standing is some(:closed(plate)) {
+      book.reopen(entry)
+      @stored[number] = Stored { papers: copy @stored[number].papers, standing: :shelved }
+      @set_recovery(plate, none)
+    } else {
+      expect book.reopen(entry) fails _
+    }
+    else => if standing == Standing.shelved {
+      expect book.put_on_bench(number, @today) == @shelve()
+      @bench = @stored.swap_remove(number)?.papers else panic("it's shelved")
+    } else {
+      expect book.put_on_bench(number, @today) fails _
+    }
+  }
+}
+
+fn PlainYard.case_of(self, bike: Bike) -> Int? {
+  @stored.keys().first_where(number => @stored[number].standing == :closed(bike.plate))
+}
+
+fn PlainYard.handle_bike(edit self, edit book: Book, edit rng: Rng) {
+  bike = rng.choice(@bikes.filter(it => it.recovered_on is not none)) else return
+  lock = @case_of(bike)
+  if rng.below(2) == 0 {
+    lost_on = @today.plus_days(rng.below(3) - 1) else panic("not a date")
+    if bike.recovered_on is some(day) and lost_on < day {
+      expect book.report_again(bike, "Quay", lost_on) fails _
+      return
+    }
+
+    book.report_again(bike, "Quay", lost_on)
+    @replace_bike(bike, [Bike { ..bike, last_dock: "Quay", lost_on, recovered_on: none }])
+    if lock is some(number) { @stored[number].standing = :history }
+  } else if rng.below(3) == 0 {
+    book.correct_bike(bike, Bike { ..bike, last_dock: "Pier" })
+    @replace_bike(bike, [Bike { ..bike, last_dock: "Pier" }])
+  } else if lock is not none {
+    expect book.delete_bike(bike) fails _
+    expect book.correct_bike(bike, Bike { ..bike, recovered_on: none }) fails _
+  } else {
+    book.delete_bike(bike)
+    @replace_bike(bike, [])
+  }
+}
+
+fn PlainYard.replace_bike(edit self, bike: Bike, replacements: [Bike]) {
+  @bikes.retain(other => other != bike)
+  @bikes.extend(replacements)
+}
+
+fn PlainYard.restore(edit self, edit book: Book, file: Str, take then: PlainYard) {
+  book.restore(json.decode_strict<Backup>(file).to_book(), copy book.bench, 0)
+  if then.bench.evidence.tag is not none { _ = then.shelve() }
+  if @bench.evidence.tag is not none { @bench = Papers {} }
+  (@bikes, @stored, @tags_given) = (then.bikes, then.stored, max(@tags_given, then.tags_given))
+}
+
+fn PlainYard.compare(self, book: Book) {
+  expect book.fleet.bikes == @bikes and papers_of(book.bench) == @bench
+  expect book.wrecks.size == @stored.size + if @bench.evidence.tag is none { 0 } else { 1 }
+  for number, wreck in @stored {
+    entry = book.wrecks[number]
+    expect papers_of(entry.case) == wreck.papers and entry.kept_finding() == wreck.kept
+    expect book.is_shelved(number) == (wreck.standing == :shelved)
+    expect (entry.state is :history(_)) == (wreck.standing == :history)
+  }
+
+  open = @stored.values().filter(it => it.standing == :shelved).map(it => it.papers) + [@bench]
+  for papers in open {
+    grounds = book.grounds(papers.evidence)
+    named = model.candidates(book.fleet, papers.evidence)
+    rivals = open.filter(other => {
+      other != papers and named.size == 1 and model.candidates(book.fleet, other.evidence) == named
+    })
+
+    expect grounds.rivals
+      == rivals.filter_map(other => other.evidence.tag.map(tag => Int(tag.number))).sorted()
+    expect grounds.already_recovered == @already_recovered(book.fleet, papers.evidence)
+  }
+}
+
+// Goes by a register in which just the recovered bikes are missing.
+fn PlainYard.already_recovered(self, fleet: Fleet, evidence: Evidence) -> Plates {
+  recovered = @bikes.filter(bike => bike.recovered_on is not none)
+  register = Fleet.of(fleet.batches, recovered.map(bike => Bike { ..bike, recovered_on: none }))
+  bikes =
+    model.having(register, model.welds(evidence), evidence.scraps, tagged_on: evidence.tag?.day)
+  if bikes.size > 5 { return :counted(bikes.size) }
+  :named(bikes.map(bike => Mention { plate: bike.plate, tag: @case_of(bike) }))
+}
+
+fn papers_of(case: cases.Case) -> Papers {
+  Papers { evidence: case.evidence, typed: case.draft.typed, found_at: case.found_at }
+}
