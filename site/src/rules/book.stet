@@ -7,6 +7,7 @@ import ./evidence { Evidence, Tag, Verdict }
 import ./findings { Grounds, KeptFinding, Leaning, Mention, NamedBike, Plates }
 import ./fleet { Batch, Bike, Fleet, Name, Refusal }
 import ./reasons { close_calls, reasons_for }
+import ./scraps { Scrap }
 import ./wrecks { Wreck }
 
 // A closed case becomes history if its bike goes missing again.
@@ -43,6 +44,22 @@ pub type Book {
   }
   // A new tag is always the one after the last, so none is reused.
   claim every method { @last_tag >= old @last_tag }
+  // A kept finding never changes, and nor does the case that it's drawn with.
+  claim every method except [reopen, restore] {
+    every number, entry in old @wrecks {
+      if entry.state is :closed(kept) | :history(kept) {
+        @wrecks.get(number) is some(now)
+          and identical(now.case, entry.case)
+          and (now.state == entry.state or now.state == :history(kept))
+      }
+    }
+  }
+  // A change to the records touches no wreck's case.
+  claim every method except [admit, catch_up, file, shelve, put_on_bench, discard, close, restore] {
+    identical(@bench, old @bench) and every number, entry in old @wrecks {
+      @wrecks.get(number) is some(now) and identical(now.case, entry.case)
+    }
+  }
 
 pub State is Json
 pub Entry is Json
@@ -95,6 +112,11 @@ fn is_recovered(fleet: Fleet, plate: Int) -> Bool {
 
 // The number of the bike's closed case.
 pub fn Book.closed_case(self, plate: Int) -> Int? {
+  claim match result {
+    some(number) => @wrecks.get(number) is some(entry) and entry.closed_on() == plate
+    none => every _, entry in @wrecks { entry.closed_on() != plate }
+  }
+
   for number, entry in @wrecks {
     if entry.closed_on() == plate { return number }
   }
@@ -134,9 +156,42 @@ pub fn Book.grounds(self, evidence: Evidence) -> Grounds {
   }
 }
 
+// Whether two books have the same wrecks, leaving aside those with these tags.
+spec fn same_but_for(before: Book, after: Book, tags: [Int]) -> Bool {
+  every number: Int {
+    tags.has(number) or identical(after.wrecks.get(number), before.wrecks.get(number))
+  }
+}
+
+// Whether `filed` has all that was entered about a wreck, with any typed scrap added, and no more.
+spec fn is_shelved_as(work: Case, filed: Entry) -> Bool {
+  filed.state == :open
+    and identical(filed.case.evidence.answers, work.evidence.answers)
+    and filed.case.found_at == work.found_at
+    and filed.case.examiner == work.examiner
+    and every scrap: Scrap {
+      is_typed = not work.draft.typed.is_blank() and work.draft.scrap() == scrap
+      filed.case.evidence.scraps.has(scrap) == (work.evidence.scraps.has(scrap) or is_typed)
+    }
+}
+
+// Whether the bench's wreck has kept its tag, or been given the next one, dated today.
+spec fn has_its_tag(before: Book, today: Date, filed: Entry) -> Bool {
+  filed.case.evidence.tag is some(tag) and match before.bench.evidence.tag {
+    some(first) => tag == first
+    none => tag.number == before.last_tag + 1 and tag.day == today
+  }
+}
+
 // Takes in the work that has been done at the bench. Returns false, and changes nothing, if that's
 // of a wreck which has since left it.
 pub fn Book.catch_up(edit self, work: Case) -> Bool {
+  claim if result { identical(@bench, work) } else { identical(self, old self) }
+  claim @fleet == old @fleet
+  claim every number, entry in old @wrecks {
+    (old @bench).tag_number() == number or identical(@wrecks.get(number), some(entry))
+  }
+
   if work.number < @bench.number { return false }
   if work.evidence.tag is some(tag) {
     if @bench.evidence.tag != tag or work.practice is not none { return false }
@@ -155,6 +210,22 @@ pub fn Book.caught_up(self, work: Case) -> Book {
 
 // Leaves the bench clear, or with a practice wreck. Returns the number of the shelved wreck's tag.
 pub fn Book.shelve(edit self, today: Date, practice: Wreck? = none) -> Int {
+  spec work = old @bench
+  claim succeeds
+    == (work.has_work() and (work.draft.typed.is_blank() or work.draft.scrap() is not none))
+  claim if fails { identical(self, old self) }
+  claim if succeeds {
+    @wrecks.get(result) is some(filed)
+      and is_shelved_as(work, filed)
+      and has_its_tag(old self, today, filed)
+  }
+
+  claim if succeeds {
+    same_but_for(old self, self, [result]) and not @bench.has_work()
+  }
+
+  claim @fleet == old @fleet
+
   if not @bench.has_work() { fail Refusal.no_real_work }
   var case = copy @bench
   if not case.add_draft() { fail Refusal.bad_scrap }
@@ -165,6 +236,11 @@ fn Book.next_tag(self, today: Date) -> Tag { Tag { number: @last_tag + 1, day: t
 
 // Moves the bench's wreck to the yard, as this entry.
 fn Book.file(edit self, take entry: Entry, practice: Wreck? = none) -> Int {
+  proved require entry.case.tag_number() == (@bench.tag_number() else (@last_tag + 1))
+  proved require if entry.closed_on() is some(plate) {
+    is_recovered(@fleet, plate) and @closed_case(plate) is none
+  }
+
   number = entry.tag().number
   @wrecks[number] = entry
   @last_tag = max(@last_tag, number)
@@ -174,6 +250,28 @@ fn Book.file(edit self, take entry: Entry, practice: Wreck? = none) -> Int {
 
 // Returns the number of the wreck that was shelved to make room, if one was.
 pub fn Book.put_on_bench(edit self, number: Int, today: Date) -> Int? {
+  spec work = old @bench
+  claim if fails { identical(self, old self) }
+  claim if succeeds {
+    (old @wrecks).get(number) is some(left)
+      and left.state == :open
+      and identical(@bench.evidence, left.case.evidence)
+      and (@bench.draft, @bench.found_at, @bench.examiner)
+        == (left.case.draft, left.case.found_at, left.case.examiner)
+  }
+
+  claim if succeeds {
+    match result {
+      some(other) => @wrecks.get(other) is some(filed)
+        and is_shelved_as(work, filed)
+        and has_its_tag(old self, today, filed)
+        and same_but_for(old self, self, [number, other])
+      none => not work.has_work() and same_but_for(old self, self, [number])
+    }
+  }
+
+  claim @fleet == old @fleet
+
   if not @is_shelved(number) { fail Refusal.case_changed }
   shelved = if @bench.has_work() { some(@shelve(today)) } else { none }
   @bench = @wrecks[number].case.following(@bench)
@@ -183,6 +281,14 @@ pub fn Book.put_on_bench(edit self, number: Int, today: Date) -> Int? {
 
 // `entry` is the wreck as it was when the clerk was asked.
 pub fn Book.discard(edit self, entry: Entry) {
+  spec tag = entry.tag().number
+  claim succeeds
+    == ((old @wrecks).get(tag) == entry and entry.state == :open and @bench.tag_number() != tag)
+  claim if fails { identical(self, old self) } else { not @wrecks.has(tag) }
+  claim same_but_for(old self, self, [tag])
+    and @fleet == old @fleet
+    and identical(@bench, old @bench)
+
   number = entry.tag().number
   if @wrecks.get(number) != entry or not @is_shelved(number) { fail Refusal.case_changed }
   _ = @wrecks.swap_remove(number)
@@ -190,6 +296,28 @@ pub fn Book.discard(edit self, entry: Entry) {
 
 // Marks the bike that the bench's finding names as recovered. Returns the number of the case's tag.
 pub fn Book.close(edit self, bike: Bike, today: Date) -> Int {
+  spec work = old @bench
+  claim succeeds
+    == (work.practice is none
+      and work.evidence.fitting(old @fleet) == [bike]
+      and bike.lost_on <= today)
+  claim if fails { identical(self, old self) } else { same_but_for(old self, self, [result]) }
+  claim if succeeds {
+    @wrecks.get(result) is some(filed)
+      and has_its_tag(old self, today, filed)
+      and identical(filed.case.evidence.answers, work.evidence.answers)
+      and filed.case.evidence.scraps == work.evidence.scraps
+      and filed.state is :closed(kept)
+      and kept.day == today
+      and kept.named.bike == bike
+  }
+
+  claim @fleet.bikes.size == old @fleet.bikes.size
+  claim every i, other in old @fleet.bikes {
+    @fleet.bikes[i]
+      == if succeeds and other == bike { Bike { ..bike, recovered_on: today } } else { other }
+  }
+
   if @bench.practice is not none { fail Refusal.no_real_work }
   if @bench.evidence.verdict(@fleet) != Verdict.identified(bike) { fail Refusal.finding_changed }
   case = @bench.tagged(@next_tag(today))
@@ -205,6 +333,15 @@ pub fn Book.close(edit self, bike: Bike, today: Date) -> Int {
 
 // `entry` is the closed case as it was when the clerk was asked.
 pub fn Book.reopen(edit self, entry: Entry) {
+  spec tag = entry.tag().number
+  claim succeeds == ((old @wrecks).get(tag) == entry and entry.state is :closed(_))
+  claim if fails { identical(self, old self) } else { @is_shelved(tag) }
+  claim same_but_for(old self, self, [tag]) and @fleet.bikes.size == old @fleet.bikes.size
+  claim every i, bike in old @fleet.bikes {
+    is_undone = succeeds and entry.closed_on() == bike.plate
+    @fleet.bikes[i] == if is_undone { Bike { ..bike, recovered_on: none } } else { bike }
+  }
+
   number = entry.tag().number
   if @wrecks.get(number) != entry { fail Refusal.case_changed }
   plate = entry.closed_on() else fail Refusal.case_changed
@@ -213,6 +350,21 @@ pub fn Book.reopen(edit self, entry: Entry) {
 }
 
 pub fn Book.report_again(edit self, original: Bike, last_dock: Name, lost_on: Date) {
+  spec is_in_order = original.recovered_on is some(day) and day <= lost_on
+  claim succeeds == ((old @fleet).bikes.has(original) and is_in_order)
+  claim if fails { identical(self, old self) }
+  claim if succeeds {
+    @fleet.bikes.has(Bike { ..original, last_dock, lost_on, recovered_on: none })
+  }
+
+  claim every number, entry in old @wrecks {
+    if succeeds and entry.closed_on() == original.plate {
+      @wrecks.get(number) is some(now) and now.state is :history(_)
+    } else {
+      @wrecks.get(number) == entry
+    }
+  }
+
   recovered_on = original.recovered_on else fail Refusal.out_of_date
   if lost_on < recovered_on { fail Refusal.lost_too_early }
   closed = @closed_case(original.plate)
@@ -225,6 +377,12 @@ pub fn Book.report_again(edit self, original: Bike, last_dock: Name, lost_on: Da
 pub fn Book.report(edit self, bike: Bike) { @fleet.report(bike) }
 
 pub fn Book.correct_bike(edit self, original: Bike, corrected: Bike) {
+  claim if fails { identical(self, old self) }
+  claim if succeeds and @closed_case(original.plate) is not none {
+    (corrected.plate, corrected.batch, corrected.serial, corrected.recovered_on)
+      == (original.plate, original.batch, original.serial, original.recovered_on)
+  }
+
   is_same_recovery = corrected.plate == original.plate
     and corrected.number() == original.number()
     and corrected.recovered_on == original.recovered_on
@@ -233,6 +391,8 @@ pub fn Book.correct_bike(edit self, original: Bike, corrected: Bike) {
 }
 
 pub fn Book.delete_bike(edit self, original: Bike) {
+  claim succeeds == ((old @fleet).bikes.has(original) and @closed_case(original.plate) is none)
+
   if @closed_case(original.plate) is some(tag) { fail Locked { tag } }
   @fleet.delete_bike(original)
 }
@@ -248,6 +408,9 @@ pub fn Book.delete_batch(edit self, original: Batch) { @fleet.delete_batch(origi
 // `work` is the case on the bench, and `tags_given` is the highest tag that this browser has given.
 // A book that couldn't be read knows neither.
 pub fn Book.restore(edit self, backup: Book, work: Case, tags_given: Int) {
+  claim @fleet == backup.fleet and identical(@wrecks, backup.wrecks) and @bench.evidence.tag is none
+  claim @last_tag >= backup.last_tag and @last_tag >= tags_given
+
   is_tagged_work = work.evidence.tag is not none and work.number >= @bench.number
   var bench = if is_tagged_work { copy work } else { copy @bench }
   if bench.evidence.tag is not none { bench.start_over(none) }

@@ -1,6 +1,7 @@
 // The brief's rules about evidence, proved for every fleet and every set of answers.
 import ./evidence { Evidence }
 import ./answers { Answer }
+import ./book { Book }
 import ./features { Choice, Feature, premise }
 import ./fleet { Batch, Bike, Fleet, has_feature }
 import ./reasons { choices_in_use, differing_positions, differing_welds }
@@ -63,6 +64,14 @@ pub proof fn every_candidate_fits(fleet: Fleet, evidence: Evidence, bike: Bike) 
   claim fleet.bikes.has(bike) and bike.recovered_on is none
   claim any batch in fleet.batches {
     batch.code == bike.batch and is_true_of(evidence, bike, batch)
+  }
+}
+
+// One bike can't turn up as two wrecks, so once a case is closed on it, no evidence leads to it.
+pub proof fn a_closed_bike_fits_no_wreck(yard: Book, evidence: Evidence, bike: Bike) {
+  require evidence.fitting(yard.fleet).has(bike)
+  claim every _, entry in yard.wrecks {
+    if entry.state is :closed(kept) { kept.named.bike.plate != bike.plate }
   }
 }
 

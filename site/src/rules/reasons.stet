@@ -75,7 +75,15 @@ pub fn readings(evidence: Evidence) -> List<Clue> {
   }
 
   welds = evidence.answers.seen().filter(choice => choice.feature.is_welded)
-  welds.map(choice => Clue.weld(choice)) + evidence.scraps.map(scrap => Clue.scrap(scrap))
+  all = welds.map(choice => Clue.weld(choice)) + evidence.scraps.map(scrap => Clue.scrap(scrap))
+  prove every i, choice in welds { all[i] == :weld(choice) }
+  prove every i, scrap in evidence.scraps { all[welds.size + i] == :scrap(scrap) }
+  prove every choice: Choice {
+    if is_firm(:weld(choice), evidence) { all.has(:weld(choice)) }
+  }
+
+  prove every scrap in evidence.scraps { all.has(:scrap(scrap)) }
+  all
 }
 
 // Whether a clue is a date that rules out no missing bike, which a finding doesn't mention.

@@ -43,6 +43,7 @@ proof fn clues_decide(fleet: Fleet, evidence: Evidence, bike: Bike) {
   }
 
   prove every scrap in evidence.scraps { is_firm(:scrap(scrap), evidence) }
+  prove if evidence.tag is some(tag) { is_firm(:tagged_on(tag.day), evidence) }
   if all_agree {
     prove evidence.allows_batch(batch)
     prove evidence.allows_number(bike.number())
