@@ -7,6 +7,9 @@ import ./rules/eelbrook { eelbrook }
 import ./rules/fleet { Batch, Bike, Fleet, Name, Refusal }
 import ./rules/wrecks { Wreck }
 
+// Enough for a case and its kept finding, in characters.
+const room_for_a_case = 2000
+
 live saved = storage.slot("fleet", Book(eelbrook))
 
 // A spare copy of the book's last tag, so that none is reused even if the book can't be read.
@@ -41,8 +44,17 @@ fn undo_if_unsaved(before: Book) {
   fail Refusal.not_saved
 }
 
+// Full storage still takes a save that happens to shrink the book. The wreck's new work couldn't
+// then be saved, so moving or reopening one is refused too. Discarding one isn't, as that makes
+// room.
+fn check_for_room() {
+  if not Storage.set(:local, "room", " ".repeat(room_for_a_case)) { fail Refusal.not_saved }
+  _ = Storage.set(:local, "room", none)
+}
+
 // Saves a change that takes a wreck off the bench. `work` is that wreck's case.
 fn save_move<R: Owned>(work: Case, make_move: pure fn(edit Book) -> R fails Refusal) -> R {
+  if not @is_unreadable { check_for_room() }
   save(records => {
     if not records.catch_up(work) { fail Refusal.case_changed }
     make_move(edit records)
@@ -63,7 +75,10 @@ pub fn close(work: Case, bike: Bike, today: Date) -> Int {
 
 pub fn discard(entry: Entry) { save(records => records.discard(entry)) }
 
-pub fn reopen(entry: Entry) { save(records => records.reopen(entry)) }
+pub fn reopen(entry: Entry) {
+  check_for_room()
+  save(records => records.reopen(entry))
+}
 
 pub fn report_again(original: Bike, last_dock: Name, lost_on: Date) {
   save(records => records.report_again(original, last_dock, lost_on))
