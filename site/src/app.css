@@ -12,4 +12,6 @@ nav a { padding: 0.4rem 0.9rem; border-radius: 2rem; color: inherit; text-decora
 nav a:hover { background: #ffffff1f }
 nav a[aria-current] { background: #f6f1e3; color: var(--canal) }
 
+@media (width < 480px) { nav a { padding-inline: 0.55rem } }
+
 .alert { margin-bottom: 1rem }

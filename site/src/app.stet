@@ -72,7 +72,7 @@ view Page() {
     <main>
       if depot.is_unreadable {
         <p class="alert danger">
-          "The saved records couldn't be read, so this is the sample fleet. Nothing can be changed until you restore a backup, under Missing bikes. To start again from the sample, back it up and restore that."
+          "The saved records couldn't be read, so this is the sample fleet, with an empty yard. Nothing can be changed until you restore a backup, under Missing bikes. To start again from the sample, back it up and restore that."
         </p>
       }
       match @screen {

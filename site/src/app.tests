@@ -1,5 +1,5 @@
 import test_tabs { css, open_tab }
-import ./clerk { heading, read_scrap, see }
+import ./clerk { heading, identify_4567, press, read_scrap, see }
 
 with test_tabs
 
@@ -67,7 +67,10 @@ test "every screen fits a phone" {
   tab.resize(360, 740)
   see(tab, [:beam, :crate])
   read_scrap(tab, "T?2/73/89/01/75/6")
-  for screen in ["Frame number", "Finding", "Questions", "Missing bikes", "Batches"] {
+  tab.click("Finding")
+  tab.type("Found at", "Under the second arch of Gasworks Bridge, on the towpath side")
+  steps = ["Frame number", "Finding", "Questions", "Shelve this wreck"]
+  for screen in steps[..] + ["Yard", "Missing bikes", "Batches"] {
     tab.click(screen)
     expect not tab.overflows_horizontally(css("html"))
   }
@@ -76,4 +79,12 @@ test "every screen fits a phone" {
 test "nothing that a person might press makes the page panic" {
   set_time_limit(120s)
   open_tab("/?screen={each("identify", "register", "batches")}").run_random_steps(60)
+}
+
+test "nor does anything in a yard that has a closed case and a shelved wreck" {
+  set_time_limit(120s)
+  tab = open_tab("/")
+  identify_4567(tab)
+  press(tab, ["Mark as recovered", "Take it off", "Bowed", "Shelve this wreck", "Yard"])
+  tab.run_random_steps(60)
 }

@@ -67,6 +67,7 @@ view Wrecks() {
           entry = @current.wrecks.get(row.number) else return
           match field {
             "tagged_on" => "{locale.date(row.tagged_on)}"
+            "found_at" => <div class="place">{row.found_at}</div>
             "state" => <span class="badge" class.success={entry.state is :closed(_)}>
               {row.state}
             </span>
