@@ -163,6 +163,10 @@ spec fn same_but_for(before: Book, after: Book, tags: [Int]) -> Bool {
   }
 }
 
+spec fn is_mistyped(work: Case) -> Bool {
+  not work.draft.typed.is_blank() and work.draft.scrap() is none
+}
+
 // Whether `filed` has all that was entered about a wreck, with any typed scrap added, and no more.
 spec fn is_shelved_as(work: Case, filed: Entry) -> Bool {
   filed.state == :open
@@ -211,8 +215,7 @@ pub fn Book.caught_up(self, work: Case) -> Book {
 // Leaves the bench clear, or with a practice wreck. Returns the number of the shelved wreck's tag.
 pub fn Book.shelve(edit self, today: Date, practice: Wreck? = none) -> Int {
   spec work = old @bench
-  claim succeeds
-    == (work.has_work() and (work.draft.typed.is_blank() or work.draft.scrap() is not none))
+  claim succeeds == (work.has_work() and not is_mistyped(work))
   claim if fails { identical(self, old self) }
   claim if succeeds {
     @wrecks.get(result) is some(filed)
@@ -251,6 +254,10 @@ fn Book.file(edit self, take entry: Entry, practice: Wreck? = none) -> Int {
 // Returns the number of the wreck that was shelved to make room, if one was.
 pub fn Book.put_on_bench(edit self, number: Int, today: Date) -> Int? {
   spec work = old @bench
+  spec is_waiting = (old @wrecks).get(number) is some(entry)
+    and entry.state == :open
+    and work.tag_number() != number
+  claim succeeds == (is_waiting and not (work.has_work() and is_mistyped(work)))
   claim if fails { identical(self, old self) }
   claim if succeeds {
     (old @wrecks).get(number) is some(left)
