@@ -11,6 +11,13 @@ It's written in Stet, whose pages are experimental. It has only been tried in Ch
     stet prove          # proves the claims
     stet release        # writes the site to site/dist
 
+## Questions for the owner
+
+- **Should a bike that goes missing again on the day of a wreck's tag fit that wreck?** It does, since
+  only a later day rules a bike out, and the records have no times.
+- **Should there be a way to remove history?** There's none, since only a shelved wreck can be
+  discarded. A kept finding takes about 1 KB, of the 5 MB that a browser gives the page.
+
 ## Using it
 
 1. **Questions.** Pick the drawing that matches the wreck, or "Can't tell". The keys are 1, 2, 3
@@ -18,20 +25,21 @@ It's written in Stet, whose pages are experimental. It has only been tried in Ch
 2. **Frame number.** Add each scrap that you can read. `4?7` has an unreadable character in the
    middle, and `3/8` is one character that may be either. One that's still in the field is added on
    the way to the finding.
-3. **Finding.** Print it. If it names a bike, you can take that off the missing list.
+3. **Finding.** Print it. If it names a bike, you can take that off the missing list. If not,
+   shelve the wreck, and it waits in the **Yard**.
 
 With no wreck to hand, **dredge up a practice wreck**. It's one of the missing bikes, resprayed and
 muddy, with swapped parts and a rusted number. The finding tells you if you've misread it.
 
 **Batches** and **Missing bikes** are where you add and correct records. Everything is kept in this
-browser alone, so use **Back up** to keep a copy of the records or to move them.
+browser alone, so use **Back up** to keep a copy of the records and the yard, or to move them.
 
 - Every tab shares one bench. A yes to clearing it, marking its bike or deleting a record does
   nothing if another tab has changed that case or record since.
 - A change to the records that can't be saved is refused, and its form stays open. Answers that
   can't be saved still count until a reload, and a notice says that they weren't saved.
-- If the saved records can't be read, the sample fleet is shown under a warning, and no record can
-  be changed until a backup is restored.
+- If the saved records can't be read, the sample fleet and an empty yard are shown under a warning.
+  Neither can be changed until a backup is restored.
 - The browser asks before Back or a reload drops a half-filled form.
 
 ## The yard
@@ -78,8 +86,8 @@ The owner has settled these:
 
 ### Proved
 
-These hold for any fleet and any answers. The claims are in site/src/rules, where promises.stet is
-the place to start.
+These hold for any fleet and any answers. The claims are in site/src/rules, where promises.stet and
+book.stet are the places to start.
 
 Of the evidence:
 
@@ -89,16 +97,17 @@ Of the evidence:
 - Changing an answer keeps every scrap and every other answer. Each of those answers still counts
   unless it's a follow-up to the choice that was withdrawn, as "Rack legs" is to "Flat rack".
 - Adding or removing a scrap keeps the other scraps and the answers. A new wreck starts with neither.
-- If the wreck is on the missing list, and the clerk's welds and scraps agree with its records, it's
-  never ruled out and no other bike is named.
-- No candidate is a recovered bike, or one that a weld or a scrap contradicts.
+- If the wreck is on the missing list, and its welds, scraps and tag's date agree with its records,
+  it's never ruled out and no other bike is named.
+- No candidate is a recovered bike, or one that a weld, a scrap or the tag's date contradicts.
 - The key never picks a question that has been answered, or a follow-up without its premise.
 
 Of the finding:
 
 - It names a bike when exactly one fits, and only then. If several fit, it has them all.
-- Its reasons are the welds that count and the scraps. Each has the number of missing bikes that it
-  rules out and leaves, and the last leaves as many as the verdict has.
+- Its reasons are the welds that count and the scraps, after the tag's date if that rules out a
+  missing bike. Each has the number of missing bikes that it rules out and leaves, and the last
+  leaves as many as the verdict has.
 - An answer that's set aside isn't among its reasons, its hints or what couldn't be told.
 - Where it says that a clue "is all that rules out" some bikes, those are just the missing bikes
   that the clue contradicts, and that nothing else does but its own follow-up. It omits no such clue.
@@ -114,14 +123,31 @@ Of the records:
   older save may still hold such a record.
 - Adding, correcting, recovering or deleting one record changes no other. The rules only refuse that
   if it would break one of those above, or corrects or deletes a record that has changed since it
-  was opened.
+  was opened. A closed case adds its own refusals, below.
+
+Of the yard:
+
+- A bike has at most one closed case, and while it has one it's recovered, and fits no wreck. It
+  can't then be deleted, or have its plate, frame number or "Recovered on" changed.
+- Nothing but reopening that case or restoring a backup changes a kept finding, or its evidence.
+- Shelving keeps the wreck's answers, scraps, "Found at" and examiner, and adds just the typed scrap.
+  Putting it on the bench brings those back, and shelves any real work first. Neither changes any
+  other wreck, or a record.
+- Those two are only refused for a mistyped scrap, for no real wreck to shelve, or for a wreck to
+  fetch that isn't shelved. The book is then as it was.
+- A wreck keeps its first tag. A new one is dated that day, and is the one after the book's last,
+  which never goes down.
+- Closing recovers just the one bike that fits, and reopening makes just that bike missing.
+  Discarding removes just the one wreck, and only if it's shelved.
+- "Missing again" is refused before the day of the recovery. It turns just that bike's closed case
+  into history, which can't be reopened.
 
 Of every handler on the page, by the claims in site/src/app.stet:
 
 - Only a question's buttons and keys give an answer, and only a scrap's own row removes a scrap.
 - The bench is only cleared after a yes in a dialog, or after finding that it has no answer, scrap,
-  half-typed scrap or "Found at" for a real wreck. "Mark as recovered", deleting a record and
-  restoring a backup each take a yes too.
+  half-typed scrap or "Found at" for a real wreck, or by the step that files its case in the yard.
+  "Mark as recovered", "Reopen", "Discard", deleting a record and restoring a backup each take a yes.
 
 ### Where the proofs stop
 
@@ -133,6 +159,10 @@ Of every handler on the page, by the claims in site/src/app.stet:
 - **The handlers.** No claim says that one passes on just what was pressed, saves the result, asks
   the right question in its dialog, or notices that the case changed while that was open. Nor does
   one stop casework.stet or depot.stet from saving a whole other case or fleet. Those are tested.
+- **The yard.** The claims are about one book and its bench. That the page hands the book the latest
+  work from any tab, and saves or refuses an action whole, is only tested. So are the figures that
+  are copied into a kept finding, the tags of wrecks that name the same bike, "already recovered",
+  "Check again", and that a closed case lets its bike's other details be corrected.
 - **The views.** No claim says what's drawn, so the finding's words and figures are read back by
   tests.
 - A claim says nothing of a call that panics, and those about handlers rely on Stet's experimental
@@ -144,16 +174,18 @@ Of every handler on the page, by the claims in site/src/app.stet:
   (rules/model.tests) in thousands of made-up depots (rules/depots.tests). Those have recovered
   bikes, batches with none missing, and batches that are alike. That also checks which questions
   are follow-ups. Practice wrecks are solved in the same depots.
+- The yard book is compared with a plain yard after each step of random days of work, with backups
+  and restores among them (rules/plain_yard.tests).
 - Whole sessions, in two tabs, are compared with that key after each step (bench/sessions.tests).
 - Each change to the records is tried with the storage full, after another tab's save, and with
-  records that can't be read (depot.tests).
+  records that can't be read. The yard's actions are tried with the storage full (depot.tests).
 - Turning what's typed into a scrap, the drawings, the printout, the forms, saving and backups.
 
 ### Checked as it runs
 
-Saved records and backups are checked against the first rule of the records as they're read. The
-form of a plate, a batch's letters and a bike's digits is checked there and in the forms, as is
-that a batch has one choice for each of its features.
+Saved records and backups are checked against the first rule of the records, and the first of the
+yard, as they're read. The form of a plate, a batch's letters and a bike's digits is checked there
+and in the forms, as is that a batch has one choice for each of its features.
 
 ## Where the brief was silent
 
@@ -166,12 +198,23 @@ that a batch has one choice for each of its features.
   finding says what to check again, if taking back one clue would let a bike fit.
 - A frame number is two letters and five digits. O and I are read as 0 and 1. Scraps may overlap.
 - A finding goes by elimination among the bikes that were reported missing, and says so.
+- A wreck whose typed scrap has a mistake isn't shelved, and the page shows the mistake.
+- The tag's date can be what a finding leans on, or says to check again, like any other clue.
+- An untagged wreck's finding gives the tags of those that name its bike. A practice wreck's doesn't.
+- A kept finding still has the other wrecks' tags, and the recovered bikes, that it had on its day.
+- Shelving, fetching, closing and reopening are refused if the storage has under 2,000 characters
+  free. Discarding isn't, since it makes room.
+- Restore leaves an untagged wreck on the bench. Its yes lapses if another tab changes a tagged one.
 
 ## The code
 
 site/src/rules has the rules, with no vars or views, and its proofs/ has their lemmas. drawing/
-builds every picture from one set of parts. bench/ is the screen that identifies a wreck, and
-records/ has the other two.
+builds every picture from one set of parts. bench/ is the screen that identifies a wreck, yard/
+lists the tagged ones, and records/ has the other two screens.
+
+The records, the yard and which wreck is on the bench are saved as one value (rules/book.stet).
+The work on that wreck is saved beside it, as bench/casework.stet explains. A build from before the
+yard can't read what this one saves.
 
 The page uses Stet's look, icons, tabs, dialog, toasts, tooltips, shortcuts, uploads, data_table and
 zoomable. It leaves out the combobox, since a plain select is quicker for a few dozen batches.
