@@ -54,7 +54,7 @@ fn check_for_room() {
 
 // Saves a change that takes a wreck off the bench. `work` is that wreck's case.
 fn save_move<R: Owned>(work: Case, make_move: pure fn(edit Book) -> R fails Refusal) -> R {
-  if not @is_unreadable { check_for_room() }
+  check_for_room()
   save(records => {
     if not records.catch_up(work) { fail Refusal.case_changed }
     make_move(edit records)

@@ -131,6 +131,7 @@ fn begin() {
 // The case to move off the bench. It has to be the one that's saved, since a tab whose save failed
 // doesn't hear what the others have added.
 pub fn hand_over() -> Case {
+  if depot.is_unreadable { fail Refusal.unreadable }
   shown = copy @whole_case
   @saved.change(_ => {})
   if @saved.has_failed { fail Refusal.not_saved }
