@@ -11,13 +11,6 @@ It's written in Stet, whose pages are experimental. It has only been tried in Ch
     stet prove          # proves the claims
     stet release        # writes the site to site/dist
 
-## Questions for the owner
-
-- **Should a bike that goes missing again on the day of a wreck's tag fit that wreck?** It does, since
-  only a later day rules a bike out, and the records have no times.
-- **Should there be a way to remove history?** There's none, since only a shelved wreck can be
-  discarded. A kept finding takes about 1 KB, of the 5 MB that a browser gives the page.
-
 ## Using it
 
 1. **Questions.** Pick the drawing that matches the wreck, or "Can't tell". The keys are 1, 2, 3
@@ -83,6 +76,8 @@ The owner has settled these:
 - A follow-up is set aside once its premise is changed to "Can't tell".
 - A finding names the last missing bike even with no evidence, and says that there's none yet.
 - Escape closes a half-filled form without asking, as Cancel does.
+- A bike that goes missing again on the day of a wreck's tag may fit that wreck.
+- History can't be removed.
 
 ### Proved
 
