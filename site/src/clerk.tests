@@ -73,3 +73,9 @@ pub fn report_again(tab: BrowserTab, plate: Int, day: Str) {
   tab.type("Last seen on", day)
   tab.click("Save")
 }
+
+// Searches the table that's showing, and reads the tag or the plate of each row on its page.
+pub fn search(tab: BrowserTab, words: Str) -> List<Text> {
+  tab.type("Search", words)
+  tab.texts(css("tbody tr > :first-child"))
+}
