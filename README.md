@@ -45,6 +45,9 @@ browser alone, so use **Back up** to keep a copy of the records and the yard, or
 - **Yard** lists the tagged wrecks, newest first. An open one shows its finding's headline against
   today's records. Open wrecks rule nothing out for each other, and those that name the same bike
   give each other's tags.
+- The Yard's **search** covers each row's tag, date, "Found at" and state, and all that it shows under
+  "Finding", warnings included. That goes for every page, and follows today's records. Buttons aren't
+  searched, and nor is a plate that a row only counts, as in "It could be any of 2 bikes".
 - **Put on the bench** brings a wreck back as it was left, and first shelves any real work that's
   there. "New wreck" and practice shelve a tagged wreck. **Discard** removes a shelved one, after a yes.
 - **Mark as recovered** closes the case, and keeps its finding, dated that day, to read and print
@@ -67,6 +70,9 @@ These must always hold:
    backup that breaks this is refused.
 2. A kept finding never changes, whatever happens to the records.
 3. Moving wrecks between bench and shelf never loses or mixes their evidence.
+4. Searching the Yard for any word of the finding that a row shows finds that row, unless the State
+   filter hides it.
+5. Searching changes no case, kept finding or record.
 
 ## The rules that it keeps
 
@@ -136,6 +142,8 @@ Of the yard:
   Discarding removes just the one wreck, and only if it's shelved.
 - "Missing again" is refused before the day of the recovery. It turns just that bike's closed case
   into history, which can't be reopened.
+- For every wreck, the Yard works out just the missing bikes that fit it, and just the other open
+  wrecks that name the same bike. Putting those into a row's words is only tested.
 
 Of every handler on the page, by the claims in site/src/app.stet:
 
@@ -156,8 +164,9 @@ Of every handler on the page, by the claims in site/src/app.stet:
   one stop casework.stet or depot.stet from saving a whole other case or fleet. Those are tested.
 - **The yard.** The claims are about one book and its bench. That the page hands the book the latest
   work from any tab, and saves or refuses an action whole, is only tested. So are the figures that
-  are copied into a kept finding, the tags of wrecks that name the same bike, "already recovered",
-  "Check again", and that a closed case lets its bike's other details be corrected.
+  are copied into a kept finding, the tags that a finding gives of wrecks that name the same bike,
+  "already recovered", "Check again", and that a closed case lets its bike's other details be
+  corrected.
 - **The views.** No claim says what's drawn, so the finding's words and figures are read back by
   tests.
 - A claim says nothing of a call that panics, and those about handlers rely on Stet's experimental
@@ -172,6 +181,8 @@ Of every handler on the page, by the claims in site/src/app.stet:
 - The yard book is compared with a plain yard after each step of random days of work, with backups
   and restores among them (rules/plain_yard.tests).
 - Whole sessions, in two tabs, are compared with that key after each step (bench/sessions.tests).
+- Searching for any word of a row's finding finds that row, and searching changes nothing that's
+  saved. Every word on the screen is tried, in made-up yards and in the register (searches.tests).
 - Each change to the records is tried with the storage full, after another tab's save, and with
   records that can't be read. The yard's actions are tried with the storage full (depot.tests).
 - Turning what's typed into a scrap, the drawings, the printout, the forms, saving and backups.

@@ -1,4 +1,3 @@
-import ./rules/evidence { Verdict }
 import ./rules/findings { Mention, Plates }
 
 // Joins items as a sentence would.
@@ -9,11 +8,12 @@ pub fn listed(items: [Text]) -> Text {
 
 pub fn tag_name(number: Int) -> Text { "W{number}" }
 
-pub fn headline(verdict: Verdict) -> Text {
-  match verdict {
-    :identified(bike) => "This is bike {bike.plate}"
-    :uncertain(bikes) => "It could be any of {bikes.size} bikes"
-    :no_match => "No missing bike fits"
+// `plates` are those of the missing bikes that fit.
+pub fn headline(plates: [Int]) -> Text {
+  match plates {
+    [] => "No missing bike fits"
+    [only] => "This is bike {only}"
+    else => "It could be any of {plates.size} bikes"
   }
 }
 

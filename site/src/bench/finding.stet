@@ -101,7 +101,7 @@ view Identification(named: NamedBike, grounds: Grounds, evidence: Evidence) {
 
 view Headline(stamp: Str, verdict: Verdict, children: view()) {
   <div class="headline">
-    <hgroup><h2>{headline(verdict)}</h2><p>children()</p></hgroup>
+    <hgroup><h2>{headline(verdict.plates())}</h2><p>children()</p></hgroup>
     <span class="rubber-stamp" class.settled={verdict is :identified(_)}>{stamp}</span>
   </div>
 }

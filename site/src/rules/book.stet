@@ -128,7 +128,7 @@ pub fn Book.is_shelved(self, number: Int) -> Bool {
   @wrecks.get(number) is some(entry) and entry.state is :open and @bench.tag_number() != number
 }
 
-pub fn Book.plates(self, bikes: [Bike]) -> Plates {
+fn Book.plates(self, bikes: [Bike]) -> Plates {
   Plates.of(bikes, bike => Mention { plate: bike.plate, tag: @closed_case(bike.plate) })
 }
 

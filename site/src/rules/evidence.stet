@@ -18,6 +18,14 @@ pub Evidence is Json
 
 pub type Verdict = no_match | identified(Bike) | uncertain(List<Bike>)
 
+pub fn Verdict.plates(self) -> List<Int> {
+  match self {
+    :no_match => []
+    :identified(bike) => [bike.plate]
+    :uncertain(bikes) => bikes.map(bike => bike.plate)
+  }
+}
+
 pub fn Evidence.after(self, answer: Answer) -> Evidence {
   claim identical(result.answers, @answers.after(answer)) and result.scraps == @scraps
   claim result.tag == @tag

@@ -38,7 +38,7 @@ pub Grounds is Json
 pub NamedBike is Json
 pub KeptFinding is Json
 
-pub fn Plates.of(bikes: [Bike], mention: fn(Bike) -> Mention) -> Plates {
+pub fn Plates.of<T>(bikes: [T], mention: fn(T) -> Mention) -> Plates {
   if bikes.size > most_named { :counted(bikes.size) } else { :named(bikes.map(mention)) }
 }
 

@@ -11,6 +11,7 @@ import ./findings { KeptFinding, Mention, Plates }
 import ./fleet { Bike, Fleet }
 import ./model
 import ./scraps
+import ./survey { subjects_of, survey_yard }
 
 data Papers { evidence: Evidence = Evidence {}, typed: Text = "", found_at: Text = "" }
 type Standing = shelved | closed(plate: Int) | history
@@ -176,11 +177,14 @@ fn PlainYard.restore(edit self, edit book: Book, file: Str, take then: PlainYard
 fn PlainYard.compare(self, book: Book) {
   expect book.fleet.bikes == @bikes and papers_of(book.bench) == @bench
   expect book.wrecks.size == @stored.size + if @bench.evidence.tag is none { 0 } else { 1 }
+  surveyed = survey_yard(book.fleet, subjects_of(book))
   for number, wreck in @stored {
     entry = book.wrecks[number]
     expect papers_of(entry.case) == wreck.papers and entry.kept_finding() == wreck.kept
     expect book.is_shelved(number) == (wreck.standing == :shelved)
     expect (entry.state is :history(_)) == (wreck.standing == :history)
+    fitting = model.candidates(book.fleet, wreck.papers.evidence)
+    expect surveyed[number].plates.sorted() == fitting.map(bike => Int(bike.plate)).sorted()
   }
 
   open = @stored.values().filter(it => it.standing == :shelved).map(it => it.papers) + [@bench]
@@ -193,6 +197,7 @@ fn PlainYard.compare(self, book: Book) {
 
     expect grounds.rivals
       == rivals.filter_map(other => other.evidence.tag.map(tag => Int(tag.number))).sorted()
+    if papers.evidence.tag is some(tag) { expect surveyed[tag.number].rivals == grounds.rivals }
     expect grounds.already_recovered == @already_recovered(book.fleet, papers.evidence)
   }
 }

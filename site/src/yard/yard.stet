@@ -12,10 +12,21 @@ import ../bench/closing
 import ../bench/finding { ClosedFinding }
 import ../depot
 import ../rules/book { Book, Entry }
-import ../rules/findings { KeptFinding }
+import ../rules/findings { KeptFinding, Mention, Plates }
+import ../rules/survey { Matches, subjects_of, survey_yard }
 import ../words { describe_plates, describe_rivals, headline, tag_name }
 
-data Row { number: Int, tag: Text, tagged_on: Date, found_at: Text, state: Text }
+// The search only reads these fields, so every cell but the buttons is drawn from them.
+data Row {
+  number: Int,
+  tag: Text,
+  tagged_on: Date,
+  found_at: Text,
+  state: Text,
+  finding: Text,
+  warning: Text?,
+}
+
 Row is fields.Fields
 
 pub view Yard() {
@@ -38,17 +49,20 @@ pub view Yard() {
 view Wrecks() {
   live current = casework.current_book()
 
-  // A finding takes a search of the register, so it's only worked out for the rows that show.
+  // With this as a step of its own, typing at the bench in another tab doesn't redo the survey.
+  live subjects = subjects_of(@current)
+  live surveyed = survey_yard(depot.fleet, @subjects)
+
   live columns = [
     data_table.column("tag", "Tag"),
     data_table.column("tagged_on", "Tagged on"),
     data_table.column("found_at", "Found at"),
     data_table.column("state", "State", filter: true),
-    data_table.column("finding", "Finding", has_data: false),
+    data_table.column("finding", "Finding", sortable: false, also_shows: ["warning"]),
     data_table.column("buttons", "Actions", has_data: false),
   ]
   live table = data_table.table(
-    @current.wrecks.map((_, entry) => row_for(@current, entry)),
+    @current.wrecks.map((number, entry) => row_for(@current, entry, @surveyed[number])),
     row => row.tag,
     @columns,
     default_sort: "-tag",
@@ -71,7 +85,10 @@ view Wrecks() {
             "state" => <span class="badge" class.success={entry.state is :closed(_)}>
               {row.state}
             </span>
-            "finding" => <Summary current={@current} entry={entry}/>
+            "finding" => <div class="summary">
+              <p>{row.finding}</p>
+              if row.warning is some(warning) { <p class="warning">{warning}</p> }
+            </div>
             "buttons" => <Buttons current={@current} entry={entry}/>
             else => "{@table.cell_text(row, field)}"
           }
@@ -81,7 +98,7 @@ view Wrecks() {
   </div>
 }
 
-fn row_for(current: Book, entry: Entry) -> Row {
+fn row_for(current: Book, entry: Entry, found: Matches) -> Row {
   tag = entry.tag()
   Row {
     number: tag.number,
@@ -93,29 +110,21 @@ fn row_for(current: Book, entry: Entry) -> Row {
       :closed(_) => "Closed"
       :history(_) => "History"
     },
+    finding: match entry.state {
+      :open => headline(found.plates)
+      :closed(kept) | :history(kept) => describe_recovery(kept)
+    },
+    warning: match entry.state {
+      :open if not found.rivals.is_empty() => describe_rivals(found.rivals)
+      :closed(_) if not found.plates.is_empty() => describe_doubts(found.plates)
+      else => none
+    },
   }
 }
 
-view Summary(current: Book, entry: Entry) {
-  live evidence = entry.case.evidence
-
-  <div class="summary">
-    match entry.state {
-      :open => {
-        rivals = current.rivals(@evidence)
-        <p>{headline(@evidence.verdict(current.fleet))}</p>
-        if not rivals.is_empty() { <p class="warning">{describe_rivals(rivals)}</p> }
-      }
-      :closed(kept) => {
-        doubts = current.plates(@evidence.fitting(current.fleet))
-        <p>{describe_recovery(kept)}</p>
-        if not doubts.is_empty() {
-          <p class="warning">"Check again: {describe_plates(doubts)} would fit too."</p>
-        }
-      }
-      :history(kept) => <p>{describe_recovery(kept)}</p>
-    }
-  </div>
+fn describe_doubts(plates: [Int]) -> Text {
+  doubts = Plates.of(plates, plate => Mention { plate })
+  "Check again: {describe_plates(doubts)} would fit too."
 }
 
 fn describe_recovery(kept: KeptFinding) -> Text {
