@@ -183,6 +183,7 @@ Of every handler on the page, by the claims in site/src/app.stet:
 - Whole sessions, in two tabs, are compared with that key after each step (bench/sessions.tests).
 - Searching for any word of a row's finding finds that row, and searching changes nothing that's
   saved. Every word on the screen is tried, in made-up yards and in the register (searches.tests).
+  yard/large.tests searches 600 wrecks and 1,000 bikes. Its speed is timed by hand, with `stet profile`.
 - Each change to the records is tried with the storage full, after another tab's save, and with
   records that can't be read. The yard's actions are tried with the storage full (depot.tests).
 - Turning what's typed into a scrap, the drawings, the printout, the forms, saving and backups.
