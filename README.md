@@ -59,6 +59,12 @@ browser alone, so use **Back up** to keep a copy of the records and the yard, or
   becomes history, which can be read and printed, is never reopened or checked again, and locks nothing.
 - A finding that names one bike, or none, lists the recovered bikes that would fit as "already
   recovered". There and in the Yard, more than five plates are just counted.
+- **Rename a place** gives a new "Found at" to every tagged wreck that has that place when you save,
+  whatever the search and the filter show. If none has, it says so. Spaces at either end of a name
+  don't count, capitals do, and a blank isn't a place. A name that's in use makes the two one place.
+- A tagged wreck on the bench is renamed too, and stays there with its work. An untagged one isn't.
+- A closed case or history is renamed in its row, and has the new name if it's reopened. Its kept
+  finding still gives the name that it was closed with, by rule 2 below.
 - Each of these actions is saved whole or refused whole, and a yes lapses if its case has changed.
 - A backup holds every tagged wreck, with one on the bench as shelved. Restore replaces the yard, and
   clears a tagged wreck from the bench. Tags go on from the highest given by this browser or that
@@ -73,6 +79,8 @@ These must always hold:
 4. Searching the Yard for any word of the finding that a row shows finds that row, unless the State
    filter hides it.
 5. Searching changes no case, kept finding or record.
+6. Renaming a place changes no wreck's answers, scraps, tag, state or examiner, and no bike's record.
+7. A wreck that was found anywhere else keeps its "Found at".
 
 ## The rules that it keeps
 
