@@ -2,10 +2,12 @@
 // that an action which touches several of them is saved whole.
 import json { Json }
 import time { Date }
+import unicode
 import ./cases { Case }
 import ./evidence { Evidence, Tag, Verdict }
 import ./findings { Grounds, KeptFinding, Leaning, Mention, NamedBike, Plates }
 import ./fleet { Batch, Bike, Fleet, Name, Refusal }
+import ./places { PlaceName, place_named, spellings }
 import ./reasons { close_calls, reasons_for }
 import ./scraps { Scrap }
 import ./wrecks { Wreck }
@@ -13,8 +15,14 @@ import ./wrecks { Wreck }
 // A closed case becomes history if its bike goes missing again.
 pub type State = open | closed(KeptFinding) | history(KeptFinding)
 
-pub data Entry { case: Case, state: State = :open }
-  where case.evidence.tag is not none and case.practice is none, "must be a real wreck with a tag"
+pub data Entry {
+  case: Case,
+  state: State = :open,
+  // A kept finding is drawn with its case, which can't change. So a new name for its place is here.
+  renamed_to: Text? = none,
+}
+  where case.evidence.tag is not none and case.practice is none, "must be a real wreck with a tag",
+    renamed_to is none or state is not :open, "must have its place in its case while it's open"
 
 // The refusal of a change to a bike that has this closed case.
 pub data Locked { tag: Int }
@@ -55,7 +63,18 @@ pub type Book {
     }
   }
   // A change to the records touches no wreck's case.
-  claim every method except [admit, catch_up, file, shelve, put_on_bench, discard, close, restore] {
+  claim every method except [
+    admit,
+    catch_up,
+    file,
+    shelve,
+    put_on_bench,
+    discard,
+    close,
+    reopen,
+    rename_place,
+    restore,
+  ] {
     identical(@bench, old @bench) and every number, entry in old @wrecks {
       @wrecks.get(number) is some(now) and identical(now.case, entry.case)
     }
@@ -93,6 +112,13 @@ fn Book.admit(edit self, entry: Entry) {
 
 pub fn Entry.tag(self) -> Tag { @case.evidence.tag else panic("every entry has a tag") }
 
+// Where the wreck was found, by the name that the place has today.
+pub fn Entry.found_at(self) -> Str { @renamed_to else @case.found_at }
+
+fn Entry.set_found_at(edit self, place: Str) {
+  if @state is :open { @case.set_found_at(place) } else { @renamed_to = place.text() }
+}
+
 // The plate of the bike, if the case is closed.
 pub fn Entry.closed_on(self) -> Int? {
   :closed(finding) = @state else return none
@@ -128,6 +154,10 @@ pub fn Book.is_shelved(self, number: Int) -> Bool {
   @wrecks.get(number) is some(entry) and entry.state is :open and @bench.tag_number() != number
 }
 
+pub fn Book.places(self) -> List<Text> {
+  spellings(@wrecks.map((_, entry) => entry.found_at().text()))
+}
+
 fn Book.plates(self, bikes: [Bike]) -> Plates {
   Plates.of(bikes, bike => Mention { plate: bike.plate, tag: @closed_case(bike.plate) })
 }
@@ -161,6 +191,13 @@ spec fn same_but_for(before: Book, after: Book, tags: [Int]) -> Bool {
   every number: Int {
     tags.has(number) or identical(after.wrecks.get(number), before.wrecks.get(number))
   }
+}
+
+// Whether two cases have the same answers, scraps, tag, half-typed scrap and examiner.
+spec fn has_same_work(before: Case, after: Case) -> Bool {
+  identical(after.evidence, before.evidence)
+    and after.draft == before.draft
+    and after.examiner == before.examiner
 }
 
 spec fn is_mistyped(work: Case) -> Bool {
@@ -344,6 +381,13 @@ pub fn Book.reopen(edit self, entry: Entry) {
   claim succeeds == ((old @wrecks).get(tag) == entry and entry.state is :closed(_))
   claim if fails { identical(self, old self) } else { @is_shelved(tag) }
   claim same_but_for(old self, self, [tag]) and @fleet.bikes.size == old @fleet.bikes.size
+  claim identical(@bench, old @bench)
+  claim if succeeds {
+    @wrecks.get(tag) is some(now)
+      and now.found_at() == entry.found_at()
+      and has_same_work((old @wrecks)[tag].case, now.case)
+  }
+
   claim every i, bike in old @fleet.bikes {
     is_undone = succeeds and entry.closed_on() == bike.plate
     @fleet.bikes[i] == if is_undone { Bike { ..bike, recovered_on: none } } else { bike }
@@ -352,8 +396,25 @@ pub fn Book.reopen(edit self, entry: Entry) {
   number = entry.tag().number
   if @wrecks.get(number) != entry { fail Refusal.case_changed }
   plate = entry.closed_on() else fail Refusal.case_changed
-  @wrecks[number].state = :open
+  var case = copy @wrecks[number].case
+  case.set_found_at(entry.found_at())
+  @wrecks[number] = Entry { case }
   @fleet.undo_recovery(plate)
+}
+
+// Returns how many wrecks were found at that place.
+pub fn Book.rename_place(edit self, place: Str, new_name: PlaceName) -> Int {
+  numbers = @wrecks.keys().filter(number => place_named(@wrecks[number].found_at()) == place)
+  if numbers.is_empty() { fail Refusal.no_such_place }
+  for number in numbers { @wrecks[number].set_found_at(unicode.trim(new_name)) }
+
+  // The bench's case gets a higher number, so that work which has the old name can't replace it.
+  if @bench.tag_number() is some(number) and numbers.has(number) {
+    @bench = @wrecks[number].case.following(@bench)
+    @wrecks[number] = Entry { case: @bench }
+  }
+
+  numbers.size
 }
 
 pub fn Book.report_again(edit self, original: Bike, last_dock: Name, lost_on: Date) {

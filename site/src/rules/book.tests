@@ -1,3 +1,4 @@
+import json
 import ./cases { Draft }
 import ./depots { day_number }
 import ./eelbrook { eelbrook }
@@ -45,4 +46,41 @@ test "work on a wreck that has left the bench isn't taken for the next one's" {
   earlier = copy book.bench
   _ = book.shelve(today)
   expect not book.catch_up(earlier) and not book.bench.has_work()
+}
+
+test "work from before a place was renamed can't bring its old name back" {
+  var book = Book(eelbrook)
+  var work = copy book.bench
+  work.set_found_at("Wier")
+  expect book.catch_up(work) and book.shelve(today) == 1 and book.put_on_bench(1, today) is none
+  earlier = copy book.bench
+  expect book.rename_place("Wier", "Weir") == 1
+  expect not book.catch_up(earlier) and book.bench.found_at == "Weir"
+}
+
+// As the build before `Entry.renamed_to` saved it, with W1 closed and W2 on the bench.
+const older_book = concat([
+  `{"stet_version":2,"fleet":{"batches":[{"code":"TD","name":"Tollgate Mule","year":2025,`,
+  `"built":["beam","bowed_stays","gusset","long_slot","eye_lug","closed_hole","cable_ports",`,
+  `"rack","one_leg","handle_saddle","crate","keypad_lock"]}],"bikes":[{"plate":4567,"batch":"TD",`,
+  `"serial":"23915","lost_on":"2026-09-20","last_dock":"Infirmary","refits":[],`,
+  `"recovered_on":"2027-03-01"}]},"wrecks":[[1,{"case":{"number":1,"evidence":{"answers":`,
+  `{"given":[]},"scraps":[],"tag":{"number":1,"day":"2027-03-01"}},"draft":{"typed":"",`,
+  `"place":"anywhere"},"found_at":"Wier","examiner":""},"state":{"closed":{"day":"2027-03-01",`,
+  `"named":{"bike":{"plate":4567,"batch":"TD","serial":"23915","lost_on":"2026-09-20",`,
+  `"last_dock":"Infirmary","refits":[]},"batch_name":"Tollgate Mule","year":2025,"parts":["beam",`,
+  `"bowed_stays","gusset","long_slot","eye_lug","closed_hole","cable_ports","rack","one_leg",`,
+  `"handle_saddle","crate","keypad_lock"]},"grounds":{"missing":1,"reasons":[],"leanings":[],`,
+  `"already_recovered":{"named":[]},"rivals":[]}}}}],[2,{"case":{"number":4,"evidence":{"answers":`,
+  `{"given":[]},"scraps":[],"tag":{"number":2,"day":"2027-03-28"}},"draft":{"typed":"",`,
+  `"place":"anywhere"},"found_at":" Wier","examiner":""},"state":"open"}]],"last_tag":2,`,
+  `"bench":{"number":4,"evidence":{"answers":{"given":[]},"scraps":[],"tag":{"number":2,`,
+  `"day":"2027-03-28"}},"draft":{"typed":"","place":"anywhere"},"found_at":" Wier","examiner":""}}`,
+]).utf8_lossy()
+
+test "a book that was saved before places could be renamed still opens, and can have one renamed" {
+  var book = json.decode_saved<Book>(older_book)
+  expect json.encode(book) == older_book and book.places() == ["Wier"]
+  expect book.rename_place("Wier", "Weir") == 2 and book.places() == ["Weir"]
+  expect book.wrecks[1].case.found_at == "Wier"
 }

@@ -15,7 +15,7 @@ pub fn Draft.scrap(self) -> Scrap? {
 }
 
 pub type Case {
-  // Goes up whenever the bench is cleared, or another wreck is put on it.
+  // Goes up whenever the bench is cleared, another wreck is put on it, or its place is renamed.
   pub readonly number: Int = 1,
   pub readonly evidence: Evidence = Evidence {},
   pub readonly draft: Draft = Draft {},

@@ -8,14 +8,17 @@ import ./cases { Draft }
 import ./depots { day_number, made_up_answer, made_up_fleet, pick }
 import ./evidence { Evidence, Tag }
 import ./findings { KeptFinding, Mention, Plates }
-import ./fleet { Bike, Fleet }
+import ./fleet { Bike, Fleet, Refusal }
 import ./model
+import ./places { PlaceName }
 import ./scraps
 import ./survey { subjects_of, survey_yard }
 
 data Papers { evidence: Evidence = Evidence {}, typed: Text = "", found_at: Text = "" }
 type Standing = shelved | closed(plate: Int) | history
-data Stored { papers: Papers, standing: Standing, kept: KeptFinding? = none }
+data Stored { papers: Papers, standing: Standing, kept: KeptFinding? = none, kept_place: Text = "" }
+
+const place_names: List<Text> = ["Weir", " Weir  ", "weir", "Weir Pool", "Quay", " ", ""]
 
 // Here a wreck is either on the bench or stored, and never both.
 data PlainYard {
@@ -32,8 +35,8 @@ test "whatever is done in a made-up depot, the book agrees with a plain yard" (s
   var book = Book(made_up_fleet(edit rng))
   var plain = PlainYard { bikes: copy book.fleet.bikes, today: day_number(1) }
   var backup = (json.encode(Backup.of(book)), copy plain)
-  for _ in 0..60 {
-    match rng.below(20) {
+  for _ in 0..70 {
+    match rng.below(23) {
       0 => plain.today = plain.today.plus_days(1) else panic("not a date")
       1 => backup = (json.encode(Backup.of(book)), copy plain)
       2 => if rng.below(3) == 0 { plain.restore(edit book, backup.0, backup.1) }
@@ -41,6 +44,7 @@ test "whatever is done in a made-up depot, the book agrees with a plain yard" (s
       7..=8 => expect (some(book.shelve(plain.today)) catch _ { none }) == plain.shelve()
       9..=12 => plain.close(edit book)
       13..=16 => plain.handle_wreck(edit book, edit rng)
+      17..=19 => plain.rename_place(edit book, edit rng)
       else => plain.handle_bike(edit book, edit rng)
     }
 
@@ -56,8 +60,8 @@ fn PlainYard.examine(edit self, edit book: Book, edit rng: Rng) {
   var work = copy book.bench
   work.give(answer)
   @bench.evidence.answers.given[answer.feature()] = answer
-  work.set_found_at("by {bike.plate}")
-  @bench.found_at = "by {bike.plate}"
+  @bench.found_at = pick(place_names + ["by {bike.plate}"], edit rng)
+  work.set_found_at(@bench.found_at)
   if @bench.evidence.scraps.is_empty() {
     typed = bike.number()[rng.below(5)..].text()
     if rng.below(3) == 0 {
@@ -98,6 +102,7 @@ fn PlainYard.close(edit self, edit book: Book) {
   number = closed else return
   expect number == @store(:closed(bike.plate))
   @stored[number].kept = book.wrecks[number].kept_finding()
+  @stored[number].kept_place = copy @stored[number].papers.found_at
   @set_recovery(bike.plate, @today)
 }
 
@@ -131,6 +136,26 @@ fn PlainYard.handle_wreck(edit self, edit book: Book, edit rng: Rng) {
       expect book.put_on_bench(number, @today) fails _
     }
   }
+}
+
+fn PlainYard.rename_place(edit self, edit book: Book, edit rng: Rng) {
+  place = pick(place_names, edit rng).trim().text()
+  new_name = PlaceName.of(pick(place_names, edit rng)) else return
+  var count = 0
+  for _, edit wreck in @stored { count += wreck.papers.rename(place, new_name) }
+  count += @bench.rename(place, new_name)
+  if count == 0 {
+    expect book.rename_place(place, new_name) fails Refusal.no_such_place
+  } else {
+    expect book.rename_place(place, new_name) == count
+  }
+}
+
+// Returns 1 if this wreck was renamed.
+fn Papers.rename(edit self, place: Str, new_name: Str) -> Int {
+  if @evidence.tag is none or place == "" or @found_at.trim() != place { return 0 }
+  @found_at = new_name.trim()
+  1
 }
 
 fn PlainYard.case_of(self, bike: Bike) -> Int? {
@@ -180,12 +205,20 @@ fn PlainYard.compare(self, book: Book) {
   surveyed = survey_yard(book.fleet, subjects_of(book))
   for number, wreck in @stored {
     entry = book.wrecks[number]
-    expect papers_of(entry.case) == wreck.papers and entry.kept_finding() == wreck.kept
+    expect Papers { ..papers_of(entry.case), found_at: entry.found_at() } == wreck.papers
+    expect entry.kept_finding() == wreck.kept
+    expect entry.case.found_at
+      == if wreck.kept is none { wreck.papers.found_at } else { wreck.kept_place }
     expect book.is_shelved(number) == (wreck.standing == :shelved)
     expect (entry.state is :history(_)) == (wreck.standing == :history)
     fitting = model.candidates(book.fleet, wreck.papers.evidence)
     expect surveyed[number].plates.sorted() == fitting.map(bike => Int(bike.plate)).sorted()
   }
+
+  tagged =
+    (@stored.values().map(it => it.papers) + [@bench]).filter(it => it.evidence.tag is not none)
+  places = Set.of(tagged.map(it => it.found_at.trim().text()).filter(it => it != ""))
+  expect Set.of(book.places()) == places and book.places().size == places.size
 
   open = @stored.values().filter(it => it.standing == :shelved).map(it => it.papers) + [@bench]
   for papers in open {
