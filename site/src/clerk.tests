@@ -74,6 +74,23 @@ pub fn report_again(tab: BrowserTab, plate: Int, day: Str) {
   tab.click("Save")
 }
 
+// Goes to the Yard, and reads each row's "Found at".
+pub fn yard_places(tab: BrowserTab) -> List<Text> {
+  tab.click(role(:link, "Yard"))
+  tab.texts(css("tbody tr > :nth-child(3)"))
+}
+
+pub fn start_renaming(tab: BrowserTab, place: Str, new_name: Str) {
+  tab.click(role(:button, "Rename a place"))
+  tab.type("Place", place)
+  tab.type("New name", new_name)
+}
+
+pub fn rename(tab: BrowserTab, place: Str, new_name: Str) {
+  start_renaming(tab, place, new_name)
+  tab.click("Save")
+}
+
 // Searches the table that's showing, and reads the tag or the plate of each row on its page.
 pub fn search(tab: BrowserTab, words: Str) -> List<Text> {
   tab.type("Search", words)

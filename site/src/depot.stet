@@ -5,6 +5,7 @@ import ./rules/book { Book, Entry }
 import ./rules/cases { Case }
 import ./rules/eelbrook { eelbrook }
 import ./rules/fleet { Batch, Bike, Fleet, Name, Refusal }
+import ./rules/places { PlaceName }
 import ./rules/wrecks { Wreck }
 
 // Enough for a case and its kept finding, in characters.
@@ -45,8 +46,8 @@ fn undo_if_unsaved(before: Book) {
 }
 
 // Full storage still takes a save that happens to shrink the book. The wreck's new work couldn't
-// then be saved, so moving or reopening one is refused too. Discarding one isn't, as that makes
-// room.
+// then be saved, so moving or reopening one, or renaming its place, is refused too. Discarding one
+// isn't, as that makes room.
 fn check_for_room() {
   if not Storage.set(:local, "room", " ".repeat(room_for_a_case)) { fail Refusal.not_saved }
   _ = Storage.set(:local, "room", none)
@@ -78,6 +79,15 @@ pub fn discard(entry: Entry) { save(records => records.discard(entry)) }
 pub fn reopen(entry: Entry) {
   check_for_room()
   save(records => records.reopen(entry))
+}
+
+// `work` is the case on the bench, whose "Found at" may have been retyped since the book was saved.
+pub fn rename_place(place: Str, new_name: PlaceName, work: Case) -> Int {
+  check_for_room()
+  save(records => {
+    if work.evidence.tag is not none { _ = records.catch_up(work) }
+    records.rename_place(place, new_name)
+  })
 }
 
 pub fn report_again(original: Bike, last_dock: Name, lost_on: Date) {

@@ -128,19 +128,26 @@ fn begin() {
   show(:questions)
 }
 
-// The case to move off the bench. It has to be the one that's saved, since a tab whose save failed
-// doesn't hear what the others have added.
-pub fn hand_over() -> Case {
+// The case as it's saved, since a tab whose save failed doesn't hear what the others have added.
+pub fn latest() -> Case {
   if depot.is_unreadable { fail Refusal.unreadable }
-  shown = copy @whole_case
   @saved.change(_ => {})
   if @saved.has_failed { fail Refusal.not_saved }
-  if @whole_case != shown { fail Refusal.case_changed }
+  @whole_case
+}
+
+// The case to move off the bench, which has to be the one that the clerk is looking at.
+pub fn hand_over() -> Case {
+  shown = copy @whole_case
+  if latest() != shown { fail Refusal.case_changed }
   shown
 }
 
+// Goes on from the book's copy of the case, if that's the newer.
+pub fn carry_on() { change(_ => {}) }
+
 // Starts work on the case that the book has just put on the bench.
 pub fn take_up() {
-  change(_ => {})
+  carry_on()
   begin()
 }

@@ -15,6 +15,7 @@ import ../rules/book { Book, Entry }
 import ../rules/findings { KeptFinding, Mention, Plates }
 import ../rules/survey { Matches, subjects_of, survey_yard }
 import ../words { describe_plates, describe_rivals, headline, tag_name }
+import ./rename_form { RenameForm }
 
 // The search only reads these fields, so every cell but the buttons is drawn from them.
 data Row {
@@ -47,7 +48,9 @@ pub view Yard() {
 }
 
 view Wrecks() {
+  var is_renaming = false
   live current = casework.current_book()
+  live places = @current.places()
 
   // With this as a step of its own, typing at the bench in another tab doesn't redo the survey.
   live subjects = subjects_of(@current)
@@ -74,6 +77,9 @@ view Wrecks() {
         <h2>"Yard"</h2>
         <p>"Every tagged wreck. An open one is judged against today's records."</p>
       </hgroup>
+      <button class="outlined" disabled={@places.is_empty()} on.click={@is_renaming = true}>
+        <Icon name={icons.pencil}/>"Rename a place"
+      </button>
     </header>
     <div class="sheet" tabindex="-1">
       <DataTable table={@table} label="Tagged wrecks" empty="No wreck has been shelved or closed.">
@@ -95,6 +101,7 @@ view Wrecks() {
         }
       </DataTable>
     </div>
+    if @is_renaming { <RenameForm in_use={@places} on.close={@is_renaming = false}/> }
   </div>
 }
 
@@ -104,7 +111,7 @@ fn row_for(current: Book, entry: Entry, found: Matches) -> Row {
     number: tag.number,
     tag: tag_name(tag.number),
     tagged_on: tag.day,
-    found_at: entry.case.found_at,
+    found_at: entry.found_at(),
     state: match entry.state {
       :open => if current.is_shelved(tag.number) { "Shelved" } else { "On the bench" }
       :closed(_) => "Closed"
