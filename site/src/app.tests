@@ -85,6 +85,7 @@ test "nor does anything in a yard that has a closed case and a shelved wreck" {
   set_time_limit(120s)
   tab = open_tab("/")
   identify_4567(tab)
+  tab.type("Found at", "Lido")
   press(tab, ["Mark as recovered", "Take it off", "Bowed", "Shelve this wreck", "Yard"])
   tab.run_random_steps(60)
 }

@@ -1,7 +1,7 @@
 import test_tabs { BrowserTab, css, open_tab, role }
 import ../clerk {
-  press, read_scrap, rename, saved_fleet, search, see, start_renaming, was_told, yard_places,
-  yard_rows,
+  choose_file, press, read_scrap, rename, report_again, saved_fleet, search, see, start_renaming,
+  was_told, yard_places, yard_rows,
 }
 import ../rules/eelbrook { eelbrook }
 
@@ -162,4 +162,147 @@ test "the wrecks on every page are renamed" {
   expect last_notice(tab) == "Renamed the place for 30 wrecks."
   expect search(tab, "wier") == [] and tab.is_visible("No results")
   expect search(tab, "weir").size == 25 and tab.is_visible("1–25 of 30")
+}
+
+test "a closed case or history is renamed in its row, but its kept finding doesn't change" {
+  set_time_limit(120s)
+  tab = open_tab("/")
+  for scrap in ["TD23915", "TE72535"] {
+    enter(tab, scrap, "Wier")
+    press(tab, ["Mark as recovered", "Take it off"])
+  }
+
+  tab.click("Missing bikes")
+  report_again(tab, 4841, "2027-03-01")
+  (rows, kept) = (yard_rows(tab), kept_findings(tab))
+  expect kept.all(text => text.contains("Found at Wier"))
+
+  // The State filter hides both rows from the first renaming.
+  shelve(tab, "KA3197", "Wier")
+  press(tab, ["Filter by State", role(:checkbox, "Shelved")])
+  tab.press("escape")
+  rename(tab, "Wier", "The Weir")
+  expect last_notice(tab) == "Renamed the place for 3 wrecks." and offered(tab) == ["The Weir"]
+  tab.click("Reset")
+  rename(tab, "The Weir", "Weir")
+  expect search(tab, "weir") == ["W3", "W2", "W1"] and search(tab, "wier") == []
+
+  other = open_tab("/?screen=register", browser: "other")
+  press(tab, ["Missing bikes", "Back up"])
+  choose_file(other, (tab.downloads().last() else panic("nothing came")).body)
+  other.click("Replace them")
+  for either in [tab, other] {
+    either.reload()
+    expect yard_places(either) == ["Weir", "Weir", "Weir"]
+    expect yard_rows(either)[1..] == rows and kept_findings(either) == kept
+  }
+
+  press(tab, ["Reopen W1", "Reopen it", "Put on the bench: W1", "Finding"])
+  expect tab.value("Found at") == "Weir"
+}
+
+fn kept_findings(tab: BrowserTab) -> List<Text> {
+  var findings = List<Text>()
+  for name in ["W1", "W2"] {
+    tab.click("Read the finding: {name}")
+    findings.extend(tab.texts(css(".finding")))
+    tab.click("Back to the Yard")
+  }
+
+  findings
+}
+
+// W1 is shelved, and W2 is on the bench at its finding. Both were found at "Wier".
+fn open_two_wrecks() -> BrowserTab {
+  tab = open_tab("/")
+  for scrap in ["TD239", "KA3197"] { shelve(tab, scrap, "Wier") }
+  press(tab, ["Put on the bench: W2", "Finding"])
+  tab
+}
+
+test "the wreck on the bench goes by the place that was last typed, even while the form is open" {
+  set_time_limit(120s)
+  (tab, other) = (open_two_wrecks(), open_tab("/?screen=yard"))
+  start_renaming(other, "Wier", "Weir")
+  tab.type("Found at", "Quay")
+  expect other.texts(css("#rename-form option")) == ["Quay", "Wier"]
+  other.click("Save")
+  expect last_notice(other) == "Renamed the place for 1 wreck." and tab.value("Found at") == "Quay"
+  rename(other, "Quay", "Pier")
+  expect tab.value("Found at") == "Pier"
+  tab.type("Found at", "Pier Head")
+  expect other.texts(css(".place")) == ["Pier Head", "Weir"]
+}
+
+test "Save goes by work at the bench that this tab hasn't heard of, and keeps it" {
+  tab = open_two_wrecks()
+  tab.click("Yard")
+  start_renaming(tab, "Wier", "Weir")
+  (typed, expected) = each(("Quay", "Quay"), (" Wier", "Weir"))
+  work = (tab.stored(:local, "case") else "")
+    .replace(`"Wier"`, "\"{typed}\"")
+    .replace(`"examiner":""`, `"examiner":"Ida"`)
+  tab.store(:local, "case", work, is_heard: false)
+  tab.click("Save")
+  tab.reload()
+  expect yard_places(tab) == [expected, "Weir"]
+  press(tab, ["Identify", "Finding"])
+  expect tab.value("Examined by") == "Ida"
+}
+
+test "the wreck on the bench is renamed with its work, even if only the book's save went through" {
+  tab = open_two_wrecks()
+  tab.type("Examined by", "Ida")
+  work = tab.stored(:local, "case")
+  tab.click("Yard")
+  rename(tab, "Wier", "Weir")
+  tab.store(:local, "case", work)
+  tab.reload()
+  press(tab, ["Identify", "Finding"])
+  expect tab.value("Found at") == "Weir" and tab.value("Examined by") == "Ida"
+}
+
+test "with the storage full, the wreck on the bench isn't renamed either, and keeps an unsaved answer" {
+  set_time_limit(120s)
+  tab = open_two_wrecks()
+  tab.set_storage_full(true)
+  has_answer = each(false, true)
+  if has_answer { press(tab, ["Questions", "Can't tell"]) }
+  tab.click("Yard")
+  rename(tab, "Wier", "W")
+  expect was_told(tab, "nothing has changed") and tab.texts(css(".place")) == ["Wier", "Wier"]
+
+  tab.set_storage_full(false)
+  tab.click("Save")
+  tab.reload()
+  expect yard_places(tab) == ["W", "W"]
+  tab.click("Identify")
+  expect tab.count(css(".note")) == if has_answer { 1 } else { 0 }
+}
+
+test "of two tabs that rename one place, the second renames nothing" {
+  (tab, other) = (open_two_wrecks(), open_tab("/?screen=yard"))
+  tab.click("Yard")
+  start_renaming(tab, "Wier", "Weir")
+  rename(other, "Wier", "Quay")
+  tab.click("Save")
+  expect was_told(tab, "nothing was renamed") and tab.texts(css(".place")) == ["Quay", "Quay"]
+}
+
+test "there's nothing to rename while the only place is a blank, or an untagged wreck's" {
+  tab = open_tab("/")
+  shelve(tab, "TD239", "  ")
+  enter(tab, "KA3197", "Wier")
+  tab.click("Yard")
+  expect tab.is_disabled("Rename a place")
+}
+
+test "the browser asks before dropping a new name that hasn't been saved" {
+  tab = open_tab("/")
+  shelve(tab, "KA3197", "Wier")
+  start_renaming(tab, "Wier", "Weir")
+  button = each("", "Save", "Cancel")
+  if button != "" { tab.click(button) }
+  tab.reload()
+  expect tab.browser_messages().has("Leave site?") == (button == "")
 }
