@@ -150,6 +150,12 @@ Of the yard:
   Discarding removes just the one wreck, and only if it's shelved.
 - "Missing again" is refused before the day of the recovery. It turns just that bike's closed case
   into history, which can't be reopened.
+- The places to rename are just the tagged wrecks' own, without blanks or the spaces at their ends.
+- Renaming gives the new name to just the tagged wrecks that have that place, and counts them. It's
+  only refused if there are none, and the book is then as it was.
+- It changes no wreck's answers, scraps, tag, state or examiner, no record, and no kept finding or the
+  "Found at" that's printed on one. The bench keeps its wreck and its work, and an untagged wreck
+  keeps its place too. A reopened case has its place's latest name.
 - For every wreck, the Yard works out just the missing bikes that fit it, and just the other open
   wrecks that name the same bike. Putting those into a row's words is only tested.
 
@@ -174,7 +180,8 @@ Of every handler on the page, by the claims in site/src/app.stet:
   work from any tab, and saves or refuses an action whole, is only tested. So are the figures that
   are copied into a kept finding, the tags that a finding gives of wrecks that name the same bike,
   "already recovered", "Check again", and that a closed case lets its bike's other details be
-  corrected.
+  corrected. That the form lists each place once and in order, and passes on the one that was chosen,
+  is only tested too.
 - **The views.** No claim says what's drawn, so the finding's words and figures are read back by
   tests.
 - A claim says nothing of a call that panics, and those about handlers rely on Stet's experimental
@@ -187,7 +194,9 @@ Of every handler on the page, by the claims in site/src/app.stet:
   bikes, batches with none missing, and batches that are alike. That also checks which questions
   are follow-ups. Practice wrecks are solved in the same depots.
 - The yard book is compared with a plain yard after each step of random days of work, with backups
-  and restores among them (rules/plain_yard.tests).
+  and restores and renamed places among them (rules/plain_yard.tests).
+- Renaming a place is tried with kept findings, from two tabs, with the storage full, and in a yard of
+  600 wrecks (yard/rename_form.tests and large.tests).
 - Whole sessions, in two tabs, are compared with that key after each step (bench/sessions.tests).
 - Searching for any word of a row's finding finds that row, and searching changes nothing that's
   saved. Every word on the screen is tried, in made-up yards and in the register (searches.tests).
@@ -217,8 +226,12 @@ and in the forms, as is that a batch has one choice for each of its features.
 - The tag's date can be what a finding leans on, or says to check again, like any other clue.
 - An untagged wreck's finding gives the tags of those that name its bike. A practice wreck's doesn't.
 - A kept finding still has the other wrecks' tags, and the recovered bikes, that it had on its day.
-- Shelving, fetching, closing and reopening are refused if the storage has under 2,000 characters
-  free. Discarding isn't, since it makes room.
+- Shelving, fetching, closing, reopening and renaming a place are refused if the storage has under
+  2,000 characters free. Discarding isn't, since it makes room.
+- Places are offered in alphabetical order. One that's chosen stays in the list, even if another tab
+  takes its last wreck away.
+- Renaming the place of the wreck on the bench goes by its saved work. So an answer that another tab
+  couldn't save is dropped, as it is when a wreck is shelved.
 - Restore leaves an untagged wreck on the bench. Its yes lapses if another tab changes a tagged one.
 
 ## The code
@@ -229,7 +242,9 @@ lists the tagged ones, and records/ has the other two screens.
 
 The records, the yard and which wreck is on the bench are saved as one value (rules/book.stet).
 The work on that wreck is saved beside it, as bench/casework.stet explains. A build from before the
-yard can't read what this one saves.
+yard can't read what this one saves. One from before "Rename a place" shows a closed case's first
+name for its place, and refuses a backup in which that has been renamed.
 
 The page uses Stet's look, icons, tabs, dialog, toasts, tooltips, shortcuts, uploads, data_table and
-zoomable. It leaves out the combobox, since a plain select is quicker for a few dozen batches.
+zoomable. It leaves out the combobox, since a plain select is quicker for a few dozen batches, and
+shows a place's spellings side by side.

@@ -2,7 +2,7 @@
 //
 // The yard book says which wreck that is, so moving one takes a single save. The work that's done
 // on it is saved here, so that a key press doesn't rewrite the whole book. Once the book has a case
-// with a higher number, this one no longer counts.
+// with a higher number, this one no longer counts. Renaming its place is one save in the same way.
 import storage
 import ../depot
 import ../rules/answers { Answer }
@@ -144,7 +144,9 @@ pub fn hand_over() -> Case {
 }
 
 // Goes on from the book's copy of the case, if that's the newer.
-pub fn carry_on() { change(_ => {}) }
+pub fn carry_on() {
+  change(_ => {})
+}
 
 // Starts work on the case that the book has just put on the bench.
 pub fn take_up() {

@@ -10,6 +10,10 @@ pub fn place_named(typed: Str) -> Text? {
 
 // Each spelling once, with those that only differ in their capitals side by side.
 pub fn spellings(typed: [Text]) -> List<Text> {
+  claim every place: Text {
+    result.has(place) == any text in typed { place_named(text) == place }
+  }
+
   var places = List<Text>()
   for place in Set.of(typed.filter_map(text => place_named(text))) { places.push(place) }
   places.sorted_by(place => (unicode.lower(place), place))

@@ -101,7 +101,9 @@ view Wrecks() {
         }
       </DataTable>
     </div>
-    if @is_renaming { <RenameForm in_use={@places} on.close={@is_renaming = false}/> }
+    if @is_renaming {
+      <RenameForm in_use={@places} on.close={@is_renaming = false}/>
+    }
   </div>
 }
 
