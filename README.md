@@ -242,8 +242,8 @@ lists the tagged ones, and records/ has the other two screens.
 
 The records, the yard and which wreck is on the bench are saved as one value (rules/book.stet).
 The work on that wreck is saved beside it, as bench/casework.stet explains. A build from before the
-yard can't read what this one saves. One from before "Rename a place" shows a closed case's first
-name for its place, and refuses a backup in which that has been renamed.
+yard can't read what this one saves. One from before "Rename a place" drops the new name of a closed
+case's place, or refuses a save or a backup that has one.
 
 The page uses Stet's look, icons, tabs, dialog, toasts, tooltips, shortcuts, uploads, data_table and
 zoomable. It leaves out the combobox, since a plain select is quicker for a few dozen batches, and

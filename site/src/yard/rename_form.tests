@@ -306,3 +306,16 @@ test "the browser asks before dropping a new name that hasn't been saved" {
   tab.reload()
   expect tab.browser_messages().has("Leave site?") == (button == "")
 }
+
+test "places that only differ in the spaces between their words are renamed apart" {
+  tab = open_tab("/")
+  shelve(tab, "TD239", "Lock 9")
+  shelve(tab, "KA3197", "Lock  9")
+  expect offered(tab).size == 2
+
+  // The two look alike in the list, where the one with more spaces is first.
+  tab.click("Rename a place")
+  tab.type("New name", "Weir")
+  tab.click("Save")
+  expect yard_places(tab) == ["Weir", "Lock 9"]
+}
