@@ -96,33 +96,36 @@ The owner has settled these:
 ### Proved
 
 These hold for any fleet and any answers. The claims are in site/src/rules, where promises.stet and
-book.stet are the places to start.
+book.stet are the places to start. "Where the proofs stop", below, limits all of them.
+
+A *follow-up* is a question that only applies after one answer, its *premise*, as "Rack legs" does
+after "Flat rack". Without its premise, its answer is *set aside*. A *clue* is a weld that isn't set
+aside, a scrap that has been added, or the date of the wreck's tag.
 
 Of the evidence:
 
 - An answer about a saddle, a basket or a lock leaves the same batches and bikes fitting. The list
   of candidates has exactly those bikes.
 - "Can't tell" rules out no batch and no bike, even when it replaces another answer.
-- Changing an answer keeps every scrap and every other answer. Each of those answers still counts
-  unless it's a follow-up to the choice that was withdrawn, as "Rack legs" is to "Flat rack".
+- Changing an answer keeps every scrap and every other answer. Only its own follow-up is set aside.
 - Adding or removing a scrap keeps the other scraps and the answers. A new wreck starts with neither.
-- If the wreck is on the missing list, and its welds, scraps and tag's date agree with its records,
-  it's never ruled out and no other bike is named.
-- No candidate is a recovered bike, or one that a weld, a scrap or the tag's date contradicts.
+- If the wreck is on the missing list, and every clue agrees with its records, it's never ruled out
+  and no other bike is named.
+- No candidate is a recovered bike, or one that a clue contradicts.
 - The key never picks a question that has been answered, or a follow-up without its premise.
 
 Of the finding:
 
 - It names a bike when exactly one fits, and only then. If several fit, it has them all.
-- Its reasons are the welds that count and the scraps, after the tag's date if that rules out a
-  missing bike. Each has the number of missing bikes that it rules out and leaves, and the last
-  leaves as many as the verdict has.
+- Its reasons are the clues. The tag's date comes first, and only if it rules out a missing bike.
+  Each reason counts the missing bikes that it rules out and leaves, down to those that fit.
 - An answer that's set aside isn't among its reasons, its hints or what couldn't be told.
 - Where it says that a clue "is all that rules out" some bikes, those are just the missing bikes
-  that the clue contradicts, and that nothing else does but its own follow-up. It omits no such clue.
-- If it's unsettled, it lists just the welds and the characters in which the bikes differ. There's
-  always a character to list, and never a weld that the clerk has seen, unless that's set aside. If
-  it lists no weld, the bikes have all the same welds.
+  that would fit without that clue and its follow-up, and that the clue contradicts. It omits no
+  such clue.
+- If several bikes fit, it lists just the welds and the characters in which they differ. There's
+  always a character to list, and never a weld that's already a clue. If it lists no weld, the bikes
+  have all the same welds.
 
 Of the records:
 
@@ -130,9 +133,9 @@ Of the records:
   has a batch.
 - No report, correction or recovery has a bike recovered before it was last seen. A backup or an
   older save may still hold such a record.
-- Adding, correcting, recovering or deleting one record changes no other. The rules only refuse that
-  if it would break one of those above, or corrects or deletes a record that has changed since it
-  was opened. A closed case adds its own refusals, below.
+- Adding, correcting, recovering or deleting one record changes no other.
+- Such a change is only refused if it would break those rules, if the record has changed since it
+  was opened, or if a closed case locks it.
 
 Of the yard:
 
@@ -143,49 +146,51 @@ Of the yard:
   Putting it on the bench brings those back, and shelves any real work first. Neither changes any
   other wreck, or a record.
 - Those two are only refused for a mistyped scrap, for no real wreck to shelve, or for a wreck to
-  fetch that isn't shelved. The book is then as it was.
-- A wreck keeps its first tag. A new one is dated that day, and is the one after the book's last,
-  which never goes down.
+  fetch that isn't shelved. Nothing changes then.
+- A wreck keeps its first tag. A new tag is dated that day, and follows the last one that was saved.
 - Closing recovers just the one bike that fits, and reopening makes just that bike missing.
   Discarding removes just the one wreck, and only if it's shelved.
 - "Missing again" is refused before the day of the recovery. It turns just that bike's closed case
   into history, which can't be reopened.
 - The places to rename are just the tagged wrecks' own, without blanks or the spaces at their ends.
 - Renaming gives the new name to just the tagged wrecks that have that place, and counts them. It's
-  only refused if there are none, and the book is then as it was.
-- It changes no wreck's answers, scraps, tag, state or examiner, no record, and no kept finding or the
-  "Found at" that's printed on one. The bench keeps its wreck and its work, and an untagged wreck
-  keeps its place too. A reopened case has its place's latest name.
+  only refused if there are none, and nothing changes then. A reopened case keeps the new name.
+- Renaming changes no wreck's answers, scraps, tag, state or examiner, no record, and nothing on a
+  kept finding. The bench keeps its wreck and its work, and an untagged wreck keeps its place too.
 - For every wreck, the Yard works out just the missing bikes that fit it, and just the other open
-  wrecks that name the same bike. Putting those into a row's words is only tested.
+  wrecks that name the same bike.
 
-Of every handler on the page, by the claims in site/src/app.stet:
+Of every button and key on the page, by the claims in site/src/app.stet:
 
 - Only a question's buttons and keys give an answer, and only a scrap's own row removes a scrap.
-- The bench is only cleared after a yes in a dialog, or after finding that it has no answer, scrap,
-  half-typed scrap or "Found at" for a real wreck, or by the step that files its case in the yard.
-  "Mark as recovered", "Reopen", "Discard", deleting a record and restoring a backup each take a yes.
+- A real wreck's answers, scraps, half-typed scrap and "Found at" are only cleared from the bench
+  after a yes in a dialog, or as the wreck is shelved or closed.
+- "Mark as recovered", "Reopen", "Discard", deleting a record and restoring a backup each take a yes.
 
 ### Where the proofs stop
 
-- **The next question.** If an open weld scores above zero, the one that's asked scores highest.
-  That the score counts the pairs of batches told apart is only tested, as are ties, what's asked
-  after that, and when the questions end.
+- **Saving, and other tabs.** The proofs are about the records, yard and bench that one tab holds.
+  That those are the latest, and that a change is saved whole or refused whole, is only tested. The
+  page also refuses a change if the storage is full, the records can't be read, or another tab has
+  changed the case. REVIEWS.md shows a tab that goes by old records, and a killed browser that loses
+  its last saves and gives a tag twice.
+- **A scrap that's typed but not added** isn't a clue. Adding it on the way to the finding is only
+  tested, and closing a case doesn't add it. REVIEWS.md shows how two tabs can leave one out.
+- **The next question.** The key rates each weld that it could ask about, and it's proved to pick the
+  best, if any rates above zero. That the rating counts the pairs of batches told apart is only
+  tested. So are ties, what's asked after the welds, and when the questions end.
 - **The order of the candidates.** They're sorted by a count of the hints that agree. The counting,
-  refits and ties are only tested.
-- **The handlers.** No claim says that one passes on just what was pressed, saves the result, asks
-  the right question in its dialog, or notices that the case changed while that was open. Nor does
-  one stop casework.stet or depot.stet from saving a whole other case or fleet. Those are tested.
-- **The yard.** The claims are about one book and its bench. That the page hands the book the latest
-  work from any tab, and saves or refuses an action whole, is only tested. So are the figures that
-  are copied into a kept finding, the tags that a finding gives of wrecks that name the same bike,
-  "already recovered", "Check again", and that a closed case lets its bike's other details be
-  corrected. That the form lists each place once and in order, and passes on the one that was chosen,
-  is only tested too.
-- **The views.** No claim says what's drawn, so the finding's words and figures are read back by
-  tests.
-- A claim says nothing of a call that panics, and those about handlers rely on Stet's experimental
-  model of a page.
+  the parts that the workshop replaced, and ties are only tested.
+- **Buttons and forms.** It's only tested that each passes on just what was pressed, typed or chosen,
+  and that the yard passes a change on to the records and saves nothing else. So is that a dialog
+  asks the right question, and that its yes lapses if the case changes.
+- **Closed cases.** What's copied into a kept finding, apart from its bike, date, answers and scraps,
+  is only tested. So is that a closed case lets its bike's other details be corrected.
+- **What's on the screen.** No claim says what's drawn, so tests read back the findings, the Yard's
+  rows and the list of places. That includes "already recovered", "Check again", and the tags that a
+  finding gives of wrecks that name the same bike.
+- A claim says nothing of a step that crashes, and those about buttons and keys rely on Stet's
+  experimental model of a page.
 
 ### Only tested
 
