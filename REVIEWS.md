@@ -70,3 +70,63 @@ browser profile, with the sample fleet.
   prints the old. README.md and the form say so.
 - **What happens when the yard outgrows the browser?** The large yard above took about four fifths
   of the storage. Closed cases and history can't be discarded, and nothing warns before it's full.
+
+## 8 January 2027, second review, of commit aa0edfa
+
+The code is the same as above, so those four bugs are still open. I drove the released page in
+Chromium, where the first review hadn't looked. I tried:
+
+- restoring over a damaged save, with a large yard or little room, and restoring an older backup;
+- a tab that's frozen or reached by Back, blocked or cleared storage, and the page in a subfolder;
+- restoring another fleet while five tabs had findings, tables and forms open, and Back under a dialog;
+- a half-typed date, odd batch names in the filter, five locales, modifier keys and an empty fleet;
+- a phone, printouts that are long or in dark mode, and the drawings of twelve practice wrecks;
+- about 8,800 random steps in two tabs, with restores among them. After each, both tabs' findings and
+  Yard rows matched a key that I wrote separately, and no kept finding had changed.
+
+No proved rule failed. Both bugs need a save that can't be read, which I made by cutting the text of
+`localStorage.fleet` short. I didn't see the page damage a save itself. For a large yard, I closed W1
+on bike 4567 with Bowed, Single beam and `TD2391`, and backed up. I copied that case and its bike in
+the file, with new tags, plates and digits, and restored it.
+
+### Bugs, worst first
+
+**5. A refused restore makes the sample fleet the depot's records, and takes the warning away.**
+
+- Input: with 2,601 closed cases, back up. Cut the save to half its length, and reload. The page warns
+  that this is the sample fleet. Restore the backup, and say yes. Add `TD23915`, and see the finding.
+- Right: the backup is restored. Or else nothing changes, and the warning and the lock stay. README.md
+  says that the sample can't be changed until a backup is restored.
+- Seen: "That couldn't be saved, so nothing has changed." But the warning is gone, even after a reload,
+  and the sample's 60 bikes are now saved as the records. The finding is "This is bike 4567", which
+  the depot's records have as recovered. It can be closed, and is tagged W1, though tags up to W2601
+  were given. Restoring the backup again is refused.
+- A small depot loses the warning too. Shelve two wrecks, cut five characters off the save, leave
+  25,000 characters of storage free, and restore a backup of 361 bikes.
+
+**6. Once a yard fills over half of the storage, no backup can replace a damaged save of it.**
+
+- Input: with 2,001 closed cases, which take 2.8 million characters, back up. Cut five characters off
+  the save, and reload. Restore the backup, and say yes.
+- Right: it's restored, as the warning says that it will be. It's the same yard that fitted before,
+  and nothing else is using the storage.
+- Seen: "That couldn't be saved, so nothing has changed", and the same after a reload. The warning's
+  other advice, to back up the sample and restore that, is refused too. So nothing can be reported,
+  shelved or closed, and the page offers no way out. The backup did restore once I had emptied the
+  storage by hand, which the page never suggests.
+- With 1,501 cases the restore works. But a copy of the damaged save then stays in two fifths of the
+  storage, and the page neither mentions it nor offers to remove it.
+
+### For the owner to decide
+
+- **Should a late report warn of the wrecks that its date rules out?** Shelve `TD23916`, which no
+  missing bike fits. The next day, report that bike, leaving "Last seen on" at today, as the form
+  offers. The row still reads "No missing bike fits", and a wreck that was shelved with `TD2391` still
+  reads "This is bike 4567". The date only shows as the cause once the wreck is on the bench.
+- **Should Restore's yes lapse when the register changes?** While its question is open, report a bike
+  in another tab. The yes drops that bike without a word. It only lapses for a tagged wreck.
+- **Should a frame number's letters narrow the batches?** After `TD` "At the start", the page says
+  "18 of 18 batches", and goes on asking about welds that the three bikes left all share. It says that
+  Dropped "Leaves 6 batches", though that leaves no bike.
+- **Should notices keep clear of a form's buttons?** In a window 1,280 pixels wide, save one batch and
+  open the next at once. The last notice covers Save and Cancel, and stays while the pointer is on it.
