@@ -1,0 +1,115 @@
+// Days that haven't come yet, in the register's forms. Today is 1 March 2027.
+import json
+import test_tabs { BrowserTab, css, open_blank_tab, open_tab, role, wait }
+import time { Date }
+import ../clerk { choose_file, press, read_scrap, report_again, saved_fleet, yard_rows }
+import ../rules/eelbrook { eelbrook }
+import ../rules/fleet { Bike, Fleet }
+
+with test_tabs
+
+fn save_date(tab: BrowserTab, field: Str, day: Str) {
+  tab.type(css("[name={field}]"), day)
+  tab.click("Save")
+}
+
+fn expect_refusal(tab: BrowserTab, field: Str) {
+  expect tab.is_visible("That day hasn't come yet.")
+  expect tab.attribute(css("[name={field}]"), "aria-invalid") == "true"
+  tab.click("Cancel")
+}
+
+fn correct_4567(tab: BrowserTab, field: Str, day: Str) {
+  press(tab, ["Missing bikes", "Edit bike 4567"])
+  save_date(tab, field, day)
+}
+
+fn start_report(tab: BrowserTab) {
+  tab.click("Report a bike")
+  tab.type(role(:field, "Plate"), "77")
+  tab.type("Made in batch", "HD: Harrow Porter")
+  tab.type("Five frame digits", "00123")
+  tab.type(role(:field, "Last dock"), "Lido")
+}
+
+fn shelve_td239(tab: BrowserTab) {
+  tab.click("Identify")
+  read_scrap(tab, "TD239")
+  tab.click("Shelve this wreck")
+}
+
+test "a correction and a report refuse tomorrow, so it can't rule a bike out" {
+  set_time_limit(120s)
+  tab = open_tab("/")
+  for field in ["lost_on", "recovered_on"] {
+    correct_4567(tab, field, "2027-03-02")
+    expect_refusal(tab, field)
+  }
+
+  start_report(tab)
+  save_date(tab, "lost_on", "2027-03-02")
+  expect_refusal(tab, "lost_on")
+  shelve_td239(tab)
+  expect saved_fleet(tab) == eelbrook
+  expect yard_rows(tab) == ["W1 | Shelved | It could be any of 2 bikes"]
+
+  correct_4567(tab, "lost_on", "2027-03-01")
+  expect tab.is_visible("Bike 4567 is in the register.")
+  expect yard_rows(tab) == ["W1 | Shelved | It could be any of 2 bikes"]
+}
+
+test "a bike can go missing again today, but not tomorrow" {
+  set_time_limit(120s)
+  tab = open_tab("/")
+  read_scrap(tab, "TD23915")
+  press(tab, ["Finding", "Mark as recovered", "Take it off", "Missing bikes"])
+  report_again(tab, 4567, "2027-03-02")
+  expect_refusal(tab, "lost_on")
+  expect yard_rows(tab) == ["W1 | Closed | Bike 4567, recovered on Mar 1, 2027"]
+
+  tab.click("Missing bikes")
+  report_again(tab, 4567, "2027-03-01")
+  expect yard_rows(tab) == ["W1 | History | Bike 4567, recovered on Mar 1, 2027"]
+}
+
+test "a later day that a backup has is kept and counts, but can't be changed for another" {
+  set_time_limit(120s)
+  lost_on = Date.parse("2027-09-20") else panic("not a date")
+  bikes =
+    eelbrook.bikes.map(bike => if bike.plate == 4567 { Bike { ..bike, lost_on } } else { bike })
+  tab = open_tab("/?screen=register")
+  choose_file(tab, json.encode(Fleet.of(eelbrook.batches, bikes)).bytes)
+  tab.click("Replace them")
+  shelve_td239(tab)
+  expect yard_rows(tab) == ["W1 | Shelved | This is bike 4574"]
+
+  press(tab, ["Missing bikes", "Edit bike 4567"])
+  tab.type(role(:field, "Last dock"), "Lido")
+  tab.click("Save")
+  expect saved_fleet(tab).bikes.any(bike => bike.lost_on == lost_on and bike.last_dock == "Lido")
+  correct_4567(tab, "lost_on", "2027-09-21")
+  expect_refusal(tab, "lost_on")
+  correct_4567(tab, "lost_on", "2026-09-20")
+  expect yard_rows(tab) == ["W1 | Shelved | It could be any of 2 bikes"]
+}
+
+test "today is the browser's own, at the moment of saving" {
+  set_time_limit(120s)
+
+  // After two hours it's 11:00 on 1 March in UTC. Midnight has just passed in Kiritimati and
+  // Honolulu, where the form was opened on the day before.
+  (zone, today, tomorrow) = each(
+    ("Pacific/Kiritimati", "2027-03-02", "2027-03-03"),
+    ("Pacific/Honolulu", "2027-03-01", "2027-03-02"),
+    ("Etc/GMT+12", "2027-02-28", "2027-03-01"),
+  )
+  tab = open_blank_tab()
+  tab.set_time_zone(zone)
+  tab.visit("/?screen=register")
+  start_report(tab)
+  wait(2h)
+  save_date(tab, "lost_on", tomorrow)
+  expect tab.is_visible("That day hasn't come yet.")
+  save_date(tab, "lost_on", today)
+  expect tab.is_visible("61 missing, 0 recovered")
+}
