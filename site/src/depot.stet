@@ -90,15 +90,15 @@ pub fn rename_place(place: Str, new_name: PlaceName, work: Case) -> Int {
   })
 }
 
-pub fn report_again(original: Bike, last_dock: Name, lost_on: Date) {
-  save(records => records.report_again(original, last_dock, lost_on))
+pub fn report_again(original: Bike, last_dock: Name, lost_on: Date, today: Date) {
+  save(records => records.report_again(original, last_dock, lost_on, today))
 }
 
 // `original` is the record as the form found it, or none for a new one.
-pub fn save_bike(bike: Bike, original: Bike?) {
+pub fn save_bike(bike: Bike, original: Bike?, today: Date) {
   save(records => match original {
-    some(before) => records.correct_bike(before, bike)
-    none => records.report(bike)
+    some(before) => records.correct_bike(before, bike, today)
+    none => records.report(bike, today)
   })
 }
 

@@ -83,7 +83,7 @@ fn made_up_book(seed: Int, bike_count: Int = 36) -> Book {
   var rng = random.new(seed)
   var records = Book(Fleet.of(eelbrook.batches, []))
   for i, bike in rng.sample(eelbrook.bikes, bike_count) {
-    records.report(bike)
+    records.report(bike, today)
     if i < 16 { add_wreck(edit records, bike.number(), edit rng) }
     if i < 8 { add_wreck(edit records, bike.number(), edit rng) }
   }
@@ -101,7 +101,7 @@ fn add_wreck(edit records: Book, number: Str, edit rng: Rng) {
   if work.evidence.verdict(records.fleet) is :identified(bike) and rng.below(3) > 0 {
     _ = records.close(bike, today)
     recovered = Bike { ..bike, recovered_on: today }
-    if rng.below(4) == 0 { records.report_again(recovered, "Quay", today) }
+    if rng.below(4) == 0 { records.report_again(recovered, "Quay", today, today) }
   } else {
     _ = records.shelve(today)
   }

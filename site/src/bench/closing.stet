@@ -1,9 +1,8 @@
 // The ways to finish with a wreck. Each asks first if it would throw away the clerk's work.
-import locale
 import router
-import time { Date }
 import widgets/dialog
 import widgets/toasts
+import ../clock { today }
 import ../depot
 import ../rules/fleet { Bike, Refusal }
 import ../rules/wrecks { Wreck, dredge }
@@ -74,10 +73,6 @@ fn explain(refusal: Refusal) {
 
   // The way to the finding stops at the scrap, and says what's wrong with it.
   if refusal == :bad_scrap { casework.go_to(:finding) }
-}
-
-fn today() -> Date {
-  locale.local_date(Clock.now()) else panic("the clock has no date")
 }
 
 pub action mark_recovered(bike: Bike) {

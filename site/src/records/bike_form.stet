@@ -1,9 +1,9 @@
 // The form that reports a missing bike, or corrects its record.
 import calls
 import form_state
-import locale
 import widgets/dialog
 import widgets/toasts
+import ../clock
 import ../depot
 import ../rules/book { Locked }
 import ../rules/features { Feature }
@@ -12,11 +12,11 @@ import ../words { tag_name }
 import ./leaving { AskBeforeLeaving }
 
 pub view BikeForm(original: Bike?, on.close) {
-  var today = locale.local_date(Clock.now())
+  var opened_on = clock.today()
   live title = if original is some(bike) { "Bike {bike.plate}" } else { "Report a missing bike" }
 
   fn save(bike: Bike) {
-    depot.save_bike(bike, original) catch problem {
+    depot.save_bike(bike, original, clock.today()) catch problem {
       fail match problem {
         Locked(lock) => calls.invalid(describe_lock(lock))
         Refusal(:back_too_early) =>
@@ -71,7 +71,8 @@ pub view BikeForm(original: Bike?, on.close) {
         </label>
         <label>"Last dock" <input name="last_dock" value={original?.last_dock}/></label>
         <label>
-          "Last seen on" <input name="lost_on" type="date" value={original?.lost_on else @today}/>
+          "Last seen on"
+          <input name="lost_on" type="date" value={original?.lost_on else @opened_on}/>
         </label>
         if original is some(bike) {
           <label>

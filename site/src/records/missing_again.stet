@@ -5,17 +5,18 @@ import locale
 import time { Date }
 import widgets/dialog
 import widgets/toasts
+import ../clock
 import ../depot
 import ../rules/fleet { Bike, Name }
 import ../words { tag_name }
 import ./leaving { AskBeforeLeaving }
 
 pub view MissingAgainForm(bike: Bike, on.close) {
-  var today = locale.local_date(Clock.now())
+  var opened_on = clock.today()
   live title = "Bike {bike.plate} is missing again"
 
   fn save(last_dock: Name, lost_on: Date) {
-    depot.report_again(bike, last_dock, lost_on) catch refusal {
+    depot.report_again(bike, last_dock, lost_on, clock.today()) catch refusal {
       if refusal == :lost_too_early { fail calls.invalid(refusal.message, field: "lost_on") }
       fail calls.invalid(refusal.message)
     }
@@ -37,7 +38,7 @@ pub view MissingAgainForm(bike: Bike, on.close) {
       </p>
       <div class="field-grid">
         <label>"Last dock" <input name="last_dock"/></label>
-        <label>"Last seen on" <input name="lost_on" type="date" value={@today}/></label>
+        <label>"Last seen on" <input name="lost_on" type="date" value={@opened_on}/></label>
       </div>
       <footer>
         <button type="button" on.click={on.close()}>"Cancel"</button>

@@ -79,6 +79,12 @@ pub type Book {
       @wrecks.get(number) is some(now) and identical(now.case, entry.case)
     }
   }
+  // Only these put a date in a bike's record. Each but `restore` claims that its day has come.
+  claim every method except [report, correct_bike, report_again, close, restore] {
+    every bike in @fleet.bikes {
+      any was in old @fleet.bikes { was == bike or (Bike { ..was, recovered_on: none }) == bike }
+    }
+  }
 
 pub State is Json
 pub Entry is Json
@@ -233,6 +239,12 @@ spec fn has_its_tag(before: Book, today: Date, filed: Entry) -> Bool {
     some(first) => tag == first
     none => tag.number == before.last_tag + 1 and tag.day == today
   }
+}
+
+// Whether each of a record's dates has come, or is one that its `original` already had.
+spec fn is_dated_by(today: Date, bike: Bike, original: Bike?) -> Bool {
+  (bike.lost_on <= today or original?.lost_on == bike.lost_on)
+    and if bike.recovered_on is some(day) { day <= today or original?.recovered_on == day }
 }
 
 // Takes in the work that has been done at the bench. Returns false, and changes nothing, if that's
@@ -468,8 +480,8 @@ pub fn Book.rename_place(edit self, place: Str, new_name: PlaceName) -> Int {
   numbers.size
 }
 
-pub fn Book.report_again(edit self, original: Bike, last_dock: Name, lost_on: Date) {
-  spec is_in_order = original.recovered_on is some(day) and day <= lost_on
+pub fn Book.report_again(edit self, original: Bike, last_dock: Name, lost_on: Date, today: Date) {
+  spec is_in_order = original.recovered_on is some(day) and day <= lost_on <= today
   claim succeeds == ((old @fleet).bikes.has(original) and is_in_order)
   claim if fails { identical(self, old self) }
   claim if succeeds {
@@ -493,9 +505,19 @@ pub fn Book.report_again(edit self, original: Bike, last_dock: Name, lost_on: Da
   }
 }
 
-pub fn Book.report(edit self, bike: Bike) { @fleet.report(bike) }
+pub fn Book.report(edit self, bike: Bike, today: Date) {
+  claim succeeds == ((old @fleet).can_take(bike, none) and is_dated_by(today, bike, none))
+  claim if fails { identical(self, old self) } else { @fleet.bikes == old @fleet.bikes + [bike] }
 
-pub fn Book.correct_bike(edit self, original: Bike, corrected: Bike) {
+  @fleet.report(bike)
+}
+
+pub fn Book.correct_bike(edit self, original: Bike, corrected: Bike, today: Date) {
+  spec is_sound = (old @fleet).bikes.has(original)
+    and (old @fleet).can_take(corrected, original)
+    and is_dated_by(today, corrected, original)
+  claim if succeeds { is_sound } else { not is_sound or @closed_case(original.plate) is not none }
+  claim every bike in @fleet.bikes { bike == corrected or (old @fleet).bikes.has(bike) }
   claim if fails { identical(self, old self) }
   claim if succeeds and @closed_case(original.plate) is not none {
     (corrected.plate, corrected.batch, corrected.serial, corrected.recovered_on)

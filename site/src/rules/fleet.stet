@@ -173,10 +173,15 @@ pub fn Fleet.delete_batch(edit self, original: Batch) {
   _ = @batches.remove(index)
 }
 
+// Whether the register's rules allow this record, as a new one or in place of `original`.
+pub spec fn Fleet.can_take(self, bike: Bike, original: Bike?) -> Bool {
+  has_batch = any batch in @batches { batch.code == bike.batch }
+  is_unique = every other in @bikes { original == other or are_distinct(other, bike) }
+  has_batch and is_unique and not bike.is_back_too_early()
+}
+
 pub fn Fleet.report(edit self, bike: Bike) {
-  spec has_batch = any batch in old @batches { batch.code == bike.batch }
-  spec is_unique = every other in old @bikes { are_distinct(other, bike) }
-  claim succeeds == (has_batch and is_unique and not bike.is_back_too_early())
+  claim succeeds == (old self).can_take(bike, none)
   claim if fails { identical(self, old self) } else { @bikes == old @bikes + [bike] }
 
   if bike.is_back_too_early() { fail Refusal.back_too_early }
@@ -223,10 +228,7 @@ pub fn Fleet.delete_bike(edit self, original: Bike) {
 }
 
 pub fn Fleet.correct_bike(edit self, original: Bike, corrected: Bike) {
-  spec has_batch = any batch in old @batches { batch.code == corrected.batch }
-  spec is_unique = every other in old @bikes { other == original or are_distinct(other, corrected) }
-  spec is_sound = has_batch and is_unique and not corrected.is_back_too_early()
-  claim succeeds == ((old @bikes).has(original) and is_sound)
+  claim succeeds == ((old @bikes).has(original) and (old self).can_take(corrected, original))
   claim if fails { identical(self, old self) }
   claim if succeeds {
     every bike: Bike {

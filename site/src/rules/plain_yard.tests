@@ -36,7 +36,7 @@ test "whatever is done in a made-up depot, the book agrees with a plain yard" (s
   var plain = PlainYard { bikes: copy book.fleet.bikes, today: day_number(1) }
   var backup = (json.encode(Backup.of(book)), copy plain)
   for _ in 0..70 {
-    match rng.below(23) {
+    match rng.below(25) {
       0 => plain.today = plain.today.plus_days(1) else panic("not a date")
       1 => backup = (json.encode(Backup.of(book)), copy plain)
       2 => if rng.below(3) == 0 { plain.restore(edit book, backup.0, backup.1) }
@@ -45,6 +45,7 @@ test "whatever is done in a made-up depot, the book agrees with a plain yard" (s
       9..=12 => plain.close(edit book)
       13..=16 => plain.handle_wreck(edit book, edit rng)
       17..=19 => plain.rename_place(edit book, edit rng)
+      20..=21 => plain.change_date(edit book, edit rng)
       else => plain.handle_bike(edit book, edit rng)
     }
 
@@ -167,23 +168,43 @@ fn PlainYard.handle_bike(edit self, edit book: Book, edit rng: Rng) {
   lock = @case_of(bike)
   if rng.below(2) == 0 {
     lost_on = @today.plus_days(rng.below(3) - 1) else panic("not a date")
-    if bike.recovered_on is some(day) and lost_on < day {
-      expect book.report_again(bike, "Quay", lost_on) fails _
+    if lost_on > @today or bike.recovered_on is some(day) and lost_on < day {
+      expect book.report_again(bike, "Quay", lost_on, @today) fails _
       return
     }
 
-    book.report_again(bike, "Quay", lost_on)
+    book.report_again(bike, "Quay", lost_on, @today)
     @replace_bike(bike, [Bike { ..bike, last_dock: "Quay", lost_on, recovered_on: none }])
     if lock is some(number) { @stored[number].standing = :history }
   } else if rng.below(3) == 0 {
-    book.correct_bike(bike, Bike { ..bike, last_dock: "Pier" })
+    book.correct_bike(bike, Bike { ..bike, last_dock: "Pier" }, @today)
     @replace_bike(bike, [Bike { ..bike, last_dock: "Pier" }])
   } else if lock is not none {
     expect book.delete_bike(bike) fails _
-    expect book.correct_bike(bike, Bike { ..bike, recovered_on: none }) fails _
+    expect book.correct_bike(bike, Bike { ..bike, recovered_on: none }, @today) fails _
   } else {
     book.delete_bike(bike)
     @replace_bike(bike, [])
+  }
+}
+
+// Some of a made-up depot's bikes start with dates that haven't come, as an older save's may.
+fn PlainYard.change_date(edit self, edit book: Book, edit rng: Rng) {
+  bike = copy rng.choice(@bikes) else return
+  day = @today.plus_days(rng.below(4) - 1) else panic("not a date")
+  corrected = if rng.below(2) == 0 {
+    Bike { ..bike, lost_on: day }
+  } else {
+    Bike { ..bike, recovered_on: day }
+  }
+
+  is_locked = @case_of(bike) is not none and corrected.recovered_on != bike.recovered_on
+  is_out_of_order = corrected.recovered_on is some(back) and back < corrected.lost_on
+  if is_locked or is_out_of_order or day > @today and corrected != bike {
+    expect book.correct_bike(bike, corrected, @today) fails _
+  } else {
+    book.correct_bike(bike, corrected, @today)
+    @replace_bike(bike, [corrected])
   }
 }
 
