@@ -33,6 +33,8 @@ browser alone, so use **Back up** to keep a copy of the records and the yard, or
   can't be saved still count until a reload, and a notice says that they weren't saved.
 - If the saved records can't be read, the sample fleet and an empty yard are shown under a warning.
   Neither can be changed until a backup is restored.
+- "Last seen on" and "Recovered on" refuse a day after today, by the browser's own calendar. A date
+  that a record already has, from an older save or a backup, is kept and counts like any other.
 - The browser asks before Back or a reload drops a half-filled form.
 
 ## The yard
@@ -133,6 +135,8 @@ Of the records:
   has a batch.
 - No report, correction or recovery has a bike recovered before it was last seen. A backup or an
   older save may still hold such a record.
+- No report, correction or "Missing again" gives a bike a date after today, unless that field had it
+  already. Closing a case dates its recovery today, and only a restore brings in any other date.
 - Adding, correcting, recovering or deleting one record changes no other.
 - Such a change is only refused if it would break those rules, if the record has changed since it
   was opened, or if a closed case locks it.

@@ -1,9 +1,11 @@
 // What the page tests' clerk does again and again.
 import json
 import test_tabs { BrowserTab, css, role }
+import time { Date }
 import ./rules/book { Book }
+import ./rules/eelbrook { eelbrook }
 import ./rules/features { Choice }
-import ./rules/fleet { Fleet }
+import ./rules/fleet { Bike, Fleet }
 
 // Picks each choice's feature from the list, and then answers it.
 pub fn see(tab: BrowserTab, choices: [Choice]) {
@@ -25,6 +27,14 @@ pub fn read_scrap(tab: BrowserTab, typed: Str) {
 
 pub fn saved_fleet(tab: BrowserTab) -> Fleet {
   json.decode_saved<Book>(tab.stored(:local, "fleet") else panic("nothing has been saved")).fleet
+}
+
+// The sample, with bike 4567 last seen on a day that hasn't come, as an older save may have it.
+pub fn mistyped_fleet() -> Fleet {
+  lost_on = Date.parse("2027-09-20") else panic("not a date")
+  bikes =
+    eelbrook.bikes.map(bike => if bike.plate == 4567 { Bike { ..bike, lost_on } } else { bike })
+  Fleet.of(eelbrook.batches, bikes)
 }
 
 pub fn identify_4567(tab: BrowserTab) {

@@ -1,6 +1,7 @@
+import json
 import test_tabs { css, open_tab }
 import ../clerk {
-  fit_count, heading, identify_4567, read_scrap, report, saved_fleet, see, was_told,
+  fit_count, heading, identify_4567, mistyped_fleet, read_scrap, report, saved_fleet, see, was_told,
 }
 
 with test_tabs
@@ -157,11 +158,8 @@ test "whatever has been entered about a wreck, clearing the bench asks first" {
 }
 
 test "a bike isn't marked as recovered before the day that it was last seen" {
-  tab = open_tab("/?screen=register")
-  tab.click("Edit bike 4567")
-  tab.type("Last seen on", "2027-09-20")
-  tab.click("Save")
-  tab.click("Identify")
+  tab = open_tab("/")
+  tab.store(:local, "fleet", json.encode(mistyped_fleet()))
   identify_4567(tab)
   tab.click("Mark as recovered")
   tab.click("Take it off")

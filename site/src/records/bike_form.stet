@@ -21,7 +21,11 @@ pub view BikeForm(original: Bike?, on.close) {
         Locked(lock) => calls.invalid(describe_lock(lock))
         Refusal(:back_too_early) =>
           calls.invalid("That's before it was last seen.", field: "recovered_on")
-        Refusal(refusal) => calls.invalid(refusal.message)
+        Refusal(refusal) => calls.invalid(refusal.message, field: match refusal {
+          :lost_in_future => "lost_on"
+          :back_in_future => "recovered_on"
+          else => none
+        })
       }
     }
 

@@ -1,10 +1,10 @@
 // Days that haven't come yet, in the register's forms. Today is 1 March 2027.
 import json
 import test_tabs { BrowserTab, css, open_blank_tab, open_tab, role, wait }
-import time { Date }
-import ../clerk { choose_file, press, read_scrap, report_again, saved_fleet, yard_rows }
+import ../clerk {
+  choose_file, mistyped_fleet, press, read_scrap, report_again, saved_fleet, yard_rows,
+}
 import ../rules/eelbrook { eelbrook }
-import ../rules/fleet { Bike, Fleet }
 
 with test_tabs
 
@@ -74,11 +74,8 @@ test "a bike can go missing again today, but not tomorrow" {
 
 test "a later day that a backup has is kept and counts, but can't be changed for another" {
   set_time_limit(120s)
-  lost_on = Date.parse("2027-09-20") else panic("not a date")
-  bikes =
-    eelbrook.bikes.map(bike => if bike.plate == 4567 { Bike { ..bike, lost_on } } else { bike })
   tab = open_tab("/?screen=register")
-  choose_file(tab, json.encode(Fleet.of(eelbrook.batches, bikes)).bytes)
+  choose_file(tab, json.encode(mistyped_fleet()).bytes)
   tab.click("Replace them")
   shelve_td239(tab)
   expect yard_rows(tab) == ["W1 | Shelved | This is bike 4574"]
@@ -86,7 +83,8 @@ test "a later day that a backup has is kept and counts, but can't be changed for
   press(tab, ["Missing bikes", "Edit bike 4567"])
   tab.type(role(:field, "Last dock"), "Lido")
   tab.click("Save")
-  expect saved_fleet(tab).bikes.any(bike => bike.lost_on == lost_on and bike.last_dock == "Lido")
+  expect saved_fleet(tab).bikes
+    .any(bike => "{bike.lost_on}" == "2027-09-20" and bike.last_dock == "Lido")
   correct_4567(tab, "lost_on", "2027-09-21")
   expect_refusal(tab, "lost_on")
   correct_4567(tab, "lost_on", "2026-09-20")

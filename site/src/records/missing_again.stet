@@ -17,7 +17,10 @@ pub view MissingAgainForm(bike: Bike, on.close) {
 
   fn save(last_dock: Name, lost_on: Date) {
     depot.report_again(bike, last_dock, lost_on, clock.today()) catch refusal {
-      if refusal == :lost_too_early { fail calls.invalid(refusal.message, field: "lost_on") }
+      if refusal is :lost_too_early | :lost_in_future {
+        fail calls.invalid(refusal.message, field: "lost_on")
+      }
+
       fail calls.invalid(refusal.message)
     }
 

@@ -496,6 +496,7 @@ pub fn Book.report_again(edit self, original: Bike, last_dock: Name, lost_on: Da
     }
   }
 
+  if lost_on > today { fail Refusal.lost_in_future }
   recovered_on = original.recovered_on else fail Refusal.out_of_date
   if lost_on < recovered_on { fail Refusal.lost_too_early }
   closed = @closed_case(original.plate)
@@ -509,6 +510,7 @@ pub fn Book.report(edit self, bike: Bike, today: Date) {
   claim succeeds == ((old @fleet).can_take(bike, none) and is_dated_by(today, bike, none))
   claim if fails { identical(self, old self) } else { @fleet.bikes == old @fleet.bikes + [bike] }
 
+  check_dates(bike, none, today)
   @fleet.report(bike)
 }
 
@@ -524,11 +526,20 @@ pub fn Book.correct_bike(edit self, original: Bike, corrected: Bike, today: Date
       == (original.plate, original.batch, original.serial, original.recovered_on)
   }
 
+  check_dates(corrected, original, today)
   is_same_recovery = corrected.plate == original.plate
     and corrected.number() == original.number()
     and corrected.recovered_on == original.recovered_on
   if not is_same_recovery and @closed_case(original.plate) is some(tag) { fail Locked { tag } }
   @fleet.correct_bike(original, corrected)
+}
+
+// An older save or a backup may have a date that hasn't come. Its record can still be corrected.
+fn check_dates(bike: Bike, original: read Bike?, today: Date) {
+  if bike.lost_on > today and original?.lost_on != bike.lost_on { fail Refusal.lost_in_future }
+  if bike.recovered_on is some(day) and day > today and original?.recovered_on != day {
+    fail Refusal.back_in_future
+  }
 }
 
 pub fn Book.delete_bike(edit self, original: Bike) {

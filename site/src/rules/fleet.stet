@@ -62,6 +62,8 @@ pub table Refusal | message: Str {
   batch_in_use    | "The register still has bikes from that batch."
   back_too_early  | "A bike can't be recovered before it was last seen. Check the dates in its record."
   lost_too_early  | "That's before it was recovered."
+  lost_in_future  | "That day hasn't come yet."
+  back_in_future  | "That day hasn't come yet."
   out_of_date     | "This record was changed in another tab. Cancel, and open it again."
   case_changed    | "The wreck's case changed in another tab, so nothing was done."
   finding_changed | "The finding changed in another tab, so nothing was marked."
