@@ -1,7 +1,8 @@
 import json
-import test_tabs { css, open_tab }
+import test_tabs { BrowserTab, css, open_tab }
 import ../clerk {
-  fit_count, heading, identify_4567, mistyped_fleet, read_scrap, report, saved_fleet, see, was_told,
+  fit_count, heading, identify_4567, mistyped_fleet, press, read_scrap, report, saved_fleet, see,
+  was_told, yard_rows,
 }
 
 with test_tabs
@@ -225,4 +226,43 @@ test "a tab that hasn't heard of the next wreck doesn't answer for it, or shelve
   expect tab.count(css(".note")) == 0 and tab.stored(:local, "fleet") is none
   tab.click("Finding")
   expect tab.value("Found at") == "Lido"
+}
+
+// One tab has the finding for 3915 open while the other types a scrap, and doesn't add it.
+fn close_with_typed(typed: Str) -> (BrowserTab, BrowserTab) {
+  (tab, other) = (open_tab("/"), open_tab("/"))
+  read_scrap(tab, "3915")
+  tab.click("See the finding")
+  other.click("Frame number")
+  other.type("Characters you can read", typed)
+  press(tab, ["Mark as recovered", "Take it off"])
+  (tab, other)
+}
+
+test "a case isn't closed on a bike that its typed scrap rules out" {
+  (tab, other) = close_with_typed("HB")
+  expect yard_rows(tab) == [] and was_told(tab, "doesn't fit the scrap that's typed")
+  expect fit_count(other) == "1 of 60 missing bikes"
+  other.click("See the finding")
+  expect heading(other) == "No missing bike fits"
+  other.click("Shelve this wreck")
+  expect was_told(other, "shelved as W1.")
+}
+
+test "nor is it closed while its typed scrap has a mistake, which is shown" {
+  (tab, _) = close_with_typed("TD!!")
+  expect tab.count(css("#work [role=alert]")) == 1 and was_told(tab, "can't be shelved or closed")
+  expect tab.value("Characters you can read") == "TD!!"
+  expect fit_count(tab) == "1 of 60 missing bikes" and yard_rows(tab) == []
+}
+
+test "a typed scrap that fits is among the kept finding's reasons" {
+  (tab, other) = close_with_typed("TD")
+  expect yard_rows(tab) == ["W1 | Closed | Bike 4567, recovered on Mar 1, 2027"]
+  tab.click("Read the finding: W1")
+  expect tab.texts(css(".reasons li")) == [
+    "Frame number contains 3 9 1 5 rules out 59, leaving 1",
+    "Frame number contains T D rules out 0, leaving 1",
+  ]
+  expect other.value("Characters you can read") == ""
 }
