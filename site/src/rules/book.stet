@@ -79,6 +79,12 @@ pub type Book {
       @wrecks.get(number) is some(now) and identical(now.case, entry.case)
     }
   }
+  // A case is only closed on a bike that fits all of its evidence, with no scrap left in the field.
+  claim every method except [admit, restore] {
+    every number, entry in @wrecks {
+      (old @wrecks).get(number)?.state == entry.state or is_closed_fairly(@fleet, entry)
+    }
+  }
   // Only these put a date in a bike's record. Each but `restore` claims that its day has come.
   claim every method except [report, correct_bike, report_again, close, restore] {
     every bike in @fleet.bikes {
@@ -221,10 +227,21 @@ spec fn is_mistyped(work: Case) -> Bool {
   not work.draft.typed.is_blank() and work.draft.scrap() is none
 }
 
+// Whether the scrap that's still in the field, if there is one, could be from this bike's number.
+spec fn fits_typed(work: Case, bike: Bike) -> Bool {
+  work.draft.typed.is_blank()
+    or work.draft.scrap() is some(scrap) and scrap.find_in(bike.number()) is not none
+}
+
+spec fn is_closed_fairly(fleet: Fleet, entry: Entry) -> Bool {
+  if entry.state is :closed(kept) {
+    entry.case.draft.typed.is_blank() and entry.case.evidence.allows_bike(fleet, kept.named.bike)
+  }
+}
+
 // Whether `filed` has all that was entered about a wreck, with any typed scrap added, and no more.
-spec fn is_shelved_as(work: Case, filed: Entry) -> Bool {
-  filed.state == :open
-    and identical(filed.case.evidence.answers, work.evidence.answers)
+spec fn is_filed_as(work: Case, filed: Entry) -> Bool {
+  identical(filed.case.evidence.answers, work.evidence.answers)
     and filed.case.found_at == work.found_at
     and filed.case.examiner == work.examiner
     and every scrap: Scrap {
@@ -279,7 +296,8 @@ pub fn Book.shelve(edit self, today: Date, practice: Wreck? = none) -> Int {
   claim if fails { identical(self, old self) }
   claim if succeeds {
     @wrecks.get(result) is some(filed)
-      and is_shelved_as(work, filed)
+      and filed.state == :open
+      and is_filed_as(work, filed)
       and has_its_tag(old self, today, filed)
   }
 
@@ -303,6 +321,8 @@ fn Book.file(edit self, take entry: Entry, practice: Wreck? = none) -> Int {
   proved require if entry.closed_on() is some(plate) {
     is_recovered(@fleet, plate) and @closed_case(plate) is none
   }
+
+  proved require is_closed_fairly(@fleet, entry)
 
   number = entry.tag().number
   @wrecks[number] = entry
@@ -330,7 +350,8 @@ pub fn Book.put_on_bench(edit self, number: Int, today: Date) -> Int? {
   claim if succeeds {
     match result {
       some(other) => @wrecks.get(other) is some(filed)
-        and is_shelved_as(work, filed)
+        and filed.state == :open
+        and is_filed_as(work, filed)
         and has_its_tag(old self, today, filed)
         and same_but_for(old self, self, [number, other])
       none => not work.has_work() and same_but_for(old self, self, [number])
@@ -367,13 +388,13 @@ pub fn Book.close(edit self, bike: Bike, today: Date) -> Int {
   claim succeeds
     == (work.practice is none
       and work.evidence.fitting(old @fleet) == [bike]
+      and fits_typed(work, bike)
       and bike.lost_on <= today)
   claim if fails { identical(self, old self) } else { same_but_for(old self, self, [result]) }
   claim if succeeds {
     @wrecks.get(result) is some(filed)
       and has_its_tag(old self, today, filed)
-      and identical(filed.case.evidence.answers, work.evidence.answers)
-      and filed.case.evidence.scraps == work.evidence.scraps
+      and is_filed_as(work, filed)
       and filed.state is :closed(kept)
       and kept.day == today
       and kept.named.bike == bike

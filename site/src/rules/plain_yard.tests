@@ -63,7 +63,12 @@ fn PlainYard.examine(edit self, edit book: Book, edit rng: Rng) {
   @bench.evidence.answers.given[answer.feature()] = answer
   @bench.found_at = pick(place_names + ["by {bike.plate}"], edit rng)
   work.set_found_at(@bench.found_at)
-  if @bench.evidence.scraps.is_empty() {
+
+  // A second scrap is left in the field. It's often from another bike.
+  if not @bench.evidence.scraps.is_empty() and rng.below(2) == 0 {
+    @bench.typed = bike.number()[rng.below(7)..].text()
+    work.set_draft(Draft { typed: @bench.typed })
+  } else if @bench.evidence.scraps.is_empty() {
     typed = bike.number()[rng.below(5)..].text()
     if rng.below(3) == 0 {
       work.set_draft(Draft { typed })
@@ -87,20 +92,26 @@ fn PlainYard.store(edit self, standing: Standing) -> Int {
 
 fn PlainYard.shelve(edit self) -> Int? {
   if @bench == (Papers {}) { return none }
-  if @bench.typed != "" {
-    scrap = scraps.parse(replace(edit @bench.typed, ""), :anywhere)
-    if not @bench.evidence.scraps.has(scrap) { @bench.evidence.scraps.push(scrap) }
-  }
-
+  @bench.add_typed()
   @store(:shelved)
+}
+
+fn Papers.add_typed(edit self) {
+  if @typed == "" { return }
+  scrap = scraps.parse(replace(edit @typed, ""), :anywhere)
+  if not @evidence.scraps.has(scrap) { @evidence.scraps.push(scrap) }
 }
 
 fn PlainYard.close(edit self, edit book: Book) {
   fitting = model.candidates(book.fleet, @bench.evidence)
   bike = fitting.first() else return
+  var complete = copy @bench
+  complete.add_typed()
+  still_fits = model.candidates(book.fleet, complete.evidence).has(bike)
   closed = some(book.close(bike, @today)) catch _ { none }
-  expect (closed is not none) == (fitting.size == 1 and bike.lost_on <= @today)
+  expect (closed is not none) == (fitting.size == 1 and still_fits and bike.lost_on <= @today)
   number = closed else return
+  @bench = complete
   expect number == @store(:closed(bike.plate))
   @stored[number].kept = book.wrecks[number].kept_finding()
   @stored[number].kept_place = copy @stored[number].papers.found_at
