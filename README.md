@@ -54,6 +54,8 @@ browser alone, so use **Back up** to keep a copy of the records and the yard, or
   there. "New wreck" and practice shelve a tagged wreck. **Discard** removes a shelved one, after a yes.
 - **Mark as recovered** closes the case, and keeps its finding, dated that day, to read and print
   from the Yard. While a missing bike fits a closed case, its row says "Check again".
+- Closing adds a scrap that's still in the field. If that has a mistake, or the bike doesn't fit it,
+  nothing is closed or tagged. The scrap stays in the field, and the page says why.
 - **Reopen**, after a yes, drops the kept finding, shelves the wreck and makes its bike missing again.
 - While a bike has a closed case, it can't be deleted, and its plate, frame number and "Recovered on"
   can't change.
@@ -83,6 +85,7 @@ These must always hold:
 5. Searching changes no case, kept finding or record.
 6. Renaming a place changes no wreck's answers, scraps, tag, state or examiner, and no bike's record.
 7. A wreck that was found anywhere else keeps its "Found at".
+8. A case is only closed on a bike that fits all of its evidence, a typed scrap included.
 
 ## The rules that it keeps
 
@@ -152,6 +155,8 @@ Of the yard:
 - Those two are only refused for a mistyped scrap, for no real wreck to shelve, or for a wreck to
   fetch that isn't shelved. Nothing changes then.
 - A wreck keeps its first tag. A new tag is dated that day, and follows the last one that was saved.
+- A case is only closed on a bike that fits all of its evidence, a typed scrap included, and it keeps
+  that scrap with the rest. A case from an older save or a backup is taken as it is.
 - Closing recovers just the one bike that fits, and reopening makes just that bike missing.
   Discarding removes just the one wreck, and only if it's shelved.
 - "Missing again" is refused before the day of the recovery. It turns just that bike's closed case
@@ -179,7 +184,7 @@ Of every button and key on the page, by the claims in site/src/app.stet:
   changed the case. REVIEWS.md shows a tab that goes by old records, and a killed browser that loses
   its last saves and gives a tag twice.
 - **A scrap that's typed but not added** isn't a clue. Adding it on the way to the finding is only
-  tested, and closing a case doesn't add it. REVIEWS.md shows how two tabs can leave one out.
+  tested, and a finding that's already open in another tab leaves it out.
 - **The next question.** The key rates each weld that it could ask about, and it's proved to pick the
   best, if any rates above zero. That the rating counts the pairs of batches told apart is only
   tested. So are ties, what's asked after the welds, and when the questions end.

@@ -240,13 +240,13 @@ spec fn is_closed_fairly(fleet: Fleet, entry: Entry) -> Bool {
 }
 
 // Whether `filed` has all that was entered about a wreck, with any typed scrap added, and no more.
-spec fn is_filed_as(work: Case, filed: Entry) -> Bool {
-  identical(filed.case.evidence.answers, work.evidence.answers)
-    and filed.case.found_at == work.found_at
-    and filed.case.examiner == work.examiner
+spec fn is_filed_as(work: Case, filed: Case) -> Bool {
+  identical(filed.evidence.answers, work.evidence.answers)
+    and filed.found_at == work.found_at
+    and filed.examiner == work.examiner
     and every scrap: Scrap {
       is_typed = not work.draft.typed.is_blank() and work.draft.scrap() == scrap
-      filed.case.evidence.scraps.has(scrap) == (work.evidence.scraps.has(scrap) or is_typed)
+      filed.evidence.scraps.has(scrap) == (work.evidence.scraps.has(scrap) or is_typed)
     }
 }
 
@@ -297,7 +297,7 @@ pub fn Book.shelve(edit self, today: Date, practice: Wreck? = none) -> Int {
   claim if succeeds {
     @wrecks.get(result) is some(filed)
       and filed.state == :open
-      and is_filed_as(work, filed)
+      and is_filed_as(work, filed.case)
       and has_its_tag(old self, today, filed)
   }
 
@@ -351,7 +351,7 @@ pub fn Book.put_on_bench(edit self, number: Int, today: Date) -> Int? {
     match result {
       some(other) => @wrecks.get(other) is some(filed)
         and filed.state == :open
-        and is_filed_as(work, filed)
+        and is_filed_as(work, filed.case)
         and has_its_tag(old self, today, filed)
         and same_but_for(old self, self, [number, other])
       none => not work.has_work() and same_but_for(old self, self, [number])
@@ -394,7 +394,7 @@ pub fn Book.close(edit self, bike: Bike, today: Date) -> Int {
   claim if succeeds {
     @wrecks.get(result) is some(filed)
       and has_its_tag(old self, today, filed)
-      and is_filed_as(work, filed)
+      and is_filed_as(work, filed.case)
       and filed.state is :closed(kept)
       and kept.day == today
       and kept.named.bike == bike
@@ -408,7 +408,7 @@ pub fn Book.close(edit self, bike: Bike, today: Date) -> Int {
 
   if @bench.practice is not none { fail Refusal.no_real_work }
   if @bench.evidence.verdict(@fleet) != Verdict.identified(bike) { fail Refusal.finding_changed }
-  case = @bench.tagged(@next_tag(today))
+  case = with_typed_scrap(@bench, bike).tagged(@next_tag(today))
   finding = KeptFinding {
     day: today,
     named: NamedBike.of(@fleet, bike),
@@ -417,6 +417,24 @@ pub fn Book.close(edit self, bike: Bike, today: Date) -> Int {
 
   @fleet.recover(bike.plate, today)
   @file(Entry { case, state: :closed(finding) })
+}
+
+// `bike` fits the scraps that have been added, and has to fit the one in the field too.
+fn with_typed_scrap(work: Case, bike: Bike) -> Case {
+  proved require work.evidence.allows_number(bike.number())
+  claim succeeds == fits_typed(work, bike)
+  claim if succeeds {
+    is_filed_as(work, result)
+      and result.evidence.tag == work.evidence.tag
+      and result.practice == work.practice
+      and result.draft.typed.is_blank()
+      and result.evidence.allows_number(bike.number())
+  }
+
+  var case = copy work
+  if not case.add_draft() { fail Refusal.bad_scrap }
+  if not case.evidence.allows_number(bike.number()) { fail Refusal.scrap_disagrees }
+  case
 }
 
 // `entry` is the closed case as it was when the clerk was asked.

@@ -68,7 +68,8 @@ pub table Refusal | message: Str {
   case_changed    | "The wreck's case changed in another tab, so nothing was done."
   finding_changed | "The finding changed in another tab, so nothing was marked."
   no_real_work    | "An empty bench or a practice wreck can't be shelved."
-  bad_scrap       | "The wreck on the bench can't be shelved until its half-typed scrap is corrected or deleted."
+  bad_scrap       | "The wreck on the bench can't be shelved or closed until its half-typed scrap is corrected or deleted."
+  scrap_disagrees | "That bike doesn't fit the scrap that's typed under Frame number, so the case wasn't closed."
   no_such_place   | "No tagged wreck has that place any longer, so nothing was renamed."
   not_saved       | "That couldn't be saved, so nothing has changed. If the browser has room, reload the page and try again."
   unreadable      | "The saved records couldn't be read, so restore a backup first."
