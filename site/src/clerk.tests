@@ -106,3 +106,14 @@ pub fn search(tab: BrowserTab, words: Str) -> List<Text> {
   tab.type("Search", words)
   tab.texts(css("tbody tr > :first-child"))
 }
+
+// Fills the storage, apart from about this many characters. Removing "filler" makes room again.
+pub fn leave_room(tab: BrowserTab, room: Int) {
+  // Asking about layout moves the test to Chromium, where `browser_only` would have it skipped.
+  _ = tab.bounding_box(css("main"))
+
+  // Chromium has room for this many characters, in keys and values.
+  quota = 5 * 1024 * 1024
+  used = tab.stored_keys(:local).sum(key => key.size + (tab.stored(:local, key) else "").size)
+  tab.store(:local, "filler", "x".repeat(quota - used - room))
+}

@@ -219,16 +219,9 @@ fn act_in_yard(tab: BrowserTab, action: Int) {
 test "storage that's really full refuses to reopen a case, but lets a wreck be discarded" {
   set_time_limit(120s)
   tab = open_tab("/")
-
-  // Asking about layout moves the test to Chromium, where `browser_only` would have it skipped.
-  _ = tab.bounding_box(css("main"))
   identify_4567(tab)
   press(tab, ["Mark as recovered", "Take it off", "Bowed", "Shelve this wreck"])
-
-  // Chromium has room for this many characters, in keys and values.
-  quota = 5 * 1024 * 1024
-  used = tab.stored_keys(:local).sum(key => key.size + (tab.stored(:local, key) else "").size)
-  tab.store(:local, "filler", "x".repeat(quota - used - 500))
+  clerk.leave_room(tab, 500)
   press(tab, ["Yard", "Reopen W1", "Reopen it"])
   expect clerk.was_told(tab, "couldn't be saved")
   press(tab, ["Discard W2", "Discard it"])

@@ -1,0 +1,59 @@
+// What's left after the page has refused to save something.
+import json
+import test_tabs { BrowserTab, css, open_tab }
+import ./clerk { choose_file, leave_room, press, read_scrap, was_told }
+import ./rules/eelbrook { eelbrook }
+import ./rules/fleet { Bike, Fleet }
+
+with test_tabs
+
+// The sample, with 361 bikes.
+fn large_fleet() -> Fleet {
+  more =
+    List.filled_by(301, i => Bike { ..eelbrook.bikes[0], plate: 9000 + i, serial: "{10000 + i}" })
+
+  Fleet.of(eelbrook.batches, eelbrook.bikes + more)
+}
+
+fn restore(tab: BrowserTab, fleet: Fleet) {
+  tab.click("Missing bikes")
+  choose_file(tab, json.encode(fleet).bytes)
+  tab.click("Replace them")
+}
+
+fn shelve(tab: BrowserTab, scrap: Str) {
+  tab.click("Identify")
+  read_scrap(tab, scrap)
+  tab.click("Shelve this wreck")
+}
+
+fn cut_the_save(tab: BrowserTab, count: Int) {
+  text = tab.stored(:local, "fleet") else panic("nothing has been saved")
+  tab.store(:local, "fleet", text[..text.size - count])
+}
+
+fn is_warned(tab: BrowserTab) -> Bool { tab.screen().contains("so this is the sample fleet") }
+
+test "a restore that's refused leaves a damaged save locked, until there's room for it" {
+  set_time_limit(120s)
+  tab = open_tab("/")
+  for scrap in ["TD239", "KA3197"] { shelve(tab, scrap) }
+  cut_the_save(tab, 5)
+  leave_room(tab, 25_000)
+  tab.reload()
+  restore(tab, large_fleet())
+  expect was_told(tab, "nothing has changed") and is_warned(tab)
+  tab.reload()
+  expect is_warned(tab)
+
+  tab.click("Identify")
+  read_scrap(tab, "TD23915")
+  press(tab, ["Finding", "Mark as recovered", "Take it off"])
+  expect was_told(tab, "The saved records couldn't be read, so restore a backup first.")
+
+  tab.store(:local, "filler", none)
+  restore(tab, large_fleet())
+  expect not is_warned(tab) and tab.is_visible("361 missing, 0 recovered")
+  press(tab, ["Identify", "Shelve this wreck"])
+  expect was_told(tab, "shelved as W3.")
+}
