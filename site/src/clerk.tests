@@ -29,6 +29,10 @@ pub fn saved_fleet(tab: BrowserTab) -> Fleet {
   json.decode_saved<Book>(tab.stored(:local, "fleet") else panic("nothing has been saved")).fleet
 }
 
+pub fn all_saved(tab: BrowserTab) -> Map<Text, Text?> {
+  Map.of(tab.stored_keys(:local), key => (key, tab.stored(:local, key)))
+}
+
 // The sample, with bike 4567 last seen on a day that hasn't come, as an older save may have it.
 pub fn mistyped_fleet() -> Fleet {
   lost_on = Date.parse("2027-09-20") else panic("not a date")

@@ -1,7 +1,7 @@
 // What's left after the page has refused to save something.
 import json
 import test_tabs { BrowserTab, css, open_tab }
-import ./clerk { choose_file, leave_room, press, read_scrap, was_told }
+import ./clerk { all_saved, choose_file, leave_room, press, read_scrap, saved_fleet, was_told }
 import ./rules/eelbrook { eelbrook }
 import ./rules/fleet { Bike, Fleet }
 
@@ -56,4 +56,31 @@ test "a restore that's refused leaves a damaged save locked, until there's room 
   expect not is_warned(tab) and tab.is_visible("361 missing, 0 recovered")
   press(tab, ["Identify", "Shelve this wreck"])
   expect was_told(tab, "shelved as W3.")
+}
+
+test "whatever was saved and however much room there is, a restore is made whole or not at all" {
+  set_time_limit(120s)
+  (tab, other) = (open_tab("/?screen=batches"), open_tab("/?screen=register"))
+  sample = json.encode(eelbrook)
+  (saved, is_damaged) =
+    each((sample[..20].text(), true), (sample[..sample.size - 5].text(), true), (sample, false))
+  backup = if each(false, true) { large_fleet() } else { eelbrook }
+  room = each(2000, 25_000, 100_000)
+  tab.store(:local, "fleet", saved)
+  leave_room(tab, room)
+  before = all_saved(tab)
+  restore(tab, backup)
+
+  is_refused = was_told(tab, "nothing has changed")
+  if is_refused {
+    expect room < 100_000 and all_saved(tab) == before
+  } else {
+    expect saved_fleet(tab) == backup
+  }
+
+  count = if is_refused { 60 } else { backup.bikes.size }
+  for either in [tab, other] {
+    expect is_warned(either) == (is_damaged and is_refused)
+    expect either.is_visible("{count} missing, 0 recovered")
+  }
 }

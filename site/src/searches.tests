@@ -4,7 +4,7 @@ import json
 import random { Rng }
 import test_tabs { BrowserTab, css, open_tab }
 import time { Date }
-import ./clerk { search }
+import ./clerk { all_saved, search }
 import ./rules/book { Book }
 import ./rules/depots { pick }
 import ./rules/eelbrook { eelbrook }
@@ -71,10 +71,6 @@ fn text_without_buttons(tab: BrowserTab, index: Int) -> Text {
   var text = tab.texts(css(row))[0]
   for label in tab.texts(css("{row} button, {row} .button")) { text = text.replace(label, "") }
   text
-}
-
-fn all_saved(tab: BrowserTab) -> Map<Text, Text?> {
-  Map.of(tab.stored_keys(:local), key => (key, tab.stored(:local, key)))
 }
 
 // The bikes are reported one at a time, so a case is often closed on a scrap that later ones fit.
