@@ -32,7 +32,7 @@ browser alone, so use **Back up** to keep a copy of the records and the yard, or
 - A change to the records that can't be saved is refused, and its form stays open. Answers that
   can't be saved still count until a reload, and a notice says that they weren't saved.
 - If the saved records can't be read, the sample fleet and an empty yard are shown under a warning.
-  Neither can be changed until a backup is restored.
+  Neither can be changed until a backup is restored. A restore that's refused leaves all that as it was.
 - "Last seen on" and "Recovered on" refuse a day after today, by the browser's own calendar. A date
   that a record already has, from an older save or a backup, is kept and counts like any other.
 - The browser asks before Back or a reload drops a half-filled form.

@@ -30,7 +30,7 @@ pub fn saved_fleet(tab: BrowserTab) -> Fleet {
 }
 
 pub fn all_saved(tab: BrowserTab) -> Map<Text, Text?> {
-  Map.of(tab.stored_keys(:local), key => (key, tab.stored(:local, key)))
+  Map.of(tab.stored_keys(:local).filter(key => key != "filler"), key => (key, tab.stored(:local, key)))
 }
 
 // The sample, with bike 4567 last seen on a day that hasn't come, as an older save may have it.

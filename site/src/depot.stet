@@ -1,4 +1,5 @@
 // The fleet's records and the yard, as they're kept in this browser.
+import json
 import storage
 import time { Date }
 import ./rules/book { Book, Entry }
@@ -31,6 +32,12 @@ fn save<R: Owned, E>(make_change: pure fn(edit Book) -> R fails E) -> R fails E 
   undo_if_unsaved(before)
   note_last_tag()
   outcome
+}
+
+fn write(records: Book) {
+  if not Storage.set(:local, "fleet", json.encode(records)) { fail Refusal.not_saved }
+  @saved.read_again()
+  note_last_tag()
 }
 
 fn note_last_tag() {
@@ -114,11 +121,16 @@ pub fn save_batch(batch: Batch, original: Batch?) {
 pub fn delete_batch(original: Batch) { save(records => records.delete_batch(original)) }
 
 pub fn restore(backup: Book, work: Case) {
-  (before, highest) = (copy @book, @tags_given.value)
+  @saved.read_again()
+  var records = copy @book
+  records.restore(backup, work, @tags_given.value)
+  if not @is_unreadable { return write(records) }
 
-  // A slot only saves a changed value, and this one has the sample fleet while it can't be read.
-  if @is_unreadable and backup == before { @saved.set(Book(Fleet.of([], []))) }
-  @saved.change(records => records.restore(backup, work, highest))
-  undo_if_unsaved(before)
-  note_last_tag()
+  // The damaged text is kept, in case someone can mend it.
+  earlier = Storage.get(:local, "fleet.unread")
+  if not Storage.set(:local, "fleet.unread", Storage.get(:local, "fleet")) { fail Refusal.not_saved }
+  write(records) catch refusal {
+    _ = Storage.set(:local, "fleet.unread", earlier)
+    fail refusal
+  }
 }
