@@ -46,10 +46,10 @@ pub fn identify_4567(tab: BrowserTab) {
   tab.click("See the finding")
 }
 
-pub fn report(tab: BrowserTab, plate: Str, digits: Str) {
+pub fn report(tab: BrowserTab, plate: Str, digits: Str, batch: Str = "HD: Harrow Porter") {
   tab.click("Report a bike")
   tab.type(role(:field, "Plate"), plate)
-  tab.type("Made in batch", "HD: Harrow Porter")
+  tab.type("Made in batch", batch)
   tab.type("Five frame digits", digits)
   tab.type(role(:field, "Last dock"), "Lido")
   tab.type("Last seen on", "2027-01-02")

@@ -1,7 +1,10 @@
 // What's left after the page has refused to save something.
 import json
 import test_tabs { BrowserTab, css, open_tab }
-import ./clerk { all_saved, choose_file, leave_room, press, read_scrap, saved_fleet, was_told }
+import ./clerk {
+  all_saved, choose_file, heading, leave_room, press, read_scrap, report, saved_fleet, search,
+  was_told,
+}
 import ./rules/eelbrook { eelbrook }
 import ./rules/fleet { Bike, Fleet }
 
@@ -83,4 +86,22 @@ test "whatever was saved and however much room there is, a restore is made whole
     expect is_warned(either) == (is_damaged and is_refused)
     expect either.is_visible("{count} missing, 0 recovered")
   }
+}
+
+test "a tab whose first report was refused still hears of another tab's" {
+  set_time_limit(120s)
+  (tab, other) = (open_tab("/?screen=register"), open_tab("/?screen=register"))
+  tab.set_storage_full(true)
+  report(tab, "77", "00123")
+  expect was_told(tab, "nothing has changed")
+  tab.click("Cancel")
+  tab.set_storage_full(false)
+  report(other, "7002", "23916", batch: "TD: Tollgate Mule")
+
+  expect tab.is_visible("61 missing, 0 recovered")
+  expect search(tab, "7002") == ["7002"] and search(tab, "HD00123") == []
+  tab.click("Identify")
+  read_scrap(tab, "TD2391")
+  tab.click("See the finding")
+  expect heading(tab) == "It could be any of 2 bikes"
 }
