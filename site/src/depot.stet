@@ -128,7 +128,10 @@ pub fn restore(backup: Book, work: Case) {
 
   // The damaged text is kept, in case someone can mend it.
   earlier = Storage.get(:local, "fleet.unread")
-  if not Storage.set(:local, "fleet.unread", Storage.get(:local, "fleet")) { fail Refusal.not_saved }
+  if not Storage.set(:local, "fleet.unread", Storage.get(:local, "fleet")) {
+    fail Refusal.not_saved
+  }
+
   write(records) catch refusal {
     _ = Storage.set(:local, "fleet.unread", earlier)
     fail refusal

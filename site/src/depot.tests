@@ -1,6 +1,9 @@
 import json
 import test_tabs { BrowserTab, css, open_tab, role }
-import ./clerk { choose_file, identify_4567, press, read_scrap, report, saved_fleet, yard_rows }
+import ./clerk {
+  all_saved, choose_file, identify_4567, press, read_scrap, report, saved_fleet, yard_rows,
+}
+import ./rules/depots { day_number }
 
 with test_tabs
 
@@ -148,6 +151,59 @@ test "trying any change again keeps what another tab has saved since, unless it 
 
   expect is_made(change, saved_fleet(tab))
   expect saved_fleet(tab).bikes.any(bike => bike.plate == 78) == (change != :backup)
+}
+
+// Another tab changes the records, the yard, and then the work on a tagged wreck.
+fn expect_to_follow(tab: BrowserTab, other: BrowserTab) {
+  go_to(tab, "Yard")
+  go_to(other, "Missing bikes")
+  report(other, "7002", "23916", batch: "TD: Tollgate Mule")
+  other.click("Identify")
+  read_scrap(other, "TD2391")
+  press(other, ["Shelve this wreck", "Yard", "Put on the bench: W1"])
+  read_scrap(other, "00000")
+  expect yard_rows(tab) == yard_rows(other)
+  expect yard_rows(tab).has("W1 | On the bench | No missing bike fits")
+  expect shown_fleet(tab) == saved_fleet(other)
+}
+
+test "whatever change a tab had refused, it goes on following the records and the yard" {
+  set_time_limit(120s)
+  change = Change.all[each(0..Change.all.size)]
+
+  // Nothing has been saved yet, or else only by an older build.
+  has_older_save = each(false, true)
+  if change == :deleted_batch and not has_older_save { return }
+  (tab, other) = (if has_older_save { open_depot() } else { open_tab("/") }, open_tab("/"))
+  if change == :recovery { identify_4567(tab) }
+  before = all_saved(tab)
+  tab.set_storage_full(true)
+  attempt(tab, change)
+  expect_refusal(tab, "nothing has changed")
+  expect all_saved(tab) == before
+  tab.set_storage_full(false)
+  expect_to_follow(tab, other)
+}
+
+test "whatever it had refused in the Yard, before any work was saved at the bench, it does too" {
+  set_time_limit(120s)
+  (tab, other) = (open_tab("/?screen=yard"), open_tab("/"))
+  var records = Book(eelbrook), work = Case()
+  work.set_found_at("Weir")
+  expect records.catch_up(work) and records.shelve(day_number(400)) == 1
+  tab.store(:local, "fleet", json.encode(records))
+  before = all_saved(tab)
+  tab.set_storage_full(true)
+  match each(0..3) {
+    0 => tab.click("Put on the bench: W1")
+    1 => press(tab, ["Discard W1", "Discard it"])
+    else => clerk.rename(tab, "Weir", "Weir Pool")
+  }
+
+  expect_refusal(tab, "nothing has changed")
+  expect all_saved(tab) == before
+  tab.set_storage_full(false)
+  expect_to_follow(tab, other)
 }
 
 test "only a backup that's saved replaces records that can't be read" {
