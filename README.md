@@ -29,8 +29,9 @@ browser alone, so use **Back up** to keep a copy of the records and the yard, or
 
 - Every tab shares one bench. A yes to clearing it, marking its bike or deleting a record does
   nothing if another tab has changed that case or record since.
-- A change to the records that can't be saved is refused, and its form stays open. Answers that
-  can't be saved still count until a reload, and a notice says that they weren't saved.
+- A change to the records or the yard that can't be saved is refused, and its form stays open. The
+  tab goes on following what the others save. Answers that can't be saved still count until a
+  reload, and a notice says that they weren't saved.
 - If the saved records can't be read, the sample fleet and an empty yard are shown under a warning.
   Neither can be changed until a backup is restored. A restore that's refused leaves all that as it was.
 - "Last seen on" and "Recovered on" refuse a day after today, by the browser's own calendar. A date
@@ -86,6 +87,7 @@ These must always hold:
 6. Renaming a place changes no wreck's answers, scraps, tag, state or examiner, and no bike's record.
 7. A wreck that was found anywhere else keeps its "Found at".
 8. A case is only closed on a bike that fits all of its evidence, a typed scrap included.
+9. When the page says that nothing has changed, nothing has.
 
 ## The rules that it keeps
 

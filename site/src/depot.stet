@@ -15,41 +15,28 @@ const room_for_a_case = 2000
 live saved = storage.slot("fleet", Book(eelbrook))
 
 // A spare copy of the book's last tag, so that none is reused even if the book can't be read.
-live tags_given = storage.slot("tags", 0, shows_notice: false)
+live tags_given = storage.slot("tags", 0)
 
 pub live book = @saved.value
 pub live fleet = @book.fleet
 pub live is_unreadable = @saved.is_unreadable
 
 // A change is either saved or refused, so the page never goes by records that a reload would lose.
-fn save<R: Owned, E>(make_change: pure fn(edit Book) -> R fails E) -> R fails E | Refusal {
+fn save<R: Owned, E>(make_change: fn(edit Book) -> R fails E) -> R fails E | Refusal {
+  @saved.read_again()
   if @is_unreadable { fail Refusal.unreadable }
-  (before, outcome) = @saved.change(records => {
-    found = copy records
-    (found, make_change(edit records))
-  })
-
-  undo_if_unsaved(before)
-  note_last_tag()
+  var records = copy @book
+  outcome = make_change(edit records)
+  write(records)
   outcome
 }
 
+// A slot whose own save fails holds on to that value, and stops following the other tabs. So the
+// slots here only read, and a write that fails leaves nothing to undo.
 fn write(records: Book) {
   if not Storage.set(:local, "fleet", json.encode(records)) { fail Refusal.not_saved }
   @saved.read_again()
-  note_last_tag()
-}
-
-fn note_last_tag() {
-  if @book.last_tag > @tags_given.value { @tags_given.set(@book.last_tag) }
-}
-
-fn undo_if_unsaved(before: Book) {
-  if not @saved.has_failed { return }
-
-  // `set` would erase whatever another tab has saved since.
-  @saved.change(records => records = copy before)
-  fail Refusal.not_saved
+  if records.last_tag > @tags_given.value { _ = Storage.set(:local, "tags", "{records.last_tag}") }
 }
 
 // Full storage still takes a save that happens to shrink the book. The wreck's new work couldn't
@@ -61,7 +48,7 @@ fn check_for_room() {
 }
 
 // Saves a change that takes a wreck off the bench. `work` is that wreck's case.
-fn save_move<R: Owned>(work: Case, make_move: pure fn(edit Book) -> R fails Refusal) -> R {
+fn save_move<R: Owned>(work: Case, make_move: fn(edit Book) -> R fails Refusal) -> R {
   check_for_room()
   save(records => {
     if not records.catch_up(work) { fail Refusal.case_changed }

@@ -143,12 +143,6 @@ test "trying any change again keeps what another tab has saved since, unless it 
   report(other, "78", "00124")
 
   attempt(tab, change)
-  if not is_made(change, saved_fleet(tab)) {
-    expect_refusal(tab, "reload")
-    tab.reload()
-    attempt(tab, change)
-  }
-
   expect is_made(change, saved_fleet(tab))
   expect saved_fleet(tab).bikes.any(bike => bike.plate == 78) == (change != :backup)
 }

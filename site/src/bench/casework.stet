@@ -131,7 +131,9 @@ fn begin() {
 // The case as it's saved, since a tab whose save failed doesn't hear what the others have added.
 pub fn latest() -> Case {
   if depot.is_unreadable { fail Refusal.unreadable }
-  @saved.change(_ => {})
+
+  // Only work that's waiting is saved here. A save that failed would stop this tab following too.
+  if @saved.has_failed { @saved.change(_ => {}) } else { @saved.read_again() }
   if @saved.has_failed { fail Refusal.not_saved }
   @whole_case
 }
