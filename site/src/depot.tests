@@ -277,3 +277,26 @@ test "storage that's really full refuses to reopen a case, but lets a wreck be d
   press(tab, ["Discard W2", "Discard it"])
   expect yard_rows(tab) == ["W1 | Closed | Bike 4567, recovered on Mar 1, 2027"]
 }
+
+// test/killed_browser.py shows that `:unsent` does outlast one.
+test "nothing that's done to the records, the yard or the bench is saved where a kill can lose it" {
+  set_time_limit(240s)
+  tab = open_tab("/")
+  for change in [Change.new_bike, :deleted_bike, :new_batch, :edited_batch, :recovery] {
+    attempt(tab, change)
+    expect tab.stored_keys(:local) == []
+  }
+
+  for buttons in [
+    "Bowed, Shelve this wreck",
+    "Yard, Put on the bench: W2, Can't tell, Dredge up a practice wreck",
+    "Yard, Reopen W1, Reopen it",
+    "Discard W2, Discard it",
+  ] {
+    press(tab, buttons.split_text(", ").list())
+    expect tab.stored_keys(:local) == []
+  }
+
+  attempt(tab, :backup)
+  expect tab.stored_keys(:local) == [] and tab.stored_keys(:unsent) == ["case", "fleet", "tags"]
+}
