@@ -27,6 +27,8 @@ muddy, with swapped parts and a rusted number. The finding tells you if you've m
 **Batches** and **Missing bikes** are where you add and correct records. Everything is kept in this
 browser alone, so use **Back up** to keep a copy of the records and the yard, or to move them.
 
+- The records, the yard and the bench's work survive a killed browser or a power cut, once they've
+  been saved for five seconds. The last five seconds may be lost, and a tag from then given again.
 - Every tab shares one bench. A yes to clearing it, marking its bike or deleting a record does
   nothing if another tab has changed that case or record since.
 - A change to the records or the yard that can't be saved is refused, and its form stays open. The
@@ -88,6 +90,7 @@ These must always hold:
 7. A wreck that was found anywhere else keeps its "Found at".
 8. A case is only closed on a bike that fits all of its evidence, a typed scrap included.
 9. When the page says that nothing has changed, nothing has.
+10. A tag that was given five seconds or more before a crash is never given again.
 
 ## The rules that it keeps
 
@@ -183,8 +186,7 @@ Of every button and key on the page, by the claims in site/src/app.stet:
 - **Saving, and other tabs.** The proofs are about the records, yard and bench that one tab holds.
   That those are the latest, and that a change is saved whole or refused whole, is only tested. The
   page also refuses a change if the storage is full, the records can't be read, or another tab has
-  changed the case. REVIEWS.md shows a tab that goes by old records, and a killed browser that loses
-  its last saves and gives a tag twice.
+  changed the case. That saves outlast a crash is only tested too.
 - **A scrap that's typed but not added** isn't a clue. Adding it on the way to the finding is only
   tested, and a finding that's already open in another tab leaves it out.
 - **The next question.** The key rates each weld that it could ask about, and it's proved to pick the
@@ -257,9 +259,12 @@ builds every picture from one set of parts. bench/ is the screen that identifies
 lists the tagged ones, and records/ has the other two screens.
 
 The records, the yard and which wreck is on the bench are saved as one value (rules/book.stet).
-The work on that wreck is saved beside it, as bench/casework.stet explains. A build from before the
-yard can't read what this one saves. One from before "Rename a place" drops the new name of a closed
-case's place, or refuses a save or a backup that has one.
+The work on that wreck is saved beside it, as bench/casework.stet explains. Both are in Stet's
+`:unsent` area, which outlasts a crash, and saves.stet moves an older build's saves there.
+
+An older build then says that the saved records can't be read, so going back to one takes a backup.
+One from before the yard can't read that either. One from before "Rename a place" drops the new name
+of a closed case's place, or refuses a backup that has one.
 
 The page uses Stet's look, icons, tabs, dialog, toasts, tooltips, shortcuts, uploads, data_table and
 zoomable. It leaves out the combobox, since a plain select is quicker for a few dozen batches, and

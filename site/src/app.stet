@@ -15,6 +15,7 @@ import ./records/register { Register }
 import ./rules/book { Book }
 import ./rules/cases { Case }
 import ./rules/fleet { Fleet }
+import ./saves
 import ./yard/yard { Yard }
 
 // The screen is in the query and not the path, so the page works from any folder of any file host.
@@ -54,7 +55,7 @@ table Screen | title: Str {
 live screen = Screen.from_name(router.query("screen") else "") else :identify
 
 view Page() {
-  <div on.keydown={if @screen == :identify { keys.press(event) }}>
+  <div on.keydown={if saves.is_ready and @screen == :identify { keys.press(event) }}>
     <header class="masthead screen-only">
       <Icon name={icons.bike}/>
       <hgroup>
@@ -70,20 +71,24 @@ view Page() {
       </nav>
     </header>
     <main>
-      if depot.is_unreadable {
-        <p class="alert danger">
-          "The saved records couldn't be read, so this is the sample fleet, with an empty yard. Nothing can be changed until you restore a backup, under Missing bikes. To start again from the sample, back it up and restore that."
-        </p>
-      }
-      match @screen {
-        :identify => <Bench/>
-        :yard => <Yard/>
-        :register => <Register/>
-        :batches => <Batches/>
-      }
+      if saves.is_ready { <ChosenScreen/> } else { <p class="muted">"Opening the records…"</p> }
     </main>
     <dialog.ConfirmDialog/>
     <toasts.ToastList/>
     <tooltips.Tooltips/>
   </div>
+}
+
+view ChosenScreen() {
+  if depot.is_unreadable {
+    <p class="alert danger">
+      "The saved records couldn't be read, so this is the sample fleet, with an empty yard. Nothing can be changed until you restore a backup, under Missing bikes. To start again from the sample, back it up and restore that."
+    </p>
+  }
+  match @screen {
+    :identify => <Bench/>
+    :yard => <Yard/>
+    :register => <Register/>
+    :batches => <Batches/>
+  }
 }

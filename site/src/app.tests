@@ -21,7 +21,7 @@ test "following the key from the first question names a bike" {
 
 test "a depot with no records can start from nothing" {
   tab = open_tab("/")
-  tab.store(:local, "fleet", `{"batches":[],"bikes":[]}`)
+  tab.store(:unsent, "fleet", `{"batches":[],"bikes":[]}`)
   tab.click("Dredge up a practice wreck")
   expect tab.screen().contains("nothing to dredge up")
   tab.click("Go to the finding")

@@ -1,6 +1,6 @@
 // What the page tests' clerk does again and again.
 import json
-import test_tabs { BrowserTab, css, role }
+import test_tabs { BrowserTab, TabStorageArea, css, role }
 import time { Date }
 import ./rules/book { Book }
 import ./rules/eelbrook { eelbrook }
@@ -26,11 +26,20 @@ pub fn read_scrap(tab: BrowserTab, typed: Str) {
 }
 
 pub fn saved_fleet(tab: BrowserTab) -> Fleet {
-  json.decode_saved<Book>(tab.stored(:local, "fleet") else panic("nothing has been saved")).fleet
+  json.decode_saved<Book>(tab.stored(:unsent, "fleet") else panic("nothing has been saved")).fleet
 }
 
-pub fn all_saved(tab: BrowserTab) -> Map<Text, Text?> {
-  Map.of(tab.stored_keys(:local).filter(key => key != "filler"), key => (key, tab.stored(:local, key)))
+// Every text that's stored, under its area and key. That leaves out what `leave_room` fills it
+// with.
+pub fn all_saved(tab: BrowserTab) -> Map<Text, Text> {
+  var texts = Map<Text, Text>()
+  for area in [TabStorageArea.local, :unsent] {
+    for key in tab.stored_keys(area) {
+      if key != "filler" { texts["{area.name}/{key}"] = tab.stored(area, key) else "" }
+    }
+  }
+
+  texts
 }
 
 // The sample, with bike 4567 last seen on a day that hasn't come, as an older save may have it.
@@ -118,6 +127,6 @@ pub fn leave_room(tab: BrowserTab, room: Int) {
 
   // Chromium has room for this many characters, in keys and values.
   quota = 5 * 1024 * 1024
-  used = tab.stored_keys(:local).sum(key => key.size + (tab.stored(:local, key) else "").size)
+  used = all_saved(tab).map((key, text) => key.size + text.size).sum()
   tab.store(:local, "filler", "x".repeat(quota - used - room))
 }

@@ -8,22 +8,41 @@ import ./rules/eelbrook { eelbrook }
 import ./rules/fleet { Batch, Bike, Fleet, Name, Refusal }
 import ./rules/places { PlaceName }
 import ./rules/wrecks { Wreck }
+import ./saves
 
 // Enough for a case and its kept finding, in characters.
 const room_for_a_case = 2000
 
-live saved = storage.slot("fleet", Book(eelbrook))
+// What this tab wrote last, since a large book takes longer to read back than to save.
+var last_written: (Text, Book)? = none
+
+// An older build's save stands in until it has been moved, as saves.stet explains.
+live older = storage.slot("fleet", Book(eelbrook))
+live saved = storage.slot("fleet", @older.value, from_text: decode, area: :unsent)
 
 // A spare copy of the book's last tag, so that none is reused even if the book can't be read.
-live tags_given = storage.slot("tags", 0)
+live older_tags = storage.slot("tags", 0)
+live tags_given = storage.slot("tags", @older_tags.value, area: :unsent)
 
 pub live book = @saved.value
 pub live fleet = @book.fleet
-pub live is_unreadable = @saved.is_unreadable
+pub live is_unreadable = @saved.is_unreadable or @saved.found is none and @older.is_unreadable
+
+fn decode(text: Str) -> Book? {
+  if @last_written is some((written, records)) and written == text { return records }
+  json.try_decode<Book>(text)
+}
+
+fn read_again() {
+  @older.read_again()
+  @saved.read_again()
+  @older_tags.read_again()
+  @tags_given.read_again()
+}
 
 // A change is either saved or refused, so the page never goes by records that a reload would lose.
 fn save<R: Owned, E>(make_change: fn(edit Book) -> R fails E) -> R fails E | Refusal {
-  @saved.read_again()
+  read_again()
   if @is_unreadable { fail Refusal.unreadable }
   var records = copy @book
   outcome = make_change(edit records)
@@ -34,17 +53,18 @@ fn save<R: Owned, E>(make_change: fn(edit Book) -> R fails E) -> R fails E | Ref
 // A slot whose own save fails holds on to that value, and stops following the other tabs. So the
 // slots here only read, and a write that fails leaves nothing to undo.
 fn write(records: Book) {
-  if not Storage.set(:local, "fleet", json.encode(records)) { fail Refusal.not_saved }
-  @saved.read_again()
-  if records.last_tag > @tags_given.value { _ = Storage.set(:local, "tags", "{records.last_tag}") }
+  text = json.encode(records)
+  if not saves.write("fleet", text) { fail Refusal.not_saved }
+  @last_written = (text, records)
+  read_again()
+  if records.last_tag > @tags_given.value { _ = saves.write("tags", "{records.last_tag}") }
 }
 
 // Full storage still takes a save that happens to shrink the book. The wreck's new work couldn't
 // then be saved, so moving or reopening one, or renaming its place, is refused too. Discarding one
 // isn't, as that makes room.
 fn check_for_room() {
-  if not Storage.set(:local, "room", " ".repeat(room_for_a_case)) { fail Refusal.not_saved }
-  _ = Storage.set(:local, "room", none)
+  if not saves.has_room(room_for_a_case) { fail Refusal.not_saved }
 }
 
 // Saves a change that takes a wreck off the bench. `work` is that wreck's case.
@@ -108,16 +128,14 @@ pub fn save_batch(batch: Batch, original: Batch?) {
 pub fn delete_batch(original: Batch) { save(records => records.delete_batch(original)) }
 
 pub fn restore(backup: Book, work: Case) {
-  @saved.read_again()
+  read_again()
   var records = copy @book
   records.restore(backup, work, @tags_given.value)
   if not @is_unreadable { return write(records) }
 
   // The damaged text is kept, in case someone can mend it.
   earlier = Storage.get(:local, "fleet.unread")
-  if not Storage.set(:local, "fleet.unread", Storage.get(:local, "fleet")) {
-    fail Refusal.not_saved
-  }
+  if not Storage.set(:local, "fleet.unread", saves.read("fleet")) { fail Refusal.not_saved }
 
   write(records) catch refusal {
     _ = Storage.set(:local, "fleet.unread", earlier)

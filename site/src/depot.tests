@@ -49,7 +49,7 @@ fn depot_records() -> Fleet {
 
 fn open_depot() -> BrowserTab {
   tab = open_tab("/")
-  tab.store(:local, "fleet", json.encode(depot_records()))
+  tab.store(:unsent, "fleet", json.encode(depot_records()))
   tab
 }
 
@@ -185,7 +185,7 @@ test "whatever it had refused in the Yard, before any work was saved at the benc
   var records = Book(eelbrook), work = Case()
   work.set_found_at("Weir")
   expect records.catch_up(work) and records.shelve(day_number(400)) == 1
-  tab.store(:local, "fleet", json.encode(records))
+  tab.store(:unsent, "fleet", json.encode(records))
   before = all_saved(tab)
   tab.set_storage_full(true)
   match each(0..3) {
@@ -205,7 +205,7 @@ test "only a backup that's saved replaces records that can't be read" {
   (change, is_full) = (Change.all[each(0..Change.all.size)], each(false, true))
   if change == :deleted_batch { return }  // Every batch of the sample fleet has bikes.
   tab = open_tab("/")
-  tab.store(:local, "fleet", `{"batches":[`)
+  tab.store(:unsent, "fleet", `{"batches":[`)
   tab.set_storage_full(is_full)
   attempt(tab, change)
 
@@ -214,7 +214,7 @@ test "only a backup that's saved replaces records that can't be read" {
   if is_replaced {
     expect is_made(change, saved_fleet(tab))
   } else {
-    expect tab.stored(:local, "fleet") == `{"batches":[`
+    expect tab.stored(:unsent, "fleet") == `{"batches":[`
     expect_refusal(tab, if change == :backup { "couldn't be saved" } else { "restore a backup" })
   }
 }
@@ -288,7 +288,7 @@ test "nothing that's done to the records, the yard or the bench is saved where a
   }
 
   for buttons in [
-    "Bowed, Shelve this wreck",
+    "Can't tell, Shelve this wreck",
     "Yard, Put on the bench: W2, Can't tell, Dredge up a practice wreck",
     "Yard, Reopen W1, Reopen it",
     "Discard W2, Discard it",

@@ -31,8 +31,8 @@ fn shelve(tab: BrowserTab, scrap: Str) {
 }
 
 fn cut_the_save(tab: BrowserTab, count: Int) {
-  text = tab.stored(:local, "fleet") else panic("nothing has been saved")
-  tab.store(:local, "fleet", text[..text.size - count])
+  text = tab.stored(:unsent, "fleet") else panic("nothing has been saved")
+  tab.store(:unsent, "fleet", text[..text.size - count])
 }
 
 fn is_warned(tab: BrowserTab) -> Bool { tab.screen().contains("so this is the sample fleet") }
@@ -69,7 +69,7 @@ test "whatever was saved and however much room there is, a restore is made whole
     each((sample[..20].text(), true), (sample[..sample.size - 5].text(), true), (sample, false))
   backup = if each(false, true) { large_fleet() } else { eelbrook }
   room = each(2000, 25_000, 100_000)
-  tab.store(:local, "fleet", saved)
+  tab.store(:unsent, "fleet", saved)
   leave_room(tab, room)
   before = all_saved(tab)
   restore(tab, backup)

@@ -32,7 +32,7 @@ test "so does the register's" {
 // Each word has to give just the rows that show it, in their order, and change nothing.
 fn search_for_each_word(screen: Str, records: Book) {
   tab = open_tab("/?screen={screen}")
-  tab.store(:local, "fleet", json.encode(records))
+  tab.store(:unsent, "fleet", json.encode(records))
   saved = all_saved(tab)
   (names, shown) = (search(tab, ""), tab.texts(css("tbody tr")))
   texts = List.filled_by(names.size, i => (copy names[i], text_without_buttons(tab, i)))
@@ -54,7 +54,7 @@ test "those yards have every kind of row" {
   tab = open_tab("/?screen=yard")
   var shown = ""
   for seed in 0..yard_count {
-    tab.store(:local, "fleet", json.encode(made_up_book(seed)))
+    tab.store(:unsent, "fleet", json.encode(made_up_book(seed)))
     shown += tab.texts(css("tbody tr")).join(" ")
   }
 

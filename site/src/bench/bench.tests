@@ -89,7 +89,7 @@ test "a key answers the question that's showing, once however long it's held" {
 
 test "the clerk is told if the saved case can't be read" {
   tab = open_tab("/")
-  tab.store(:local, "case", `{"number":`)
+  tab.store(:unsent, "case", `{"number":`)
   tab.reload()
   expect tab.screen().contains("The saved answers couldn't be read")
   see(tab, [:beam])

@@ -20,7 +20,9 @@ pub table Step | title: Str {
   finding      | "Finding"
 }
 
-live saved = storage.slot("case", Case())
+// An older build's save stands in until it has been moved, as saves.stet explains.
+live older = storage.slot("case", Case())
+live saved = storage.slot("case", @older.value, area: :unsent)
 
 pub var step = Step.questions
 
@@ -30,7 +32,7 @@ var chosen: Feature? = none
 // Why the scrap that's typed couldn't be added.
 pub var mistake: Mistake? = none
 
-pub live is_unreadable = @saved.is_unreadable
+pub live is_unreadable = @saved.is_unreadable or @saved.found is none and @older.is_unreadable
 
 pub live whole_case = if @saved.value.number < depot.book.bench.number {
   depot.book.bench
@@ -133,7 +135,12 @@ pub fn latest() -> Case {
   if depot.is_unreadable { fail Refusal.unreadable }
 
   // Only work that's waiting is saved here. A save that failed would stop this tab following too.
-  if @saved.has_failed { @saved.change(_ => {}) } else { @saved.read_again() }
+  if @saved.has_failed {
+    @saved.change(_ => {})
+  } else {
+    @saved.read_again()
+  }
+
   if @saved.has_failed { fail Refusal.not_saved }
   @whole_case
 }

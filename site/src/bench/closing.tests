@@ -116,9 +116,9 @@ test "no way of finishing with a wreck goes ahead if its case has changed since 
     }
   }
 
-  case = tab.stored(:local, "case")
+  case = tab.stored(:unsent, "case")
   tab.click(yes)
-  expect tab.stored(:local, "case") == case and tab.stored(:local, "fleet") is none
+  expect tab.stored(:unsent, "case") == case and tab.stored(:unsent, "fleet") is none
   expect tab.screen().contains("changed in another tab")
 }
 
@@ -160,7 +160,7 @@ test "whatever has been entered about a wreck, clearing the bench asks first" {
 
 test "a bike isn't marked as recovered before the day that it was last seen" {
   tab = open_tab("/")
-  tab.store(:local, "fleet", json.encode(mistyped_fleet()))
+  tab.store(:unsent, "fleet", json.encode(mistyped_fleet()))
   identify_4567(tab)
   tab.click("Mark as recovered")
   tab.click("Take it off")
@@ -189,16 +189,16 @@ test "a mistyped scrap is explained, and keeps its wreck on the bench" {
   tab.click("Frame number")
   tab.type("Characters you can read", "3/")
   for button in ["Questions", "Shelve this wreck"] { tab.click(button) }
-  expect tab.screen().contains("A slash goes between") and tab.stored(:local, "fleet") is none
+  expect tab.screen().contains("A slash goes between") and tab.stored(:unsent, "fleet") is none
   expect tab.value("Characters you can read") == "3/"
 }
 
 test "a shelved wreck is off the bench, even if only the book's save went through" {
   tab = open_tab("/")
   see(tab, [:beam])
-  work = tab.stored(:local, "case")
+  work = tab.stored(:unsent, "case")
   tab.click("Shelve this wreck")
-  tab.store(:local, "case", work)
+  tab.store(:unsent, "case", work)
   tab.reload()
   see(tab, [:rack])
   expect tab.texts(css(".note strong")) == ["Flat rack"]
@@ -220,10 +220,10 @@ test "a tab that hasn't heard of the next wreck doesn't answer for it, or shelve
   tab = open_tab("/")
   see(tab, [:beam])
   next = `{"number":2,"found_at":"Lido"}`
-  tab.store(:local, "case", next, is_heard: false)
+  tab.store(:unsent, "case", next, is_heard: false)
   tab.click(each("Can't tell", "Shelve this wreck"))
   tab.reload()
-  expect tab.count(css(".note")) == 0 and tab.stored(:local, "fleet") is none
+  expect tab.count(css(".note")) == 0 and tab.stored(:unsent, "fleet") is none
   tab.click("Finding")
   expect tab.value("Found at") == "Lido"
 }

@@ -148,7 +148,7 @@ test "recovered bikes that would fit are named up to five, unless the finding is
   var fleet = Fleet.of(eelbrook.batches, eelbrook.bikes[..6])
   for bike in eelbrook.bikes[..count] { fleet.recover(bike.plate, bike.lost_on) }
   tab = open_tab("/")
-  tab.store(:local, "fleet", json.encode(fleet))
+  tab.store(:unsent, "fleet", json.encode(fleet))
   tab.click("Finding")
   expect tab.texts(css(".already-recovered")).join("") == expected
 }

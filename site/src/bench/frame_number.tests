@@ -84,6 +84,6 @@ test "by any way to the finding, a typed scrap either counts or has its mistake 
 test "a case that was saved with no draft is still read" {
   tab = open_tab("/")
   evidence = `{"answers":{"given":[["frame",{"seen":"beam"}]]},"scraps":[]}`
-  tab.store(:local, "case", `{"number":2,"found_at":"","examiner":"","evidence":` + evidence + "}")
+  tab.store(:unsent, "case", `{"number":2,"found_at":"","examiner":"","evidence":` + evidence + "}")
   expect tab.is_visible("Change Frame: Single beam")
 }

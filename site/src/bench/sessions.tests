@@ -21,7 +21,7 @@ test "whatever is done in either of two tabs, the other shows what the plain key
   while fleet.missing().size < 4 { fleet = made_up_fleet(edit rng) }
   wreck = pick(fleet.bikes, edit rng)
   tabs = [open_tab("/"), open_tab("/")]
-  tabs[0].store(:local, "fleet", json.encode(fleet))
+  tabs[0].store(:unsent, "fleet", json.encode(fleet))
 
   var noted = Evidence {}
   for _ in 0..16 {

@@ -29,14 +29,14 @@ test "some other file changes nothing" {
 
 test "damaged records aren't passed off as the depot's own" {
   tab = open_tab("/")
-  tab.store(:local, "fleet", `{"batches":[`)
+  tab.store(:unsent, "fleet", `{"batches":[`)
   tab.reload()
   expect tab.screen().contains("The saved records couldn't be read")
 }
 
 test "reporting a bike doesn't put the sample fleet in place of damaged records" {
   tab = open_tab("/?screen=register")
-  tab.store(:local, "fleet", `{"batches":[`)
+  tab.store(:unsent, "fleet", `{"batches":[`)
   report(tab, "77", "00123")
   tab.reload()
   expect tab.screen().contains("The saved records couldn't be read")
@@ -44,7 +44,7 @@ test "reporting a bike doesn't put the sample fleet in place of damaged records"
 
 test "a depot with damaged records and no backup can start again from the sample" {
   tab = open_tab("/?screen=register")
-  tab.store(:local, "fleet", `{"batches":[`)
+  tab.store(:unsent, "fleet", `{"batches":[`)
   tab.click("Back up")
   choose_file(tab, tab.downloads()[0].body)
   tab.click("Replace them")
@@ -114,7 +114,7 @@ test "restoring over a damaged book still clears a tagged wreck, and reuses no t
   tab = open_tab("/")
   shelve_another(tab)
   press(tab, ["Yard", "Put on the bench: W1"])
-  tab.store(:local, "fleet", `{"batches":[`)
+  tab.store(:unsent, "fleet", `{"batches":[`)
   tab.reload()
   restore_from(tab, json.encode(eelbrook))
   shelve_another(tab)

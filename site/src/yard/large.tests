@@ -11,7 +11,7 @@ import ../rules/scraps
 test "the search reaches every page of a large yard" with test_tabs {
   set_time_limit(240s)
   tab = open_tab("/?screen=batches")
-  tab.store(:local, "fleet", json.encode(large_book()))
+  tab.store(:unsent, "fleet", json.encode(large_book()))
   tab.click(role(:link, "Yard"))
   expect tab.is_visible("1–25 of 600")
   expect search(tab, "5001") == ["W1"] and search(tab, "5002") == ["W2"]
@@ -24,7 +24,7 @@ test "the search reaches every page of a large yard" with test_tabs {
 test "so does renaming a place" with test_tabs {
   set_time_limit(240s)
   tab = open_tab("/?screen=batches")
-  tab.store(:local, "fleet", json.encode(large_book()))
+  tab.store(:unsent, "fleet", json.encode(large_book()))
   tab.click(role(:link, "Yard"))
   rename(tab, "Wier", "Weir")
   expect was_told(tab, "Renamed the place for 300 wrecks.")

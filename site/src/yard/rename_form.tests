@@ -63,7 +63,7 @@ fn shelve_six_wrecks(tab: BrowserTab) {
 }
 
 fn refuse_a_blank_name(tab: BrowserTab) {
-  saved = tab.stored(:local, "fleet")
+  saved = tab.stored(:unsent, "fleet")
   rename(tab, "Lock 9", "   ")
   expect tab.is_visible("Give the place a name.")
   tab.type("New name", "")
@@ -71,7 +71,7 @@ fn refuse_a_blank_name(tab: BrowserTab) {
   expect tab.is_visible("Give the place a name.")
   tab.type("New name", "Weir")
   tab.click("Cancel")
-  expect tab.stored(:local, "fleet") == saved and not tab.is_visible("New name")
+  expect tab.stored(:unsent, "fleet") == saved and not tab.is_visible("New name")
 }
 
 fn rename_under_a_search(tab: BrowserTab) {
@@ -126,10 +126,10 @@ fn rename_a_place_that_has_gone(tab: BrowserTab) {
   other = open_tab("/?screen=yard")
   press(other, ["Discard W7", "Discard it"])
   other.close()
-  saved = tab.stored(:local, "fleet")
+  saved = tab.stored(:unsent, "fleet")
   tab.click("Save")
   expect was_told(tab, "No tagged wreck has that place any longer, so nothing was renamed.")
-  expect tab.stored(:local, "fleet") == saved and tab.value("Place") == "Lock 90"
+  expect tab.stored(:unsent, "fleet") == saved and tab.value("Place") == "Lock 90"
   tab.click("Cancel")
 }
 
@@ -239,10 +239,10 @@ test "Save goes by work at the bench that this tab hasn't heard of, and keeps it
   tab.click("Yard")
   start_renaming(tab, "Wier", "Weir")
   (typed, expected) = each(("Quay", "Quay"), (" Wier", "Weir"))
-  work = (tab.stored(:local, "case") else "")
+  work = (tab.stored(:unsent, "case") else "")
     .replace(`"Wier"`, "\"{typed}\"")
     .replace(`"examiner":""`, `"examiner":"Ida"`)
-  tab.store(:local, "case", work, is_heard: false)
+  tab.store(:unsent, "case", work, is_heard: false)
   tab.click("Save")
   tab.reload()
   expect yard_places(tab) == [expected, "Weir"]
@@ -253,10 +253,10 @@ test "Save goes by work at the bench that this tab hasn't heard of, and keeps it
 test "the wreck on the bench is renamed with its work, even if only the book's save went through" {
   tab = open_two_wrecks()
   tab.type("Examined by", "Ida")
-  work = tab.stored(:local, "case")
+  work = tab.stored(:unsent, "case")
   tab.click("Yard")
   rename(tab, "Wier", "Weir")
-  tab.store(:local, "case", work)
+  tab.store(:unsent, "case", work)
   tab.reload()
   press(tab, ["Identify", "Finding"])
   expect tab.value("Found at") == "Weir" and tab.value("Examined by") == "Ida"

@@ -76,7 +76,7 @@ test "a mistyped scrap on the bench keeps another wreck off it" {
 test "if the work on a tagged wreck can't be read, it's as it was last shelved" {
   tab = open_tab("/")
   press(tab, ["Bowed", "Shelve this wreck", "Yard", "Put on the bench: W1"])
-  tab.store(:local, "case", `{"number":`)
+  tab.store(:unsent, "case", `{"number":`)
   tab.reload()
   expect tab.screen().contains("W1 is as it was last shelved")
   expect tab.texts(css(".note strong")) == ["Bowed"]
@@ -151,9 +151,9 @@ test "a yes to reopening lapses if the case has been reopened since, even if it'
     press(other, ["Put on the bench: W1", "Finding", "Mark as recovered", "Take it off"])
   }
 
-  saved = tab.stored(:local, "fleet")
+  saved = tab.stored(:unsent, "fleet")
   tab.click("Reopen it")
-  expect was_told(tab, "changed in another tab") and tab.stored(:local, "fleet") == saved
+  expect was_told(tab, "changed in another tab") and tab.stored(:unsent, "fleet") == saved
 }
 
 test "a wreck on the bench is a rival by its latest evidence" {
