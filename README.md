@@ -7,7 +7,7 @@ Bikes: 18 production batches and 60 missing bikes.
 It's written in Stet, whose pages are experimental. It has only been tried in Chromium.
 
     stet run --watch    # serves the page, and prints its address
-    stet test           # runs the tests
+    stet test           # runs the tests, and with --scripts kills a real browser too
     stet prove          # proves the claims
     stet release        # writes the site to site/dist
 
@@ -91,6 +91,58 @@ These must always hold:
 8. A case is only closed on a bike that fits all of its evidence, a typed scrap included.
 9. When the page says that nothing has changed, nothing has.
 10. A tag that was given five seconds or more before a crash is never given again.
+
+## Known limits
+
+Dates and names:
+
+- **A late report needs its true "Last seen on".** The form offers today, and a bike never fits a
+  wreck that was tagged before that day, so the wreck's row may name another bike. Enter the day that
+  the bike was really last seen, or correct it afterward.
+- **An older save or a backup may have a day that hasn't come.** It rules its bike out for any
+  wreck that's tagged before then, with no warning. Look at the top of Missing bikes, which has the
+  latest first, and correct it.
+- **A fetched wreck's examiner carries on to the next wreck.** After putting someone else's wreck on
+  the bench, check "Examined by" on the next finding before you shelve, close or print it.
+- **A finding that's left open keeps its date.** Before printing one from an earlier day, go to
+  another step and back.
+- **A renamed place has its old name on a kept finding.** The Yard's row has the new one, so look the
+  case up by its tag.
+
+Findings:
+
+- **A closed case isn't flagged if its own bike stops fitting.** After correcting a batch's welds,
+  read the kept findings for its bikes, and reopen any that leaned on the old ones.
+- **A frame number's letters don't narrow the batches,** so the key may ask about welds that all the
+  bikes left share. Go by the count of missing bikes, and go to the finding when it's down to one.
+- **An open finding leaves out a scrap that another tab has typed but not added,** though closing
+  counts it. Before printing, go to Frame number and back.
+
+Tabs and notices:
+
+- **A yes to Restore drops what another tab changed in the register while it was asking.** It only
+  lapses for a tagged wreck. Finish in the other tabs, and back up, before you restore.
+- **"Your changes couldn't be saved" doesn't come back once it's dismissed,** though later answers
+  aren't saved either. Make room, and give an answer again to save them all, before you reload.
+- **A tab with an answer that it couldn't save stops following the bench** if another tab then saves
+  one. Its finding, and that wreck's row in the Yard, may be out of date, and it can't shelve or close.
+  Note its answers, reload it, and enter them again.
+- **A notice can cover a form's Save and Cancel,** and stays while the pointer is on it. Dismiss it.
+
+Storage:
+
+- **Nothing warns before the storage is full.** It holds about 5 MB, or some 3,000 closed cases, and
+  those and history can't be discarded. Back up often, and discard shelved wrecks to make room.
+- **A damaged save that fills over half of the storage has to be cleared by hand before a restore,**
+  since a restore keeps a copy of it. Check that you have a backup, close the page's tabs, and delete
+  the site's data in the browser's settings. Then open the page, and restore before doing anything
+  else. That forgets the bench, and any tags given since the backup, so retag those wrecks.
+- **The copy of a smaller damaged save goes on taking up room.** To be rid of it, back up, clear the
+  site's data in the same way, and restore.
+- **Surviving a crash needs room,** on the disk and in the site's storage, and the page doesn't warn if
+  there's none. If the browser crashes while either is full, check the Yard against the wrecks' tags.
+- **A tab that's still running an older build** says that the records can't be read once a newer one
+  has opened. Reload it, and don't restore there.
 
 ## The rules that it keeps
 
@@ -221,6 +273,11 @@ Of every button and key on the page, by the claims in site/src/app.stet:
   yard/large.tests searches 600 wrecks and 1,000 bikes. Its speed is timed by hand, with `stet profile`.
 - Each change to the records is tried with the storage full, after another tab's save, and with
   records that can't be read. The yard's actions are tried with the storage full (depot.tests).
+- A restore is tried over sound and damaged saves with little real room (refusals.tests). After each
+  kind of refusal, nothing stored has changed, and the tab still follows another (depot.tests).
+- Chromium is killed five seconds after a save, and started again (test/killed_browser.py, which
+  needs Python). A real power cut hasn't been tried. saves.tests opens an older build's saves.
+- That "today" is the browser's own as a form is saved, in three time zones (records/dates.tests).
 - Turning what's typed into a scrap, the drawings, the printout, the forms, saving and backups.
 
 ### Checked as it runs
