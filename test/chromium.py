@@ -31,9 +31,12 @@ class Browser:
     def __init__(self, profile):
         # The DevTools protocol is spoken on descriptors 3 and 4.
         shell = ["sh", "-c", 'exec "$@" 3<&0 4>&1 </dev/null >/dev/null 2>&1', "sh"]
-        flags = ["--headless", "--no-sandbox", "--remote-debugging-pipe", f"--user-data-dir={profile}"]
+        flags = ["--headless", "--no-sandbox", "--remote-debugging-pipe"]
         self.process = subprocess.Popen(
-            shell + [PROGRAM] + flags, stdin=subprocess.PIPE, stdout=subprocess.PIPE, start_new_session=True
+            [*shell, PROGRAM, *flags, f"--user-data-dir={profile}"],
+            stdin=subprocess.PIPE,
+            stdout=subprocess.PIPE,
+            start_new_session=True,
         )
         self.unread = b""
         self.calls = 0
@@ -69,7 +72,8 @@ class Browser:
 
     def open(self, address):
         target = self.call("Target.createTarget", url="about:blank")["targetId"]
-        tab = Tab(self, self.call("Target.attachToTarget", targetId=target, flatten=True)["sessionId"])
+        attached = self.call("Target.attachToTarget", targetId=target, flatten=True)
+        tab = Tab(self, attached["sessionId"])
         self.call("Page.navigate", tab.session, url=address)
         tab.wait_for(f"location.href == {json.dumps(address)}")
         return tab
@@ -80,16 +84,15 @@ class Tab:
         self.browser, self.session = browser, session
 
     def run(self, script):
-        reply = self.browser.call(
-            "Runtime.evaluate", self.session, expression=script, awaitPromise=True, returnByValue=True
-        )
+        options = {"awaitPromise": True, "returnByValue": True}
+        reply = self.browser.call("Runtime.evaluate", self.session, expression=script, **options)
         assert "exceptionDetails" not in reply, reply["exceptionDetails"]
         return reply.get("result", {}).get("value")
 
     def wait_for(self, script):
         deadline = time.monotonic() + 60
         while not (answer := self.run(script)):
-            assert time.monotonic() < deadline, f"{script} never held:\n{self.run('document.body.innerText')}"
+            assert time.monotonic() < deadline, (script, self.run("document.body.innerText"))
             time.sleep(0.02)
         return answer
 

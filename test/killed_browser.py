@@ -25,7 +25,7 @@ def add_scrap(tab, scrap):
 
 
 def let_chromium_flush():
-    """It writes the first change to localStorage after five seconds, and the next a minute later."""
+    """It writes localStorage to disk after five seconds, and then not for a minute."""
     time.sleep(7)
 
 
@@ -62,7 +62,8 @@ def a_closed_case_and_the_bench_survive(site, profile):
         # The very first rows that show have to be right, however long they take to come.
         hold_up_the_disk(browser, site)
         tab = browser.open(site + "?screen=yard")
-        expect(tab.texts("tbody tr > :is(:nth-child(1), :nth-child(4))"), ["W2", "Closed", "W1", "Shelved"])
+        tags_and_states = tab.texts("tbody tr > :is(:nth-child(1), :nth-child(4))")
+        expect(tags_and_states, ["W2", "Closed", "W1", "Shelved"])
         tab.wait_to_see("Bike 4567, recovered on")
         tab.click("Missing bikes")
         tab.wait_to_see("59 missing, 1 recovered")
@@ -72,7 +73,7 @@ def a_closed_case_and_the_bench_survive(site, profile):
         tab.wait_to_see("shelved as W3.")
 
 
-def so_does_work_on_an_older_save_that_fills_most_of_the_storage(site, profile):
+def work_on_a_large_older_save_survives(site, profile):
     with Browser(profile) as browser:
         tab = browser.open(site + NOT_THE_PAGE)
         tab.run(f"localStorage.fleet = {json.dumps(older_save())}")
@@ -93,11 +94,13 @@ def so_does_work_on_an_older_save_that_fills_most_of_the_storage(site, profile):
 
 
 def older_save():
-    """Seven tags have been given. The one bike's last dock pads it to three fifths of the storage."""
-    built = "beam bowed_stays gusset long_slot eye_lug closed_hole cable_ports rack one_leg handle_saddle crate keypad_lock"
-    batch = {"code": "TD", "name": "Tollgate Mule", "year": 2025, "built": built.split()}
-    bike = {"plate": 1, "batch": "TD", "serial": "23915", "lost_on": "2020-01-01", "last_dock": "x" * 3_000_000}
-    return json.dumps({"stet_version": 2, "fleet": {"batches": [batch], "bikes": [bike]}, "last_tag": 7})
+    """Seven tags have been given. A bike's last dock pads it to over half of the storage."""
+    welds = "beam bowed_stays gusset long_slot eye_lug closed_hole cable_ports rack one_leg".split()
+    built = welds + ["handle_saddle", "crate", "keypad_lock"]
+    batch = {"code": "TD", "name": "Tollgate Mule", "year": 2025, "built": built}
+    bike = {"plate": 1, "batch": "TD", "serial": "23915", "lost_on": "2020-01-01"}
+    fleet = {"batches": [batch], "bikes": [{**bike, "last_dock": "x" * 3_000_000}]}
+    return json.dumps({"stet_version": 2, "fleet": fleet, "last_tag": 7})
 
 
 if __name__ == "__main__":
@@ -107,6 +110,6 @@ if __name__ == "__main__":
         sys.exit()
 
     site = chromium.serve(os.environ["SITE"])
-    for scenario in [a_closed_case_and_the_bench_survive, so_does_work_on_an_older_save_that_fills_most_of_the_storage]:
+    for scenario in [a_closed_case_and_the_bench_survive, work_on_a_large_older_save_survives]:
         with tempfile.TemporaryDirectory(ignore_cleanup_errors=True) as profile:
             scenario(site, profile)
