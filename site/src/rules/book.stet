@@ -521,11 +521,12 @@ pub fn Book.rename_place(edit self, place: Str, new_name: PlaceName) -> Int {
 
 pub fn Book.report_again(edit self, original: Bike, last_dock: Name, lost_on: Date, today: Date) {
   spec is_in_order = original.recovered_on is some(day) and day <= lost_on <= today
+  spec again = Bike { ..original, last_dock, lost_on, recovered_on: none }
   claim succeeds == ((old @fleet).bikes.has(original) and is_in_order)
   claim if fails { identical(self, old self) }
-  claim if succeeds {
-    @fleet.bikes.has(Bike { ..original, last_dock, lost_on, recovered_on: none })
-  }
+  claim if succeeds { @fleet.bikes.has(again) }
+
+  claim every bike in @fleet.bikes { bike == again or (old @fleet).bikes.has(bike) }
 
   claim every number, entry in old @wrecks {
     if succeeds and entry.closed_on() == original.plate {
