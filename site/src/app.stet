@@ -35,12 +35,15 @@ claim never uses Case.start_over except [casework.start_over, Book.file, depot.r
 
 // It also takes a yes to act on a finding, discard or reopen a case, delete a record or restore a
 // backup.
-claim before Fleet.recover(_, _, _) { dialog.confirm returned true }
+claim before depot.close(_, _, _) { dialog.confirm returned true }
 claim before Book.discard(_, _) { dialog.confirm returned true }
 claim before Fleet.undo_recovery(_, _) { dialog.confirm returned true }
 claim before depot.delete_bike(_) { dialog.confirm returned true }
 claim before Fleet.delete_batch(_, _) { dialog.confirm returned true }
 claim before depot.restore(_, _) { dialog.confirm returned true }
+
+// There's no other way to act on a finding.
+claim never uses Fleet.recover except [depot.close]
 
 // There's no other way to delete a bike, apart from a correction, which puts it back.
 claim never uses Fleet.delete_bike except [depot.delete_bike, Fleet.correct_bike]
@@ -71,24 +74,24 @@ view Page() {
       </nav>
     </header>
     <main>
-      if saves.is_ready { <ChosenScreen/> } else { <p class="muted">"Opening the records…"</p> }
+      if saves.is_ready {
+        if depot.is_unreadable {
+          <p class="alert danger">
+            "The saved records couldn't be read, so this is the sample fleet, with an empty yard. Nothing can be changed until you restore a backup, under Missing bikes. To start again from the sample, back it up and restore that."
+          </p>
+        }
+        match @screen {
+          :identify => <Bench/>
+          :yard => <Yard/>
+          :register => <Register/>
+          :batches => <Batches/>
+        }
+      } else {
+        <p class="muted">"Opening the records…"</p>
+      }
     </main>
     <dialog.ConfirmDialog/>
     <toasts.ToastList/>
     <tooltips.Tooltips/>
   </div>
-}
-
-view ChosenScreen() {
-  if depot.is_unreadable {
-    <p class="alert danger">
-      "The saved records couldn't be read, so this is the sample fleet, with an empty yard. Nothing can be changed until you restore a backup, under Missing bikes. To start again from the sample, back it up and restore that."
-    </p>
-  }
-  match @screen {
-    :identify => <Bench/>
-    :yard => <Yard/>
-    :register => <Register/>
-    :batches => <Batches/>
-  }
 }
