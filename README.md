@@ -21,76 +21,95 @@ It's written in Stet, whose pages are experimental. It has only been tried in Ch
 3. **Finding.** Print it. If it names a bike, you can take that off the missing list. If not,
    shelve the wreck, and it waits in the **Yard**.
 
-With no wreck to hand, **dredge up a practice wreck**. It's one of the missing bikes, resprayed and
-muddy, with swapped parts and a rusted number. The finding tells you if you've misread it.
+## Rules that must always hold
 
-**Batches** and **Missing bikes** are where you add and correct records. Everything is kept in this
-browser alone, so use **Back up** to keep a copy of the records and the yard, or to move them.
+A *clue* is a weld that has been answered, a scrap of the frame number that has been added, or the
+date of the wreck's tag. A *follow-up* is a question that only applies after one answer, its
+*premise*, as "Rack legs" does after "Flat rack". The first four rules are the brief's.
 
-- The records, the yard and the bench's work survive a killed browser or a power cut, once they've
-  been saved for five seconds. The last five seconds may be lost, and a tag from then given again.
-- Every tab shares one bench. A yes to clearing it, marking its bike or deleting a record does
-  nothing if another tab has changed that case or record since.
-- A change to the records or the yard that can't be saved is refused, and its form stays open. The
-  tab goes on following what the others save. Answers that can't be saved still count until a
-  reload, and a notice says that they weren't saved.
-- If the saved records can't be read, the sample fleet and an empty yard are shown under a warning.
-  Neither can be changed until a backup is restored. A restore that's refused leaves all that as it was.
-- "Last seen on" and "Recovered on" refuse a day after today, by the browser's own calendar. A date
-  that a record already has, from an older save or a backup, is kept and counts like any other.
-- The browser asks before Back or a reload drops a half-filled form.
+1. An answer about a saddle, a basket or a lock may reorder the candidates, but never removes one.
+2. "Can't tell" rules nothing out.
+3. Changing an answer keeps every other answer that still applies. A follow-up whose premise is
+   changed, even to "Can't tell", is set aside. It stays in sight, and is no clue until that comes back.
+4. A finding names a bike only when exactly one missing bike fits every clue, and otherwise says what
+   remains uncertain. It always gives its reasons.
+5. A case is only closed on a bike that fits all of its evidence, a typed scrap included.
+6. A bike has at most one closed case, history aside, and is recovered for as long as it has one.
+   In that time it can't be deleted, and its plate, frame number and "Recovered on" can't change.
+7. A kept finding never changes, whatever happens to the records, the other wrecks or its place's name.
+8. Moving wrecks between bench and shelf never loses or mixes their evidence.
+9. A wreck keeps its first tag. No tag is given twice, unless a crash came within five seconds of it.
+10. Renaming a place changes the "Found at" of the tagged wrecks that have it, and nothing else.
+11. Searching the Yard for any word of a row's finding finds that row, unless the State filter hides
+    it. A search only changes which rows are shown.
+12. No two batches share their letters, no two bikes share a plate or a frame number, and every bike
+    has a batch.
+13. A change to the records or the yard is saved whole or refused whole. When the page says that
+    nothing has changed, nothing has.
+14. It takes a yes to throw away a real wreck's work, close or reopen a case, delete a record or restore
+    a backup. The yes lapses if another tab has changed that case or record, or for Restore, the yard.
 
-## The yard
+## The rest of the page
 
-- **Shelve this wreck** keeps the whole case and clears the bench, without asking. A scrap that's
-  still in the field is added first. An empty bench or a practice wreck can't be shelved.
-- A wreck gets a dated tag when it's first shelved or closed: W1, W2 and so on, never reused. A bike
-  that was last seen after that day never fits it. If that rules out a missing bike, it's the
-  finding's first reason.
-- **Yard** lists the tagged wrecks, newest first. An open one shows its finding's headline against
-  today's records. Open wrecks rule nothing out for each other, and those that name the same bike
-  give each other's tags.
-- The Yard's **search** covers each row's tag, date, "Found at" and state, and all that it shows under
-  "Finding", warnings included. That goes for every page, and follows today's records. Buttons aren't
-  searched, and nor is a plate that a row only counts, as in "It could be any of 2 bikes".
-- **Put on the bench** brings a wreck back as it was left, and first shelves any real work that's
-  there. "New wreck" and practice shelve a tagged wreck. **Discard** removes a shelved one, after a yes.
-- **Mark as recovered** closes the case, and keeps its finding, dated that day, to read and print
-  from the Yard. While a missing bike fits a closed case, its row says "Check again".
-- Closing adds a scrap that's still in the field. If that has a mistake, or the bike doesn't fit it,
-  nothing is closed or tagged. The scrap stays in the field, and the page says why.
-- **Reopen**, after a yes, drops the kept finding, shelves the wreck and makes its bike missing again.
-- While a bike has a closed case, it can't be deleted, and its plate, frame number and "Recovered on"
-  can't change.
-- Any recovered bike can be reported **Missing again**, no earlier than its recovery. Its closed case
-  becomes history, which can be read and printed, is never reopened or checked again, and locks nothing.
-- A finding that names one bike, or none, lists the recovered bikes that would fit as "already
-  recovered". There and in the Yard, more than five plates are just counted.
-- **Rename a place** gives a new "Found at" to every tagged wreck that has that place when you save,
-  whatever the search and the filter show. If none has, it says so. Spaces at either end of a name
-  don't count, capitals do, and a blank isn't a place. A name that's in use makes the two one place.
-- A tagged wreck on the bench is renamed too, and stays there with its work. An untagged one isn't.
-- A closed case or history is renamed in its row, and has the new name if it's reopened. Its kept
-  finding still gives the name that it was closed with, by rule 2 below.
-- Each of these actions is saved whole or refused whole, and a yes lapses if its case has changed.
-- A backup holds every tagged wreck, with one on the bench as shelved. Restore replaces the yard, and
-  clears a tagged wreck from the bench. Tags go on from the highest given by this browser or that
-  backup. Older saves and backups open with an empty yard.
+**The questions.** The key asks about the weld that best splits the batches that are left, counting
+those with no missing bike too. When no weld can, it asks about the bolt-ons that would reorder the
+bikes. Bikes that agree with as many hints stay in the order that they were reported or last corrected.
 
-These must always hold:
+**The frame number** is two letters and five digits. In a scrap, `4?7` has an unreadable character in
+the middle, `3/8` is one character that may be either, and O and I are read as 0 and 1. Scraps may
+overlap. One that's still in the field is added when you go to the finding, shelve or close. If it has
+a mistake, it stays in the field, and the page says why it can't go on.
 
-1. A bike has at most one closed case, history aside, and is recovered for as long as it has one. A
-   backup that breaks this is refused.
-2. A kept finding never changes, whatever happens to the records.
-3. Moving wrecks between bench and shelf never loses or mixes their evidence.
-4. Searching the Yard for any word of the finding that a row shows finds that row, unless the State
-   filter hides it.
-5. Searching changes no case, kept finding or record.
-6. Renaming a place changes no wreck's answers, scraps, tag, state or examiner, and no bike's record.
-7. A wreck that was found anywhere else keeps its "Found at".
-8. A case is only closed on a bike that fits all of its evidence, a typed scrap included.
-9. When the page says that nothing has changed, nothing has.
-10. A tag that was given five seconds or more before a crash is never given again.
+**The finding** goes by elimination among the bikes that were reported missing, and says so. It names
+the last missing bike even with no evidence, and says that there's none yet. No clue outweighs
+another, so if they disagree, nothing fits, and the finding says which one to check again, if taking
+back one would let a bike fit. A finding that names one bike, or none, also lists the recovered bikes
+that would fit. There and in the Yard, more than five plates are just counted.
+
+**Practice.** "Dredge up a practice wreck" draws one of the missing bikes, resprayed and muddy, with
+swapped parts and a rusted number. The finding tells you if you've misread it.
+
+**Shelving.** "Shelve this wreck" keeps a real wreck's whole case in the Yard, and clears the bench
+without asking. "New wreck" and practice do the same to a tagged wreck. "Put on the bench" brings one
+back as it was left, and first shelves any real work that's there. "Discard" removes a shelved wreck.
+A wreck gets a dated tag, W1, W2 and so on, when it's first shelved or closed. A bike that was last
+seen after that day never fits it, and if that rules one out, it's the finding's first reason.
+
+**The Yard** lists the tagged wrecks, newest first, and judges the open ones by today's records. They
+rule nothing out for each other, but a real wreck's finding gives the tags of the others that name its
+bike. A closed case's row says "Check again" while a missing bike fits it. The search covers every
+page, and all that a row shows apart from its buttons. It doesn't find a plate that a row only counts.
+
+**Reopening.** "Reopen" drops the kept finding, shelves the wreck and makes its bike missing again.
+If a recovered bike is really lost once more, report it with "Missing again", no earlier than its
+recovery. Its closed case becomes history, which can be read and printed, but is never reopened,
+checked again or removed, and locks nothing.
+
+**Places.** "Rename a place" offers the tagged wrecks' places in alphabetical order, and the one you
+choose stays in the list even if another tab takes its last wreck away. It renames every tagged wreck
+that has that place when you save, whatever the search shows, or says that none has. Spaces at either
+end don't count, capitals do, and a blank isn't a place. A name that's in use makes the two one place.
+A closed case or history has the new name in its row, and keeps it if it's reopened. A tagged wreck on
+the bench stays there with its saved work, so an answer that another tab couldn't save is dropped, as
+it is by shelving.
+
+**The records** are added and corrected under Batches and Missing bikes. A bike can't be recovered
+before it was last seen, and neither date can be after today, by the browser's own calendar. A date
+that a record already has, from an older save or a backup, is kept and counts like any other. The
+browser asks before Back or a reload drops a half-filled form, but Escape and Cancel don't ask.
+
+**Saving.** Everything is kept in this browser alone, and every tab shares one bench. What has been
+saved for five seconds survives a killed browser or a power cut. If a change to the records or the
+yard can't be saved, its form stays open, and the tab goes on following the others. Shelving,
+fetching, closing, reopening and renaming need 2,000 characters of free storage, but discarding needs
+none. Answers that can't be saved still count until a reload, and a notice says that they weren't saved.
+
+**Backups.** "Back up", under Missing bikes, writes the records and every tagged wreck to a file, with
+one on the bench as shelved. "Restore" replaces both, and clears the bench only if its wreck is tagged.
+Tags go on from the highest that this browser or that backup has given. A backup that breaks rule 6 or
+12 is refused, and a save or backup from before there was a yard opens with an empty one. If the saved
+records can't be read, the page shows the sample fleet and an empty yard under a warning, and neither
+can be changed until a backup is restored.
 
 ## Known limits
 
@@ -144,25 +163,12 @@ Storage:
 - **A tab that's still running an older build** says that the records can't be read once a newer one
   has opened. Reload it, and don't restore there.
 
-## The rules that it keeps
-
-The owner has settled these:
-
-- A batch with no missing bike still counts when the next weld is chosen.
-- A follow-up is set aside once its premise is changed to "Can't tell".
-- A finding names the last missing bike even with no evidence, and says that there's none yet.
-- Escape closes a half-filled form without asking, as Cancel does.
-- A bike that goes missing again on the day of a wreck's tag may fit that wreck.
-- History can't be removed.
+## What is proved, and what is only tested
 
 ### Proved
 
 These hold for any fleet and any answers. The claims are in site/src/rules, where promises.stet and
 book.stet are the places to start. "Where the proofs stop", below, limits all of them.
-
-A *follow-up* is a question that only applies after one answer, its *premise*, as "Rack legs" does
-after "Flat rack". Without its premise, its answer is *set aside*. A *clue* is a weld that isn't set
-aside, a scrap that has been added, or the date of the wreck's tag.
 
 Of the evidence:
 
@@ -285,29 +291,6 @@ Of every button and key on the page, by the claims in site/src/app.stet:
 Saved records and backups are checked against the first rule of the records, and the first of the
 yard, as they're read. The form of a plate, a batch's letters and a bike's digits is checked there
 and in the forms, as is that a batch has one choice for each of its features.
-
-## Where the brief was silent
-
-- A follow-up whose premise is changed, even to "Can't tell", is set aside. It stays in sight, and
-  counts again if the premise comes back.
-- Bolt-ons are asked about once no weld can split the batches, and only if they'd reorder the bikes.
-- Bikes that agree with as many hints are listed in the order that they were reported or last
-  corrected.
-- Neither a frame number nor a weld outweighs the other. If they disagree, nothing fits, and the
-  finding says what to check again, if taking back one clue would let a bike fit.
-- A frame number is two letters and five digits. O and I are read as 0 and 1. Scraps may overlap.
-- A finding goes by elimination among the bikes that were reported missing, and says so.
-- A wreck whose typed scrap has a mistake isn't shelved, and the page shows the mistake.
-- The tag's date can be what a finding leans on, or says to check again, like any other clue.
-- An untagged wreck's finding gives the tags of those that name its bike. A practice wreck's doesn't.
-- A kept finding still has the other wrecks' tags, and the recovered bikes, that it had on its day.
-- Shelving, fetching, closing, reopening and renaming a place are refused if the storage has under
-  2,000 characters free. Discarding isn't, since it makes room.
-- Places are offered in alphabetical order. One that's chosen stays in the list, even if another tab
-  takes its last wreck away.
-- Renaming the place of the wreck on the bench goes by its saved work. So an answer that another tab
-  couldn't save is dropped, as it is when a wreck is shelved.
-- Restore leaves an untagged wreck on the bench. Its yes lapses if another tab changes a tagged one.
 
 ## The code
 
