@@ -1,11 +1,11 @@
 import test_tabs { css, open_tab }
-import ./clerk { heading, identify_4567, press, read_scrap, see }
+import ./clerk { heading, identify_4567, mark_recovered, press, read_scrap, see, start_batch }
 
 with test_tabs
 
 test "following the key from the first question names a bike" {
   tab = open_tab("/")
-  for choice in ["Bowed", "Twin loop", "Three ties"] { tab.click(choice) }
+  press(tab, ["Bowed", "Twin loop", "Three ties"])
   for _ in 0..3 {
     expect tab.is_visible("Bolted on: only a hint")
     tab.click("Can't tell")
@@ -30,12 +30,9 @@ test "a depot with no records can start from nothing" {
   expect tab.is_visible("No bike has been reported missing.")
 
   tab.click("Batches")
-  tab.click("Add a batch")
-  tab.type("Name", "First")
-  tab.type("Frame letters", "AA")
-  tab.type("Year", "2027")
+  start_batch(tab, "AA")
   tab.click("Save")
-  expect tab.texts(css(".gallery h3")) == ["First"]
+  expect tab.texts(css(".gallery h3")) == ["Marsh Otter"]
 }
 
 test "the browser asks before leaving a record's form, if and only if it has unsaved entries" {
@@ -86,6 +83,7 @@ test "nor does anything in a yard that has a closed case and a shelved wreck" {
   tab = open_tab("/")
   identify_4567(tab)
   tab.type("Found at", "Lido")
-  press(tab, ["Mark as recovered", "Take it off", "Bowed", "Shelve this wreck", "Yard"])
+  mark_recovered(tab)
+  press(tab, ["Bowed", "Shelve this wreck", "Yard"])
   tab.run_random_steps(60)
 }

@@ -55,20 +55,67 @@ pub fn identify_4567(tab: BrowserTab) {
   tab.click("See the finding")
 }
 
-pub fn report(tab: BrowserTab, plate: Str, digits: Str, batch: Str = "HD: Harrow Porter") {
+// Goes to the bench from any screen, adds a scrap, and ends at the finding.
+pub fn enter(tab: BrowserTab, scrap: Str, found_at: Str = "") {
+  tab.click("Identify")
+  read_scrap(tab, scrap)
+  tab.click("Finding")
+  if found_at != "" { tab.type("Found at", found_at) }
+}
+
+pub fn shelve(tab: BrowserTab, scrap: Str, found_at: Str = "") {
+  enter(tab, scrap, found_at: found_at)
+  tab.click("Shelve this wreck")
+}
+
+pub fn close_case(tab: BrowserTab, scrap: Str, found_at: Str = "") {
+  enter(tab, scrap, found_at: found_at)
+  mark_recovered(tab)
+}
+
+// Acts on the finding that's showing, and says yes.
+pub fn mark_recovered(tab: BrowserTab) { press(tab, ["Mark as recovered", "Take it off"]) }
+
+// Fills in just what the form needs, and leaves it open.
+pub fn start_report(tab: BrowserTab, plate: Str, digits: Str, batch: Str = "HD: Harrow Porter") {
   tab.click("Report a bike")
   tab.type(role(:field, "Plate"), plate)
   tab.type("Made in batch", batch)
   tab.type("Five frame digits", digits)
   tab.type(role(:field, "Last dock"), "Lido")
+}
+
+pub fn report(tab: BrowserTab, plate: Str, digits: Str, batch: Str = "HD: Harrow Porter") {
+  start_report(tab, plate, digits, batch: batch)
   tab.type("Last seen on", "2027-01-02")
   tab.type("Lock", "Keypad box")
   tab.click("Save")
 }
 
-pub fn choose_file(tab: BrowserTab, contents: [u8]) {
+// Describes a batch that's built like the last one, and leaves its form open.
+pub fn start_batch(tab: BrowserTab, letters: Str) {
+  tab.click("Add a batch")
+  tab.type("Name", "Marsh Otter")
+  tab.type("Frame letters", letters)
+  tab.type("Year", "2027")
+}
+
+// Returns the file's text.
+pub fn back_up(tab: BrowserTab) -> Text {
+  go_to(tab, "Missing bikes")
+  tab.click("Back up")
+  tab.downloads().last()?.text() else panic("nothing came")
+}
+
+pub fn restore(tab: BrowserTab, file: Str) {
+  go_to(tab, "Missing bikes")
+  choose_file(tab, file)
+  tab.click("Replace them")
+}
+
+pub fn choose_file(tab: BrowserTab, contents: Str) {
   tab.click("Restore")
-  tab.add_file("fleet.json", "application/json", contents)
+  tab.add_file("fleet.json", "application/json", contents.bytes)
   tab.type(css("input[type=file]"), "fleet.json")
 }
 
@@ -80,6 +127,12 @@ pub fn fit_count(tab: BrowserTab) -> Text { tab.texts(css(".lineup h3"))[1] }
 
 pub fn press(tab: BrowserTab, buttons: [Str]) {
   for button in buttons { tab.click(button) }
+}
+
+// Closes any form that's open, and follows the link to a screen.
+pub fn go_to(tab: BrowserTab, screen: Str) {
+  if tab.is_visible("Cancel") { tab.click("Cancel") }
+  tab.click(role(:link, screen))
 }
 
 // Goes to the Yard, and reads each row's tag, state and finding.

@@ -1,7 +1,8 @@
 import json
 import test_tabs { BrowserTab, css, open_tab, role }
 import ./clerk {
-  all_saved, choose_file, identify_4567, press, read_scrap, report, saved_fleet, yard_rows,
+  all_saved, back_up, go_to, identify_4567, leave_room, mark_recovered, press, read_scrap, rename,
+  report, saved_fleet, start_batch, was_told, yard_rows,
 }
 import ./rules/depots { day_number }
 
@@ -24,10 +25,10 @@ test "a recovery that can't be saved doesn't erase another tab's report" {
   (tab, other) = (open_tab("/"), open_tab("/?screen=register"))
   identify_4567(tab)
   tab.set_storage_full(true)
-  for button in ["Mark as recovered", "Take it off"] { tab.click(button) }
+  mark_recovered(tab)
   tab.set_storage_full(false)
   report(other, "77", "00123")
-  for button in ["Mark as recovered", "Take it off"] { tab.click(button) }
+  mark_recovered(tab)
   expect saved_fleet(tab).bikes.size == 61
 }
 
@@ -53,11 +54,6 @@ fn open_depot() -> BrowserTab {
   tab
 }
 
-fn go_to(tab: BrowserTab, screen: Str) {
-  if tab.is_visible("Cancel") { tab.click("Cancel") }
-  tab.click(role(:link, screen))
-}
-
 fn attempt(tab: BrowserTab, change: Change) {
   go_to(tab, match change {
     :new_batch | :edited_batch | :deleted_batch => "Batches"
@@ -72,25 +68,18 @@ fn attempt(tab: BrowserTab, change: Change) {
       tab.type("Five frame digits", "00123")
       tab.click("Save")
     }
-    :deleted_bike => for button in ["Edit bike 1618", "Delete", "Delete it"] { tab.click(button) }
+    :deleted_bike => press(tab, ["Edit bike 1618", "Delete", "Delete it"])
     :new_batch => {
-      tab.click("Add a batch")
-      for (field, text) in [("Name", "Otter"), ("Frame letters", "MA"), ("Year", "2027")] {
-        tab.type(field, text)
-      }
-
+      start_batch(tab, "MA")
       tab.click("Save")
     }
-    :edited_batch => for button in ["Edit batch HA", "Double bar", "Save"] { tab.click(button) }
-    :deleted_batch => for button in ["Edit batch ZZ", "Delete", "Delete it"] { tab.click(button) }
+    :edited_batch => press(tab, ["Edit batch HA", "Double bar", "Save"])
+    :deleted_batch => press(tab, ["Edit batch ZZ", "Delete", "Delete it"])
     :recovery => {
       identify_4567(tab)
-      for button in ["Mark as recovered", "Take it off"] { tab.click(button) }
+      mark_recovered(tab)
     }
-    :backup => {
-      choose_file(tab, json.encode(Fleet.of(eelbrook.batches, [])).bytes)
-      tab.click("Replace them")
-    }
+    :backup => clerk.restore(tab, json.encode(Fleet.of(eelbrook.batches, [])))
   }
 }
 
@@ -106,14 +95,10 @@ fn is_made(change: Change, records: Fleet) -> Bool {
 }
 
 // The records that the tab goes by, whether or not they're saved.
-fn shown_fleet(tab: BrowserTab) -> Fleet {
-  go_to(tab, "Missing bikes")
-  tab.click("Back up")
-  json.decode<Fleet>((tab.downloads().last() else panic("nothing came")).body.utf8_lossy())
-}
+fn shown_fleet(tab: BrowserTab) -> Fleet { json.decode<Fleet>(back_up(tab)) }
 
 fn expect_refusal(tab: BrowserTab, words: Str) {
-  expect tab.texts(css("dialog, .toast")).any(text => text.contains(words))
+  expect was_told(tab, words)
   for success in ["is in the register", "is in the key", "is marked as recovered"] {
     expect not tab.screen().contains(success)
   }
@@ -191,7 +176,7 @@ test "whatever it had refused in the Yard, before any work was saved at the benc
   match each(0..3) {
     0 => tab.click("Put on the bench: W1")
     1 => press(tab, ["Discard W1", "Discard it"])
-    else => clerk.rename(tab, "Weir", "Weir Pool")
+    else => rename(tab, "Weir", "Weir Pool")
   }
 
   expect_refusal(tab, "nothing has changed")
@@ -231,7 +216,8 @@ test "with the storage full, each of the yard's actions is refused whole, and wo
   set_time_limit(240s)
   tab = open_tab("/")
   identify_4567(tab)
-  press(tab, ["Mark as recovered", "Take it off", "Bowed", "Shelve this wreck"])
+  mark_recovered(tab)
+  press(tab, ["Bowed", "Shelve this wreck"])
   read_scrap(tab, "23934")
   action = each(0..7)
   if action <= 1 { tab.type("Characters you can read", "TD") }
@@ -258,7 +244,10 @@ fn act_in_yard(tab: BrowserTab, action: Int) {
   match action {
     0 => press(tab, ["Identify", "Shelve this wreck"])
     1 => press(tab, ["Yard", "Put on the bench: W2"])
-    2 => press(tab, ["Identify", "Finding", "Mark as recovered", "Take it off"])
+    2 => {
+      press(tab, ["Identify", "Finding"])
+      mark_recovered(tab)
+    }
     3 => press(tab, ["Yard", "Reopen W1", "Reopen it"])
     4 => press(tab, ["Yard", "Discard W2", "Discard it"])
     5 => press(tab, ["Identify", "Dredge up a practice wreck"])
@@ -270,10 +259,11 @@ test "storage that's really full refuses to reopen a case, but lets a wreck be d
   set_time_limit(120s)
   tab = open_tab("/")
   identify_4567(tab)
-  press(tab, ["Mark as recovered", "Take it off", "Bowed", "Shelve this wreck"])
-  clerk.leave_room(tab, 500)
+  mark_recovered(tab)
+  press(tab, ["Bowed", "Shelve this wreck"])
+  leave_room(tab, 500)
   press(tab, ["Yard", "Reopen W1", "Reopen it"])
-  expect clerk.was_told(tab, "couldn't be saved")
+  expect was_told(tab, "couldn't be saved")
   press(tab, ["Discard W2", "Discard it"])
   expect yard_rows(tab) == ["W1 | Closed | Bike 4567, recovered on Mar 1, 2027"]
 }

@@ -2,8 +2,8 @@
 import json
 import test_tabs { BrowserTab, css, open_tab }
 import ./clerk {
-  all_saved, choose_file, heading, leave_room, press, read_scrap, report, saved_fleet, search,
-  was_told,
+  all_saved, close_case, enter, heading, leave_room, press, report, restore, saved_fleet, search,
+  shelve, was_told,
 }
 import ./rules/eelbrook { eelbrook }
 import ./rules/fleet { Bike, Fleet }
@@ -16,18 +16,6 @@ fn large_fleet() -> Fleet {
     List.filled_by(301, i => Bike { ..eelbrook.bikes[0], plate: 9000 + i, serial: "{10000 + i}" })
 
   Fleet.of(eelbrook.batches, eelbrook.bikes + more)
-}
-
-fn restore(tab: BrowserTab, fleet: Fleet) {
-  tab.click("Missing bikes")
-  choose_file(tab, json.encode(fleet).bytes)
-  tab.click("Replace them")
-}
-
-fn shelve(tab: BrowserTab, scrap: Str) {
-  tab.click("Identify")
-  read_scrap(tab, scrap)
-  tab.click("Shelve this wreck")
 }
 
 fn cut_the_save(tab: BrowserTab, count: Int) {
@@ -44,18 +32,16 @@ test "a restore that's refused leaves a damaged save locked, until there's room 
   cut_the_save(tab, 5)
   leave_room(tab, 25_000)
   tab.reload()
-  restore(tab, large_fleet())
+  restore(tab, json.encode(large_fleet()))
   expect was_told(tab, "nothing has changed") and is_warned(tab)
   tab.reload()
   expect is_warned(tab)
 
-  tab.click("Identify")
-  read_scrap(tab, "TD23915")
-  press(tab, ["Finding", "Mark as recovered", "Take it off"])
+  close_case(tab, "TD23915")
   expect was_told(tab, "The saved records couldn't be read, so restore a backup first.")
 
   tab.store(:local, "filler", none)
-  restore(tab, large_fleet())
+  restore(tab, json.encode(large_fleet()))
   expect not is_warned(tab) and tab.is_visible("361 missing, 0 recovered")
   press(tab, ["Identify", "Shelve this wreck"])
   expect was_told(tab, "shelved as W3.")
@@ -72,7 +58,7 @@ test "whatever was saved and however much room there is, a restore is made whole
   tab.store(:unsent, "fleet", saved)
   leave_room(tab, room)
   before = all_saved(tab)
-  restore(tab, backup)
+  restore(tab, json.encode(backup))
 
   is_refused = was_told(tab, "nothing has changed")
   if is_refused {
@@ -100,8 +86,6 @@ test "a tab whose first report was refused still hears of another tab's" {
 
   expect tab.is_visible("61 missing, 0 recovered")
   expect search(tab, "7002") == ["7002"] and search(tab, "HD00123") == []
-  tab.click("Identify")
-  read_scrap(tab, "TD2391")
-  tab.click("See the finding")
+  enter(tab, "TD2391")
   expect heading(tab) == "It could be any of 2 bikes"
 }

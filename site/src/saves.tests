@@ -1,7 +1,7 @@
 // Saves from the builds that kept them in `:local`.
 import json
 import test_tabs { BrowserTab, css, open_blank_tab }
-import ./clerk { all_saved, leave_room, press, was_told, yard_rows }
+import ./clerk { all_saved, leave_room, press, restore, was_told, yard_rows }
 import ./rules/book { Book }
 import ./rules/depots { day_number }
 import ./rules/eelbrook { eelbrook }
@@ -87,8 +87,8 @@ test "an older save that's damaged stays locked, and its tags aren't given again
   expect tab.screen().contains("so this is the sample fleet")
 
   tab.set_storage_full(false)
-  clerk.choose_file(tab, json.encode(eelbrook).bytes)
-  press(tab, ["Replace them", "Identify", "Shelve this wreck"])
+  restore(tab, json.encode(eelbrook))
+  press(tab, ["Identify", "Shelve this wreck"])
   expect was_told(tab, "shelved as W3.") and tab.stored(:local, "fleet.unread") == `{"batches":[`
 }
 

@@ -1,8 +1,8 @@
 import json
 import test_tabs { BrowserTab, css, open_tab }
 import ../clerk {
-  fit_count, heading, identify_4567, mistyped_fleet, press, read_scrap, report, saved_fleet, see,
-  was_told, yard_rows,
+  fit_count, heading, identify_4567, mark_recovered, mistyped_fleet, press, read_scrap, report,
+  saved_fleet, see, was_told, yard_rows,
 }
 
 with test_tabs
@@ -10,8 +10,7 @@ with test_tabs
 test "a recovered bike leaves the missing list, and can't be named twice" {
   tab = open_tab("/")
   identify_4567(tab)
-  tab.click("Mark as recovered")
-  tab.click("Take it off")
+  mark_recovered(tab)
   tab.reload()
   expect tab.texts(css(".lineup h3")) == ["18 of 18 batches", "59 of 59 missing bikes"]
   recovered =
@@ -24,8 +23,7 @@ test "a recovered bike leaves the missing list, and can't be named twice" {
 test "every count leaves out a recovered bike" {
   tab = open_tab("/")
   identify_4567(tab)
-  tab.click("Mark as recovered")
-  tab.click("Take it off")
+  mark_recovered(tab)
   see(tab, [:beam, :rack])
   tab.click("Finding")
   expect tab.is_visible("Firm evidence, against 59 missing bikes")
@@ -52,8 +50,7 @@ test "the finding stays if the recovery can't be saved" {
   tab = open_tab("/")
   identify_4567(tab)
   tab.set_storage_full(true)
-  tab.click("Mark as recovered")
-  tab.click("Take it off")
+  mark_recovered(tab)
   expect heading(tab) == "This is bike 4567" and tab.screen().contains("couldn't be saved")
   tab.reload()
   tab.click("Finding")
@@ -162,8 +159,7 @@ test "a bike isn't marked as recovered before the day that it was last seen" {
   tab = open_tab("/")
   tab.store(:unsent, "fleet", json.encode(mistyped_fleet()))
   identify_4567(tab)
-  tab.click("Mark as recovered")
-  tab.click("Take it off")
+  mark_recovered(tab)
   expect saved_fleet(tab).missing().size == 60
   expect heading(tab) == "This is bike 4567" and tab.screen().contains("before it was last seen")
 }
@@ -188,7 +184,7 @@ test "a mistyped scrap is explained, and keeps its wreck on the bench" {
   tab = open_tab("/")
   tab.click("Frame number")
   tab.type("Characters you can read", "3/")
-  for button in ["Questions", "Shelve this wreck"] { tab.click(button) }
+  press(tab, ["Questions", "Shelve this wreck"])
   expect tab.screen().contains("A slash goes between") and tab.stored(:unsent, "fleet") is none
   expect tab.value("Characters you can read") == "3/"
 }
@@ -235,7 +231,7 @@ fn close_with_typed(typed: Str) -> (BrowserTab, BrowserTab) {
   tab.click("See the finding")
   other.click("Frame number")
   other.type("Characters you can read", typed)
-  press(tab, ["Mark as recovered", "Take it off"])
+  mark_recovered(tab)
   (tab, other)
 }
 

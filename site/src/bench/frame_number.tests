@@ -1,5 +1,5 @@
 import test_tabs { css, open_tab, role }
-import ../clerk { heading, plates, read_scrap, see }
+import ../clerk { heading, plates, press, read_scrap, see }
 
 with test_tabs
 
@@ -64,14 +64,14 @@ test "by any way to the finding, a typed scrap either counts or has its mistake 
   tab.click("At the end")
   match each(0..3) {
     0 => tab.click("Questions")
-    1 => for screen in ["Batches", "Identify"] { tab.click(screen) }
+    1 => press(tab, ["Batches", "Identify"])
     else => tab.reload()
   }
 
   match each(0..3) {
     0 => tab.click("Finding")
     1 => tab.press_in(css("[role=tab][aria-selected=true]"), "end")
-    else => for button in ["Frame number", "See the finding"] { tab.click(button) }
+    else => press(tab, ["Frame number", "See the finding"])
   }
 
   if typed == "15" {

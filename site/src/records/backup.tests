@@ -1,6 +1,9 @@
 import json
 import test_tabs { BrowserTab, css, open_tab }
-import ../clerk { choose_file, fit_count, identify_4567, press, report, see, was_told, yard_rows }
+import ../clerk {
+  back_up, choose_file, fit_count, identify_4567, mark_recovered, press, report, restore, see,
+  was_told, yard_rows,
+}
 import ../rules/eelbrook { eelbrook }
 
 with test_tabs
@@ -10,10 +13,9 @@ test "a backup carries the records to another browser" {
   tab.click("Edit bike 1618")
   tab.click("Delete")
   tab.click("Delete it")
-  tab.click("Back up")
 
   other = open_tab("/?screen=register", browser: "other")
-  choose_file(other, tab.downloads()[0].body)
+  choose_file(other, back_up(tab))
   expect other.texts(css(".toast, dialog p")) == [
     "The file has 18 batches, 59 bikes and 0 tagged wrecks. It replaces the whole yard, kept findings too, and clears a tagged wreck from the bench.",
   ]
@@ -23,7 +25,7 @@ test "a backup carries the records to another browser" {
 
 test "some other file changes nothing" {
   tab = open_tab("/?screen=register")
-  choose_file(tab, each("hello", `{}`, `{"name":"a package"}`).bytes)
+  choose_file(tab, each("hello", `{}`, `{"name":"a package"}`))
   expect tab.screen().contains("That isn't a backup") and tab.is_visible("60 missing, 0 recovered")
 }
 
@@ -45,22 +47,9 @@ test "reporting a bike doesn't put the sample fleet in place of damaged records"
 test "a depot with damaged records and no backup can start again from the sample" {
   tab = open_tab("/?screen=register")
   tab.store(:unsent, "fleet", `{"batches":[`)
-  tab.click("Back up")
-  choose_file(tab, tab.downloads()[0].body)
-  tab.click("Replace them")
+  restore(tab, back_up(tab))
   report(tab, "77", "00123")
   expect tab.is_visible("61 missing, 0 recovered")
-}
-
-fn back_up(tab: BrowserTab) -> Text {
-  press(tab, ["Missing bikes", "Back up"])
-  tab.downloads().last()?.text() else panic("nothing came")
-}
-
-fn restore_from(tab: BrowserTab, file: Str) {
-  tab.click("Missing bikes")
-  choose_file(tab, file.bytes)
-  tab.click("Replace them")
 }
 
 fn shelve_another(tab: BrowserTab) { press(tab, ["Identify", "Bowed", "Shelve this wreck"]) }
@@ -80,7 +69,7 @@ test "a backup has the bench's wreck as shelved, and restoring it reuses no tag"
   expect yard_rows(tab).map(row => row[..2].text()) == ["W3", "W1"]
 
   tab.click("Put on the bench: W3")
-  restore_from(tab, file)
+  restore(tab, file)
   expect yard_rows(tab)
     == ["W2 | Shelved | It could be any of 21 bikes", "W1 | Shelved | It could be any of 9 bikes"]
   tab.click("Identify")
@@ -90,7 +79,7 @@ test "a backup has the bench's wreck as shelved, and restoring it reuses no tag"
 
   // An older backup is just a fleet. An untagged wreck stays on the bench.
   see(tab, [:beam])
-  restore_from(tab, json.encode(eelbrook))
+  restore(tab, json.encode(eelbrook))
   expect yard_rows(tab) == []
   press(tab, ["Identify", "Shelve this wreck"])
   expect yard_rows(tab) == ["W5 | Shelved | It could be any of 17 bikes"]
@@ -99,11 +88,11 @@ test "a backup has the bench's wreck as shelved, and restoring it reuses no tag"
 test "another browser gets the kept findings, and doesn't reuse a discarded wreck's tag" {
   tab = open_tab("/")
   identify_4567(tab)
-  press(tab, ["Mark as recovered", "Take it off"])
+  mark_recovered(tab)
   shelve_another(tab)
   press(tab, ["Yard", "Discard W2", "Discard it"])
   other = open_tab("/", browser: "other")
-  restore_from(other, back_up(tab))
+  restore(other, back_up(tab))
   shelve_another(other)
   expect was_told(other, "shelved as W3.")
   for either in [tab, other] { press(either, ["Yard", "Read the finding: W1"]) }
@@ -116,14 +105,14 @@ test "restoring over a damaged book still clears a tagged wreck, and reuses no t
   press(tab, ["Yard", "Put on the bench: W1"])
   tab.store(:unsent, "fleet", `{"batches":[`)
   tab.reload()
-  restore_from(tab, json.encode(eelbrook))
+  restore(tab, json.encode(eelbrook))
   shelve_another(tab)
   expect was_told(tab, "shelved as W2.")
 }
 
 test "a yes to restoring lapses if another tab has shelved a wreck since" {
   (tab, other) = (open_tab("/?screen=register"), open_tab("/"))
-  choose_file(tab, json.encode(eelbrook).bytes)
+  choose_file(tab, json.encode(eelbrook))
   shelve_another(other)
   tab.click("Replace them")
   expect was_told(tab, "changed in another tab") and yard_rows(tab).size == 1
@@ -133,7 +122,7 @@ test "a backup whose closed cases break the rule is refused in plain words" {
   set_time_limit(120s)
   tab = open_tab("/")
   identify_4567(tab)
-  press(tab, ["Mark as recovered", "Take it off"])
+  mark_recovered(tab)
   file = back_up(tab)
   closed = json.parse(file).at("wrecks").item(0).json()
   twin = closed.replace(`"tag":{"number":1`, `"tag":{"number":2`)
@@ -143,6 +132,6 @@ test "a backup whose closed cases break the rule is refused in plain words" {
     (`,"recovered_on":"2027-03-01"`, "", "4567, but doesn't list that bike as recovered."),
     (`"bike":{"plate":4567`, `"bike":{"plate":7`, "7, but doesn't list that bike as recovered."),
   )
-  choose_file(tab, file.replace(from, to).bytes)
+  choose_file(tab, file.replace(from, to))
   expect was_told(tab, words) and not tab.is_visible("Replace them")
 }

@@ -1,22 +1,14 @@
 import test_tabs { BrowserTab, css, open_tab }
-import ../clerk { plates, saved_fleet, see }
+import ../clerk { plates, press, saved_fleet, see, start_batch }
 import ../rules/eelbrook { eelbrook }
 
 with test_tabs
 
-fn start_batch(letters: Str) -> BrowserTab {
-  tab = open_tab("/?screen=batches")
-  tab.click("Add a batch")
-  tab.type("Name", "Marsh Otter")
-  tab.type("Frame letters", letters)
-  tab.type("Year", "2027")
-  tab
-}
-
 test "a new batch is drawn as it was picked, and joins the key" {
-  tab = start_batch("ma")
+  tab = open_tab("/?screen=batches")
+  start_batch(tab, "ma")
   expect tab.has_text(css("dialog"), "same welds as Tollgate Mule II")
-  for choice in ["Twin loop", "Three ties", "Diamond", "Double bar"] { tab.click(choice) }
+  press(tab, ["Twin loop", "Three ties", "Diamond", "Double bar"])
   expect not tab.has_text(css("dialog"), "same welds as") and not tab.is_visible("Three ties")
   tab.click("Save")
   expect tab.texts(css(".gallery small"))[17..] == ["2026 · 2 missing", "2027 · 0 missing"]
@@ -32,7 +24,8 @@ test "letters that are taken, or that no stamp has, are refused" {
     ("hb", "Another batch already has those letters."),
     ("MO", "Use two letters, other than I and O."),
   )
-  tab = start_batch(letters)
+  tab = open_tab("/?screen=batches")
+  start_batch(tab, letters)
   tab.click("Save")
   expect tab.is_visible(message) and tab.count(css(".gallery li")) == 18
 }
@@ -48,7 +41,8 @@ test "correcting a batch changes which bikes fit" {
 }
 
 test "only a batch with no bikes in the register can be deleted" {
-  tab = start_batch("MA")
+  tab = open_tab("/?screen=batches")
+  start_batch(tab, "MA")
   tab.click("Save")
   tab.click("Edit batch MA")
   tab.click("Delete")
@@ -77,16 +71,17 @@ test "a batch's form doesn't save over what another tab has changed" {
 }
 
 test "a batch isn't deleted if another tab has changed it since it was opened" {
-  (tab, other) = (start_batch("MA"), open_tab("/?screen=batches"))
-  for button in ["Save", "Edit batch MA", "Delete"] { tab.click(button) }
-  for button in ["Edit batch MA", "Diamond", "Save"] { other.click(button) }
+  (tab, other) = (open_tab("/?screen=batches"), open_tab("/?screen=batches"))
+  start_batch(tab, "MA")
+  press(tab, ["Save", "Edit batch MA", "Delete"])
+  press(other, ["Edit batch MA", "Diamond", "Save"])
   tab.click("Delete it")
   expect saved_fleet(tab).batches.size == 19 and tab.screen().contains("changed in another tab")
 }
 
 test "going back asks before it drops a half-entered batch" {
   tab = open_tab("/")
-  for button in ["Batches", "Add a batch"] { tab.click(button) }
+  press(tab, ["Batches", "Add a batch"])
   tab.type("Name", "Marsh Otter")
   tab.back()
   expect tab.is_visible("A new batch") and tab.value("Name") == "Marsh Otter"

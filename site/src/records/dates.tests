@@ -2,7 +2,8 @@
 import json
 import test_tabs { BrowserTab, css, open_blank_tab, open_tab, role, wait }
 import ../clerk {
-  choose_file, mistyped_fleet, press, read_scrap, report_again, saved_fleet, yard_rows,
+  close_case, mistyped_fleet, press, report_again, restore, saved_fleet, shelve, start_report,
+  yard_rows,
 }
 import ../rules/eelbrook { eelbrook }
 
@@ -24,20 +25,6 @@ fn correct_4567(tab: BrowserTab, field: Str, day: Str) {
   save_date(tab, field, day)
 }
 
-fn start_report(tab: BrowserTab) {
-  tab.click("Report a bike")
-  tab.type(role(:field, "Plate"), "77")
-  tab.type("Made in batch", "HD: Harrow Porter")
-  tab.type("Five frame digits", "00123")
-  tab.type(role(:field, "Last dock"), "Lido")
-}
-
-fn shelve_td239(tab: BrowserTab) {
-  tab.click("Identify")
-  read_scrap(tab, "TD239")
-  tab.click("Shelve this wreck")
-}
-
 test "a correction and a report refuse tomorrow, so it can't rule a bike out" {
   set_time_limit(120s)
   tab = open_tab("/")
@@ -46,10 +33,10 @@ test "a correction and a report refuse tomorrow, so it can't rule a bike out" {
     expect_refusal(tab, field)
   }
 
-  start_report(tab)
+  start_report(tab, "77", "00123")
   save_date(tab, "lost_on", "2027-03-02")
   expect_refusal(tab, "lost_on")
-  shelve_td239(tab)
+  shelve(tab, "TD239")
   expect saved_fleet(tab) == eelbrook
   expect yard_rows(tab) == ["W1 | Shelved | It could be any of 2 bikes"]
 
@@ -61,8 +48,8 @@ test "a correction and a report refuse tomorrow, so it can't rule a bike out" {
 test "a bike can go missing again today, but not tomorrow" {
   set_time_limit(120s)
   tab = open_tab("/")
-  read_scrap(tab, "TD23915")
-  press(tab, ["Finding", "Mark as recovered", "Take it off", "Missing bikes"])
+  close_case(tab, "TD23915")
+  tab.click("Missing bikes")
   report_again(tab, 4567, "2027-03-02")
   expect_refusal(tab, "lost_on")
   expect yard_rows(tab) == ["W1 | Closed | Bike 4567, recovered on Mar 1, 2027"]
@@ -75,9 +62,8 @@ test "a bike can go missing again today, but not tomorrow" {
 test "a later day that a backup has is kept and counts, but can't be changed for another" {
   set_time_limit(120s)
   tab = open_tab("/?screen=register")
-  choose_file(tab, json.encode(mistyped_fleet()).bytes)
-  tab.click("Replace them")
-  shelve_td239(tab)
+  restore(tab, json.encode(mistyped_fleet()))
+  shelve(tab, "TD239")
   expect yard_rows(tab) == ["W1 | Shelved | This is bike 4574"]
 
   press(tab, ["Missing bikes", "Edit bike 4567"])
@@ -104,7 +90,7 @@ test "today is the browser's own, at the moment of saving" {
   tab = open_blank_tab()
   tab.set_time_zone(zone)
   tab.visit("/?screen=register")
-  start_report(tab)
+  start_report(tab, "77", "00123")
   wait(2h)
   save_date(tab, "lost_on", tomorrow)
   expect tab.is_visible("That day hasn't come yet.")

@@ -1,7 +1,8 @@
 // Two days in the yard, with two Tollgate Mules whose frame numbers begin alike.
 import test_tabs { BrowserTab, css, open_tab, role, wait }
 import ../clerk {
-  fit_count, heading, press, read_scrap, report_again, saved_fleet, see, was_told, yard_rows,
+  close_case, enter, fit_count, heading, mark_recovered, press, read_scrap, report_again,
+  saved_fleet, see, yard_rows,
 }
 
 with test_tabs
@@ -31,15 +32,14 @@ fn shelve_an_unsettled_wreck(tab: BrowserTab) {
 }
 
 fn settle_it_by_closing_another(tab: BrowserTab) {
-  read_4567(tab)
-  press(tab, ["Mark as recovered", "Take it off"])
+  close_case(tab, "TD23915")
   expect yard_rows(tab)
     == ["W2 | Closed | Bike 4567, recovered on Mar 1, 2027", "W1 | Shelved | This is bike 4574"]
   press(tab, ["Put on the bench: W1", "Finding"])
   expect tab.is_visible("Firm evidence, against 59 missing bikes")
   expect tab.texts(css(".reasons small")) == ["rules out 43, leaving 16", "rules out 15, leaving 1"]
   expect tab.is_visible("The evidence would fit bike 4567 (W2), already recovered.")
-  press(tab, ["Mark as recovered", "Take it off"])
+  mark_recovered(tab)
   expect yard_rows(tab)[1] == w1_closed
 }
 
@@ -67,7 +67,7 @@ fn change_the_records(tab: BrowserTab) {
 }
 
 fn reopen_for_a_third_wreck(tab: BrowserTab) {
-  read_4567(tab)
+  enter(tab, "TD23915")
   expect heading(tab) == "No missing bike fits"
   expect tab.is_visible("The evidence would fit bike 4567 (W2), already recovered.")
   press(tab, ["Shelve this wreck", "Yard", "Reopen W2", "Reopen it"])
@@ -79,7 +79,7 @@ fn reopen_for_a_third_wreck(tab: BrowserTab) {
   ]
   press(tab, ["Put on the bench: W3", "Finding"])
   expect tab.is_visible("The same bike is named by W2.")
-  press(tab, ["Mark as recovered", "Take it off"])
+  mark_recovered(tab)
   expect yard_rows(tab)[1..] == ["W2 | Shelved | No missing bike fits", w1_closed]
 }
 
@@ -104,13 +104,6 @@ fn lose_the_bike_again(tab: BrowserTab) {
     "Frame number contains T D 2 3 9 1 5 rules out 58, leaving 0",
   ]
   tab.click("New wreck")
-  read_4567(tab)
-  press(tab, ["Mark as recovered", "Take it off"])
+  close_case(tab, "TD23915")
   expect yard_rows(tab)[0] == "W4 | Closed | Bike 4567, recovered on Mar 2, 2027"
-}
-
-fn read_4567(tab: BrowserTab) {
-  tab.click("Identify")
-  read_scrap(tab, "TD23915")
-  tab.click("Finding")
 }

@@ -1,7 +1,7 @@
 import test_tabs { BrowserTab, css, open_tab, role }
 import ../clerk {
-  choose_file, press, read_scrap, rename, report_again, saved_fleet, search, see, start_renaming,
-  was_told, yard_places, yard_rows,
+  back_up, close_case, enter, press, rename, report_again, restore, saved_fleet, search, see,
+  shelve, start_renaming, was_told, yard_places, yard_rows,
 }
 import ../rules/eelbrook { eelbrook }
 
@@ -28,18 +28,6 @@ test "the spellings of a lock are brought together, over a day's work" {
   rename_with_the_storage_full(tab)
 }
 
-fn enter(tab: BrowserTab, scrap: Str, found_at: Str) {
-  tab.click("Identify")
-  read_scrap(tab, scrap)
-  tab.click("Finding")
-  tab.type("Found at", found_at)
-}
-
-fn shelve(tab: BrowserTab, scrap: Str, found_at: Str) {
-  enter(tab, scrap, found_at)
-  press(tab, ["Shelve this wreck", "Yard"])
-}
-
 fn offered(tab: BrowserTab) -> List<Text> {
   tab.click("Rename a place")
   options = tab.texts(css("#rename-form option"))
@@ -52,12 +40,12 @@ fn last_notice(tab: BrowserTab) -> Text { tab.texts(css(".toast"))[0].replace(" 
 
 fn shelve_six_wrecks(tab: BrowserTab) {
   expect tab.is_disabled("Rename a place")
-  shelve(tab, "TD239", "Lock 9")
-  shelve(tab, "KA3197", " Lock 9 ")
-  shelve(tab, "TE72535", "Lock Nine")
-  shelve(tab, "HA52049", "Lock 90")
-  shelve(tab, "HB38071", "lock 9")
-  shelve(tab, "HA52666", "")
+  shelve(tab, "TD239", found_at: "Lock 9")
+  shelve(tab, "KA3197", found_at: " Lock 9 ")
+  shelve(tab, "TE72535", found_at: "Lock Nine")
+  shelve(tab, "HA52049", found_at: "Lock 90")
+  shelve(tab, "HB38071", found_at: "lock 9")
+  shelve(tab, "HA52666")
   expect yard_rows(tab) == six_rows
   expect offered(tab) == ["Lock 9", "lock 9", "Lock 90", "Lock Nine"]
 }
@@ -107,7 +95,7 @@ fn rename_the_wreck_on_the_bench(tab: BrowserTab) {
 }
 
 fn leave_an_untagged_wreck_alone(tab: BrowserTab) {
-  enter(tab, "TD23915", "Lock 90")
+  enter(tab, "TD23915", found_at: "Lock 90")
   tab.click("Yard")
   rename(tab, "Lock 90", "Infirmary")
   expect last_notice(tab) == "Renamed the place for 1 wreck." and yard_places(tab)[2] == "Infirmary"
@@ -167,19 +155,15 @@ test "the wrecks on every page are renamed" {
 test "a closed case or history is renamed in its row, but its kept finding doesn't change" {
   set_time_limit(120s)
   tab = open_tab("/")
-  for scrap in ["TD23915", "TE72535"] {
-    enter(tab, scrap, "Wier")
-    press(tab, ["Mark as recovered", "Take it off"])
-  }
-
+  for scrap in ["TD23915", "TE72535"] { close_case(tab, scrap, found_at: "Wier") }
   tab.click("Missing bikes")
   report_again(tab, 4841, "2027-03-01")
   (rows, kept) = (yard_rows(tab), kept_findings(tab))
   expect kept.all(text => text.contains("Found at Wier"))
 
   // The State filter hides both rows from the first renaming.
-  shelve(tab, "KA3197", "Wier")
-  press(tab, ["Filter by State", role(:checkbox, "Shelved")])
+  shelve(tab, "KA3197", found_at: "Wier")
+  press(tab, ["Yard", "Filter by State", role(:checkbox, "Shelved")])
   tab.press("escape")
   rename(tab, "Wier", "The Weir")
   expect last_notice(tab) == "Renamed the place for 3 wrecks." and offered(tab) == ["The Weir"]
@@ -188,9 +172,7 @@ test "a closed case or history is renamed in its row, but its kept finding doesn
   expect search(tab, "weir") == ["W3", "W2", "W1"] and search(tab, "wier") == []
 
   other = open_tab("/?screen=register", browser: "other")
-  press(tab, ["Missing bikes", "Back up"])
-  choose_file(other, (tab.downloads().last() else panic("nothing came")).body)
-  other.click("Replace them")
+  restore(other, back_up(tab))
   for either in [tab, other] {
     either.reload()
     expect yard_places(either) == ["Weir", "Weir", "Weir"]
@@ -215,8 +197,8 @@ fn kept_findings(tab: BrowserTab) -> List<Text> {
 // W1 is shelved, and W2 is on the bench at its finding. Both were found at "Wier".
 fn open_two_wrecks() -> BrowserTab {
   tab = open_tab("/")
-  for scrap in ["TD239", "KA3197"] { shelve(tab, scrap, "Wier") }
-  press(tab, ["Put on the bench: W2", "Finding"])
+  for scrap in ["TD239", "KA3197"] { shelve(tab, scrap, found_at: "Wier") }
+  press(tab, ["Yard", "Put on the bench: W2", "Finding"])
   tab
 }
 
@@ -291,15 +273,16 @@ test "of two tabs that rename one place, the second renames nothing" {
 
 test "there's nothing to rename while the only place is a blank, or an untagged wreck's" {
   tab = open_tab("/")
-  shelve(tab, "TD239", "  ")
-  enter(tab, "KA3197", "Wier")
+  shelve(tab, "TD239", found_at: "  ")
+  enter(tab, "KA3197", found_at: "Wier")
   tab.click("Yard")
   expect tab.is_disabled("Rename a place")
 }
 
 test "the browser asks before dropping a new name that hasn't been saved" {
   tab = open_tab("/")
-  shelve(tab, "KA3197", "Wier")
+  shelve(tab, "KA3197", found_at: "Wier")
+  tab.click("Yard")
   start_renaming(tab, "Wier", "Weir")
   button = each("", "Save", "Cancel")
   if button != "" { tab.click(button) }
@@ -309,8 +292,9 @@ test "the browser asks before dropping a new name that hasn't been saved" {
 
 test "places that only differ in the spaces between their words are renamed apart" {
   tab = open_tab("/")
-  shelve(tab, "TD239", "Lock 9")
-  shelve(tab, "KA3197", "Lock  9")
+  shelve(tab, "TD239", found_at: "Lock 9")
+  shelve(tab, "KA3197", found_at: "Lock  9")
+  tab.click("Yard")
   expect offered(tab).size == 2
 
   // The two look alike in the list, where the one with more spaces is first.

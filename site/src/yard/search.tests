@@ -1,12 +1,13 @@
 import test_tabs { BrowserTab, css, open_tab, role }
-import ../clerk { press, read_scrap, report_again, search, see, yard_rows }
+import ../clerk {
+  close_case, mark_recovered, press, read_scrap, report_again, search, see, shelve, yard_rows,
+}
 
 with test_tabs
 
 test "a closed case is found by its bike's plate" {
   tab = open_tab("/")
-  read_scrap(tab, "TD23915")
-  press(tab, ["Finding", "Mark as recovered", "Take it off"])
+  close_case(tab, "TD23915")
   expect yard_rows(tab) == ["W1 | Closed | Bike 4567, recovered on Mar 1, 2027"]
   expect search(tab, "4567") == ["W1"]
 }
@@ -21,22 +22,11 @@ test "the search follows a day's work in the yard" {
   find_history_and_rivals(tab)
 }
 
-const close: List<Str> = ["Mark as recovered", "Take it off"]
-const shelve: List<Str> = ["Shelve this wreck"]
-
-fn enter(tab: BrowserTab, scrap: Str, buttons: [Str], found_at: Str = "") {
-  tab.click("Identify")
-  read_scrap(tab, scrap)
-  tab.click("Finding")
-  tab.type("Found at", found_at)
-  press(tab, buttons)
-}
-
 fn enter_four_wrecks(tab: BrowserTab) {
-  enter(tab, "TD23915", close, found_at: "Lock Nine")
-  enter(tab, "TD239", shelve, found_at: "Lock Nine")
-  enter(tab, "KA3197", shelve, found_at: "Weir")
-  enter(tab, "TE72535", close, found_at: "Weir")
+  close_case(tab, "TD23915", found_at: "Lock Nine")
+  shelve(tab, "TD239", found_at: "Lock Nine")
+  shelve(tab, "KA3197", found_at: "Weir")
+  close_case(tab, "TE72535", found_at: "Weir")
   expect yard_rows(tab) == [
     "W4 | Closed | Bike 4841, recovered on Mar 1, 2027",
     "W3 | Shelved | It could be any of 2 bikes",
@@ -58,7 +48,8 @@ fn search_for_plates_and_words(tab: BrowserTab) {
 }
 
 fn find_a_case_to_check_again(tab: BrowserTab) {
-  press(tab, ["Put on the bench: W2", "Finding", "Mark as recovered", "Take it off"])
+  press(tab, ["Put on the bench: W2", "Finding"])
+  mark_recovered(tab)
   press(tab, ["Yard", "Reopen W1", "Reopen it"])
   expect search(tab, "4567") == ["W2", "W1"]
   expect tab.texts(css(".summary")) == [
@@ -74,7 +65,8 @@ fn find_a_case_to_check_again(tab: BrowserTab) {
 
 fn settle_it_in_another_tab(tab: BrowserTab) {
   other = open_tab("/?screen=yard")
-  press(other, ["Put on the bench: W1", "Finding", "Mark as recovered", "Take it off"])
+  press(other, ["Put on the bench: W1", "Finding"])
+  mark_recovered(other)
   expect tab.value("Search") == "check again" and tab.is_visible("No results")
   other.close()
 }
@@ -84,7 +76,7 @@ fn find_history_and_rivals(tab: BrowserTab) {
   report_again(tab, 4841, "2027-03-01")
   expect yard_rows(tab)[0] == "W4 | History | Bike 4841, recovered on Mar 1, 2027"
   expect search(tab, "4841") == ["W4"] and tab.texts(css("tbody .buttons")) == ["Read the finding"]
-  for _ in 0..2 { enter(tab, "TE72535", shelve) }
+  for _ in 0..2 { shelve(tab, "TE72535") }
   tab.click("Yard")
   expect search(tab, "4841") == ["W6", "W5", "W4"]
   expect search(tab, "same bike") == ["W6", "W5"] and search(tab, "W5") == ["W6", "W5"]
@@ -93,10 +85,10 @@ fn find_history_and_rivals(tab: BrowserTab) {
 test "a row is found though it's on another page" {
   set_time_limit(240s)
   tab = open_tab("/")
-  enter(tab, "TD23915", close)
+  close_case(tab, "TD23915")
   for _ in 0..30 {
     see(tab, [:diamond])
-    press(tab, shelve)
+    tab.click("Shelve this wreck")
   }
 
   tab.click("Yard")
@@ -106,7 +98,7 @@ test "a row is found though it's on another page" {
 test "the search follows the evidence that another tab adds at the bench" {
   set_time_limit(120s)
   (tab, other) = (open_tab("/?screen=yard"), open_tab("/"))
-  enter(other, "TD239", shelve)
+  shelve(other, "TD239")
   press(other, ["Yard", "Put on the bench: W1"])
   expect search(tab, "4567") == []
   read_scrap(other, "915")

@@ -1,6 +1,6 @@
 import test_tabs { BrowserTab, css, open_tab, role, wait }
 import ../clerk {
-  fit_count, heading, identify_4567, press, read_scrap, report, saved_fleet, see, was_told,
+  fit_count, identify_4567, mark_recovered, press, read_scrap, report, saved_fleet, see, was_told,
   yard_rows,
 }
 
@@ -93,7 +93,7 @@ test "a kept finding is the one that was on the bench, whatever is done afterwar
   tab.type("Examined by", "Ida")
   parts = css(".headline, .particulars, .particulars mark, .finding section")
   stood = tab.texts(parts)
-  press(tab, ["Mark as recovered", "Take it off"])
+  mark_recovered(tab)
   expect was_told(tab, "W1 is closed")
 
   wait(24h)
@@ -122,7 +122,8 @@ test "a closed case locks its bike's plate, frame number and recovery, and is na
   )
   tab = open_tab("/")
   identify_4567(tab)
-  press(tab, ["Mark as recovered", "Take it off", "Missing bikes", "Edit bike 4567"])
+  mark_recovered(tab)
+  press(tab, ["Missing bikes", "Edit bike 4567"])
   records = saved_fleet(tab)
   tab.type(css("[name={field}]"), text)
   tab.click("Save")
@@ -132,7 +133,8 @@ test "a closed case locks its bike's plate, frame number and recovery, and is na
 test "a closed case is to be checked again if a bike that fits is reported, and can be reopened" {
   tab = open_tab("/")
   identify_4567(tab)
-  press(tab, ["Mark as recovered", "Take it off", "Missing bikes"])
+  mark_recovered(tab)
+  tab.click("Missing bikes")
   report(tab, "77", "23915")
   expect yard_rows(tab)[0].ends_with("Check again: bike 77 would fit too.")
   press(tab, ["Reopen W1", "Cancel", "Reopen W1", "Reopen it"])
@@ -145,10 +147,12 @@ test "a yes to reopening lapses if the case has been reopened since, even if it'
   set_time_limit(120s)
   (tab, other) = (open_tab("/"), open_tab("/?screen=yard"))
   identify_4567(tab)
-  press(tab, ["Mark as recovered", "Take it off", "Yard", "Reopen W1"])
+  mark_recovered(tab)
+  press(tab, ["Yard", "Reopen W1"])
   press(other, ["Reopen W1", "Reopen it"])
   if each(false, true) {
-    press(other, ["Put on the bench: W1", "Finding", "Mark as recovered", "Take it off"])
+    press(other, ["Put on the bench: W1", "Finding"])
+    mark_recovered(other)
   }
 
   saved = tab.stored(:unsent, "fleet")
