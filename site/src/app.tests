@@ -78,7 +78,7 @@ test "nothing that a person might press makes the page panic" {
   open_tab("/?screen={each("identify", "register", "batches")}").run_random_steps(60)
 }
 
-test "nor does anything in a yard that has a closed case and a shelved wreck" {
+test "nothing in a yard that has a closed case and a shelved wreck makes the page panic" {
   set_time_limit(120s)
   tab = open_tab("/")
   identify_4567(tab)

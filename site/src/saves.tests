@@ -1,7 +1,8 @@
-// Saves from the builds that kept them in `:local`.
+// Where the saves are kept, and moving those of the builds that kept them in `:local`.
 import json
-import test_tabs { BrowserTab, css, open_blank_tab }
+import test_tabs { BrowserTab, css, open_blank_tab, open_tab }
 import ./clerk { all_saved, leave_room, press, restore, was_told, yard_rows }
+import ./refusals { Change, attempt }
 import ./rules/book { Book }
 import ./rules/depots { day_number }
 import ./rules/eelbrook { eelbrook }
@@ -46,7 +47,7 @@ test "an older build's saves open with their tags and bench, and are moved as th
   expect was_told(tab, "shelved as W3.")
 }
 
-test "with no room to move them, they open all the same, and move with the next change" {
+test "with no room to move an older build's saves, they open all the same, and move with the next change" {
   set_time_limit(120s)
   tab = open_blank_tab()
   store_older_saves(tab)
@@ -99,4 +100,27 @@ test "what an older build writes afterward doesn't replace the saves that were m
   tab.store(:local, "fleet", json.encode(Book(eelbrook)))
   tab.reload()
   expect_older_saves(tab)
+}
+
+// test/killed_browser.py shows that `:unsent` does outlast one.
+test "nothing that's done to the records, the yard or the bench is saved where a kill can lose it" {
+  set_time_limit(240s)
+  tab = open_tab("/")
+  for change in [Change.new_bike, :deleted_bike, :new_batch, :edited_batch, :recovery] {
+    attempt(tab, change)
+    expect tab.stored_keys(:local) == []
+  }
+
+  for buttons in [
+    "Can't tell, Shelve this wreck",
+    "Yard, Put on the bench: W2, Can't tell, Dredge up a practice wreck",
+    "Yard, Reopen W1, Reopen it",
+    "Discard W2, Discard it",
+  ] {
+    press(tab, buttons.split_text(", ").list())
+    expect tab.stored_keys(:local) == []
+  }
+
+  attempt(tab, :backup)
+  expect tab.stored_keys(:local) == [] and tab.stored_keys(:unsent) == ["case", "fleet", "tags"]
 }

@@ -24,7 +24,7 @@ test "the Yard's search goes by what its rows show" {
   search_for_each_word("yard", made_up_book(each(0..yard_count)))
 }
 
-test "so does the register's" {
+test "the register's search goes by what its rows show" {
   set_time_limit(240s)
   search_for_each_word("register", made_up_book(0, bike_count: 20))
 }
@@ -49,7 +49,7 @@ fn search_for_each_word(screen: Str, records: Book) {
   expect all_saved(tab) == saved
 }
 
-test "those yards have every kind of row" {
+test "the made-up yards that are searched have every kind of row" {
   set_time_limit(120s)
   tab = open_tab("/?screen=yard")
   var shown = ""

@@ -245,7 +245,7 @@ test "a case isn't closed on a bike that its typed scrap rules out" {
   expect was_told(other, "shelved as W1.")
 }
 
-test "nor is it closed while its typed scrap has a mistake, which is shown" {
+test "a case isn't closed while its typed scrap has a mistake, which is shown" {
   (tab, _) = close_with_typed("TD!!")
   expect tab.count(css("#work [role=alert]")) == 1 and was_told(tab, "can't be shelved or closed")
   expect tab.value("Characters you can read") == "TD!!"

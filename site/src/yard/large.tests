@@ -21,7 +21,7 @@ test "the search reaches every page of a large yard" with test_tabs {
   expect search(tab, "5599") == ["W599"]
 }
 
-test "so does renaming a place" with test_tabs {
+test "renaming a place reaches every page of a large yard" with test_tabs {
   set_time_limit(240s)
   tab = open_tab("/?screen=batches")
   tab.store(:unsent, "fleet", json.encode(large_book()))
