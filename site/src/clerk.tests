@@ -123,6 +123,12 @@ pub fn was_told(tab: BrowserTab, words: Str) -> Bool {
   tab.texts(css("dialog, .toast")).any(text => text.contains(words))
 }
 
+// The names of the fields that the open form has marked as wrong.
+pub fn faulty_fields(tab: BrowserTab) -> List<Text> {
+  names = ["letters", "plate", "batch", "serial", "last_dock", "lost_on", "recovered_on"]
+  names.filter(name => tab.count(css("[name={name}][aria-invalid=true]")) > 0).map(it => it.text())
+}
+
 pub fn fit_count(tab: BrowserTab) -> Text { tab.texts(css(".lineup h3"))[1] }
 
 pub fn press(tab: BrowserTab, buttons: [Str]) {

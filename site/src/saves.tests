@@ -1,7 +1,7 @@
 // Where the saves are kept, and moving those of the builds that kept them in `:local`.
 import json
 import test_tabs { BrowserTab, css, open_blank_tab, open_tab }
-import ./clerk { all_saved, leave_room, press, restore, was_told, yard_rows }
+import ./clerk { all_saved, fit_count, leave_room, press, restore, was_told, yard_rows }
 import ./refusals { Change, attempt }
 import ./rules/book { Book }
 import ./rules/depots { day_number }
@@ -91,6 +91,20 @@ test "an older save that's damaged stays locked, and its tags aren't given again
   restore(tab, json.encode(eelbrook))
   press(tab, ["Identify", "Shelve this wreck"])
   expect was_told(tab, "shelved as W3.") and tab.stored(:local, "fleet.unread") == `{"batches":[`
+}
+
+test "an older build's bench that's damaged is clear, and the warning goes with the next answer" {
+  tab = open_blank_tab()
+  tab.store(:local, "fleet", json.encode(Book(eelbrook)))
+  tab.store(:local, "case", `{"number":`)
+  tab.visit("/")
+  warning = "The saved answers couldn't be read, so the bench is clear."
+  expect tab.is_visible(warning) and fit_count(tab) == "60 of 60 missing bikes"
+  tab.click("Bowed")
+  tab.reload()
+  expect not tab.is_visible(warning)
+  tab.click("Shelve this wreck")
+  expect yard_rows(tab) == ["W1 | Shelved | It could be any of 22 bikes"]
 }
 
 test "what an older build writes afterward doesn't replace the saves that were moved" {

@@ -1,8 +1,8 @@
 import json
 import test_tabs { BrowserTab, css, open_tab }
 import ../clerk {
-  fit_count, heading, identify_4567, mark_recovered, mistyped_fleet, press, read_scrap, report,
-  saved_fleet, see, was_told, yard_rows,
+  enter, fit_count, heading, identify_4567, mark_recovered, mistyped_fleet, press, read_scrap,
+  report, saved_fleet, see, was_told, yard_rows,
 }
 
 with test_tabs
@@ -125,7 +125,10 @@ test "nothing is marked if another bike that fits is reported while the question
   tab.click("Mark as recovered")
   report(other, "77", "23915")
   tab.click("Take it off")
+  expect was_told(tab, "The finding changed in another tab, so nothing was marked.")
   expect heading(tab) == "It could be any of 2 bikes"
+  tab.click("Shelve this wreck")
+  expect was_told(tab, "shelved as W1.")
 }
 
 test "where a wreck was found isn't thrown away without asking" {
@@ -161,7 +164,11 @@ test "a bike isn't marked as recovered before the day that it was last seen" {
   identify_4567(tab)
   mark_recovered(tab)
   expect saved_fleet(tab).missing().size == 60
-  expect heading(tab) == "This is bike 4567" and tab.screen().contains("before it was last seen")
+  expect heading(tab) == "This is bike 4567"
+    and was_told(
+      tab,
+      "A bike can't be recovered before it was last seen. Check the dates in its record.",
+    )
 }
 
 test "shelving announces a new tag, and clears the bench in every tab without asking" {
@@ -261,4 +268,26 @@ test "a typed scrap that fits is among the kept finding's reasons" {
     "Frame number contains T D rules out 0, leaving 1",
   ]
   expect other.value("Characters you can read") == ""
+}
+
+test "closing goes by where in the number the typed scrap is said to be" {
+  (tab, other) = (open_tab("/"), open_tab("/"))
+  enter(tab, "3915")
+  other.click("Frame number")
+  other.type("Characters you can read", "239")
+  other.click("At the start")
+  mark_recovered(tab)
+  expect was_told(
+    tab,
+    "That bike doesn't fit the scrap that's typed under Frame number, so the case wasn't closed.",
+  )
+
+  other.click("Can't tell where")
+  mark_recovered(tab)
+  expect yard_rows(tab) == ["W1 | Closed | Bike 4567, recovered on Mar 1, 2027"]
+  tab.click("Read the finding: W1")
+  expect tab.texts(css(".reasons li")) == [
+    "Frame number contains 3 9 1 5 rules out 59, leaving 1",
+    "Frame number contains 2 3 9 rules out 0, leaving 1",
+  ]
 }

@@ -87,3 +87,14 @@ test "a case that was saved with no draft is still read" {
   tab.store(:unsent, "case", `{"number":2,"found_at":"","examiner":"","evidence":` + evidence + "}")
   expect tab.is_visible("Change Frame: Single beam")
 }
+
+test "a blank field can't be added as a scrap, but doesn't hold up the finding" {
+  tab = open_tab("/")
+  for blank in ["", "  "] {
+    read_scrap(tab, blank)
+    expect tab.texts(role(:alert)) == ["Type at least one letter or digit that you can read."]
+  }
+
+  tab.click("See the finding")
+  expect heading(tab) == "It could be any of 60 bikes"
+}

@@ -2,7 +2,7 @@ import json
 import test_tabs { BrowserTab, css, open_tab }
 import ../clerk {
   back_up, choose_file, fit_count, identify_4567, mark_recovered, press, report, restore, see,
-  was_told, yard_rows,
+  shelve, was_told, yard_rows,
 }
 import ../rules/eelbrook { eelbrook }
 
@@ -134,4 +134,19 @@ test "a backup whose closed cases break the rule is refused in plain words" {
   )
   choose_file(tab, file.replace(from, to))
   expect was_told(tab, words) and not tab.is_visible("Replace them")
+}
+
+test "a mistyped scrap on the bench comes back from a backup still in its field" {
+  tab = open_tab("/")
+  shelve(tab, "TD239")
+  press(tab, ["Yard", "Put on the bench: W1", "Frame number"])
+  tab.type("Characters you can read", "3/")
+  restore(tab, back_up(tab))
+  expect yard_rows(tab) == ["W1 | Shelved | It could be any of 2 bikes"]
+
+  press(tab, ["Put on the bench: W1", "Frame number"])
+  expect tab.value("Characters you can read") == "3/"
+  tab.click("Shelve this wreck")
+  expect tab.is_visible("A slash goes between two readings of one character, as in 3/8.")
+  expect yard_rows(tab) == ["W1 | On the bench | It could be any of 2 bikes"]
 }

@@ -1,5 +1,5 @@
 import test_tabs { BrowserTab, css, open_tab }
-import ../clerk { plates, press, saved_fleet, see, start_batch }
+import ../clerk { faulty_fields, plates, press, report, saved_fleet, see, start_batch, was_told }
 import ../rules/eelbrook { eelbrook }
 
 with test_tabs
@@ -28,6 +28,7 @@ test "letters that are taken, or that no stamp has, are refused" {
   start_batch(tab, letters)
   tab.click("Save")
   expect tab.is_visible(message) and tab.count(css(".gallery li")) == 18
+  expect faulty_fields(tab) == ["letters"]
 }
 
 test "correcting a batch changes which bikes fit" {
@@ -77,6 +78,17 @@ test "a batch isn't deleted if another tab has changed it since it was opened" {
   press(other, ["Edit batch MA", "Diamond", "Save"])
   tab.click("Delete it")
   expect saved_fleet(tab).batches.size == 19 and tab.screen().contains("changed in another tab")
+}
+
+test "a batch isn't deleted if another tab reports one of its bikes while the question is open" {
+  (tab, other) = (open_tab("/?screen=batches"), open_tab("/?screen=register"))
+  start_batch(tab, "MA")
+  press(tab, ["Save", "Edit batch MA", "Delete"])
+  report(other, "77", "00123", batch: "MA: Marsh Otter")
+  tab.click("Delete it")
+  expect was_told(tab, "The register still has bikes from that batch.")
+  tab.click("Cancel")
+  expect tab.texts(css(".gallery small"))[18..] == ["2027 · 1 missing"]
 }
 
 test "going back asks before it drops a half-entered batch" {

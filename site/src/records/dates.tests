@@ -2,8 +2,8 @@
 import json
 import test_tabs { BrowserTab, css, open_blank_tab, open_tab, role, wait }
 import ../clerk {
-  close_case, mistyped_fleet, press, report_again, restore, saved_fleet, shelve, start_report,
-  yard_rows,
+  close_case, faulty_fields, mistyped_fleet, press, report_again, restore, saved_fleet, shelve,
+  start_report, yard_rows,
 }
 import ../rules/eelbrook { eelbrook }
 
@@ -16,7 +16,7 @@ fn save_date(tab: BrowserTab, field: Str, day: Str) {
 
 fn expect_refusal(tab: BrowserTab, field: Str) {
   expect tab.is_visible("That day hasn't come yet.")
-  expect tab.attribute(css("[name={field}]"), "aria-invalid") == "true"
+  expect faulty_fields(tab) == [field.text()]
   tab.click("Cancel")
 }
 

@@ -1,5 +1,5 @@
 import test_tabs { css, open_tab, role }
-import ../clerk { plates, report, report_again, saved_fleet, see }
+import ../clerk { faulty_fields, plates, report, report_again, saved_fleet, see }
 import ../rules/eelbrook { eelbrook }
 
 with test_tabs
@@ -34,6 +34,7 @@ test "a record can be marked as recovered, made missing again, and deleted" {
   tab.type(css("[name=recovered_on]"), "2026-12-19")
   tab.click("Save")
   expect tab.is_visible("That's before it was last seen.")
+    and faulty_fields(tab) == ["recovered_on"]
   tab.type(css("[name=recovered_on]"), "2026-12-20")
   tab.click("Save")
   expect tab.is_visible("59 missing, 1 recovered")

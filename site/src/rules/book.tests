@@ -84,3 +84,13 @@ test "a book that was saved before places could be renamed still opens, and can 
   expect book.rename_place("Wier", "Weir") == 2 and book.places() == ["Weir"]
   expect book.wrecks[1].case.found_at == "Wier"
 }
+
+test "a closed case is saved as it was closed, with its place's new name beside it" {
+  var book = json.decode_saved<Book>(older_book)
+  _ = book.rename_place("Wier", "Weir")
+  saved = json.encode(book)
+  entry = json.parse(saved).at("wrecks").item(0).item(1).json()
+  as_closed = json.parse(older_book).at("wrecks").item(0).item(1).json()
+  expect entry == as_closed[..as_closed.size - 1] + `,"renamed_to":"Weir"}`
+  expect json.decode_saved<Book>(saved) == book
+}

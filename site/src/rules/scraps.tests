@@ -72,3 +72,9 @@ test "whatever letters a batch may have, typing them finds its bikes" {
     expect parse(code, :start).find_in("{code}12345") == 0
   }
 }
+
+test "a scrap is saved in the form that older saves and backups have" {
+  saved = `{"marks":[{"one_of":"38"},"unreadable"],"place":"end"}`
+  expect json.encode(parse("3/8?", :end)) == saved
+  expect json.decode_strict<Scrap>(saved) == parse("3/8?", :end)
+}

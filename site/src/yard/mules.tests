@@ -1,8 +1,8 @@
 // Two days in the yard, with two Tollgate Mules whose frame numbers begin alike.
 import test_tabs { BrowserTab, css, open_tab, role, wait }
 import ../clerk {
-  close_case, enter, fit_count, heading, mark_recovered, press, read_scrap, report_again,
-  saved_fleet, see, yard_rows,
+  close_case, enter, faulty_fields, fit_count, heading, mark_recovered, press, read_scrap,
+  report_again, saved_fleet, see, yard_rows,
 }
 
 with test_tabs
@@ -52,7 +52,7 @@ fn change_the_records(tab: BrowserTab) {
   expect tab.has_text(css(".toast"), "Case W2 is closed")
   tab.type(css("[name=recovered_on]"), "")
   tab.click("Save")
-  expect tab.has_text(css("#bike-form"), "Case W2 is closed")
+  expect tab.has_text(css("#bike-form"), "Case W2 is closed") and faulty_fields(tab) == []
   press(tab, ["Cancel", "Edit bike 4567"])
   tab.type(role(:field, "Last dock"), "Toll Bridge")
   tab.click("Save")
@@ -86,7 +86,7 @@ fn reopen_for_a_third_wreck(tab: BrowserTab) {
 fn lose_the_bike_again(tab: BrowserTab) {
   tab.click("Missing bikes")
   report_again(tab, 4567, "2027-03-01")
-  expect tab.is_visible("That's before it was recovered.")
+  expect tab.is_visible("That's before it was recovered.") and faulty_fields(tab) == ["lost_on"]
   tab.type("Last seen on", "2027-03-02")
   tab.click("Save")
   expect yard_rows(tab) == [

@@ -303,3 +303,27 @@ test "places that only differ in the spaces between their words are renamed apar
   tab.click("Save")
   expect yard_places(tab) == ["Weir", "Lock 9"]
 }
+
+test "a renamed case becomes history with both names, once its bike's form is up to date" {
+  set_time_limit(120s)
+  (tab, other) = (open_tab("/"), open_tab("/?screen=register"))
+  close_case(tab, "TD23915", found_at: "Wier")
+  tab.click("Yard")
+  rename(tab, "Wier", "Weir")
+  press(tab, ["Missing bikes", "Missing again: bike 4567"])
+  expect was_told(tab, "Its case W1 will become history, which can't be reopened.")
+
+  other.click("Edit bike 4567")
+  other.type(role(:field, "Last dock"), "Quay")
+  other.click("Save")
+  tab.type(role(:field, "Last dock"), "Lido")
+  tab.click("Save")
+  expect was_told(tab, "This record was changed in another tab. Cancel, and open it again.")
+
+  tab.click("Cancel")
+  report_again(tab, 4567, "2027-03-01")
+  expect yard_rows(tab) == ["W1 | History | Bike 4567, recovered on Mar 1, 2027"]
+  expect yard_places(tab) == ["Weir"]
+  tab.click("Read the finding: W1")
+  expect tab.texts(css(".signature p")) == ["Found at Wier", "Examined by"]
+}
