@@ -2,9 +2,10 @@
 import json
 import storage
 import time { Date }
-import ./rules/book { Book, Entry }
+import ./rules/book { Book }
 import ./rules/cases { Case }
 import ./rules/eelbrook { eelbrook }
+import ./rules/entries { Entry }
 import ./rules/fleet { Batch, Bike, Fleet, Name, Refusal }
 import ./rules/places { PlaceName }
 import ./rules/wrecks { Wreck }

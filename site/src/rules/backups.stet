@@ -1,7 +1,8 @@
 // What a backup's file holds. One from before there was a yard has only the fleet's fields.
 import format { Flat }
 import json { Json }
-import ./book { Book, Entry }
+import ./book { Book }
+import ./entries { Entry }
 import ./fleet { Fleet }
 
 pub data Backup { fleet: Flat<Fleet>, wrecks: List<Entry> = [], last_tag: Int = 0 }
@@ -9,11 +10,12 @@ pub Backup is Json { is_saved = true }
 
 pub fn Backup.of(current: Book) -> Backup {
   wrecks = current.wrecks.map((number, entry) => {
-    var case = copy entry.case
+    if current.bench.tag_number() != number { return copy entry }
 
     // The wreck on the bench goes as if it were shelved. A mistyped scrap stays in its field.
-    if current.bench.tag_number() == number { _ = case.add_draft() }
-    Entry { ..entry, case }
+    var case = entry.case_today()
+    _ = case.add_draft()
+    Entry.open(case)
   })
 
   Backup { fleet: Flat(current.fleet), wrecks, last_tag: current.last_tag }

@@ -6,6 +6,7 @@ import json { Json }
 import time { Date }
 import unicode
 import ./cases { Case }
+import ./entries { Entry }
 import ./evidence { Evidence, Tag, Verdict }
 import ./findings { Grounds, KeptFinding, Leaning, Mention, NamedBike, Plates }
 import ./fleet { Batch, Bike, Fleet, Name, Refusal }
@@ -17,18 +18,6 @@ import ./wrecks { Wreck }
 part book/moves, book/recoveries, book/renaming, book/records, book/grounds, book/restoring
 part book/specs
 
-// A closed case becomes history if its bike goes missing again.
-pub type State = open | closed(KeptFinding) | history(KeptFinding)
-
-pub data Entry {
-  case: Case,
-  state: State = :open,
-  // A kept finding is drawn with its case, which can't change. So a new name for its place is here.
-  renamed_to: Text? = none,
-}
-  where case.evidence.tag is not none and case.practice is none, "must be a real wreck with a tag",
-    renamed_to is none or state is not :open, "must have its place in its case while it's open"
-
 pub type Book {
   pub readonly fleet: Fleet,
   // Each is under its tag's number. One that's on the bench stays here too.
@@ -37,9 +26,11 @@ pub type Book {
   pub readonly bench: Case = Case(),
 }
   claim @last_tag >= 0
-  claim every number, entry in @wrecks { entry.case.tag_number() == number and number <= @last_tag }
+  claim every number, entry in @wrecks {
+    entry.evidence().tag?.number == number and number <= @last_tag
+  }
   claim if @bench.tag_number() is some(number) {
-    @wrecks.get(number) is some(entry) and entry.case == @bench and entry.state == :open
+    @wrecks.get(number) is some(entry) and entry.case_today() == @bench and entry.state == :open
   }
   // A bike has at most one closed case, and is recovered for as long as it has one.
   // allow(slow-guard): Cases are closed by hand, so there are hundreds.
@@ -56,7 +47,7 @@ pub type Book {
     every number, entry in old @wrecks {
       if entry.state is :closed(kept) | :history(kept) {
         @wrecks.get(number) is some(now)
-          and identical(now.case, entry.case)
+          and identical(now.case_as_closed(), entry.case_as_closed())
           and (now.state == entry.state or now.state == :history(kept))
       }
     }
@@ -75,7 +66,7 @@ pub type Book {
     restore,
   ] {
     identical(@bench, old @bench) and every number, entry in old @wrecks {
-      @wrecks.get(number) is some(now) and identical(now.case, entry.case)
+      @wrecks.get(number) is some(now) and identical(now.case_today(), entry.case_today())
     }
   }
   // A case is only closed on a bike that fits all of its evidence, with no scrap left in the field.
@@ -91,9 +82,6 @@ pub type Book {
     }
   }
 
-pub State is Json
-pub Entry is Json
-
 // Before there was a yard, only the fleet was saved.
 pub Book is Json {
   is_saved = true
@@ -102,31 +90,6 @@ pub Book is Json {
 }
 
 pub fn Book.new(fleet: Fleet) -> Book { Book { fleet } }
-
-pub fn Entry.tag(self) -> Tag { @case.evidence.tag else panic("every entry has a tag") }
-
-// Where the wreck was found, by the name that the place has today.
-pub fn Entry.found_at(self) -> Str { @renamed_to else @case.found_at }
-
-fn Entry.renamed(self, place: Str) -> Entry {
-  if @state is not :open { return Entry { ..self, renamed_to: place.text() } }
-  var case = copy @case
-  case.set_found_at(place)
-  Entry { case }
-}
-
-// The plate of the bike, if the case is closed.
-pub fn Entry.closed_on(self) -> Int? {
-  :closed(finding) = @state else return none
-  finding.named.bike.plate
-}
-
-pub fn Entry.kept_finding(self) -> read KeptFinding? {
-  match @state {
-    :open => none
-    :closed(finding) | :history(finding) => finding
-  }
-}
 
 fn is_recovered(fleet: Fleet, plate: Int) -> Bool {
   fleet.bikes.any(bike => bike.plate == plate and bike.recovered_on is not none)

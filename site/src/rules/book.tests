@@ -20,7 +20,7 @@ test "a wreck keeps its first tag, and a discarded wreck's isn't given again" {
   expect book.shelve(today) == 1
   work_on(edit book, [:diamond], typed: "27")
   expect book.put_on_bench(1, day_number(301)) == 2
-  expect book.wrecks[2].case.evidence.scraps.size == 1
+  expect book.wrecks[2].evidence().scraps.size == 1
   expect book.discard(copy book.wrecks[1]) fails Refusal.case_changed
   book.discard(copy book.wrecks[2])
   expect book.shelve(day_number(302)) == 1 and book.wrecks[1].tag().day == today
@@ -58,7 +58,7 @@ test "work from before a place was renamed can't bring its old name back" {
   expect not book.catch_up(earlier) and book.bench.found_at == "Weir"
 }
 
-// As the build before `Entry.renamed_to` saved it, with W1 closed and W2 on the bench.
+// As the build before "Rename a place" saved it, with W1 closed and W2 on the bench.
 const older_book = concat([
   `{"stet_version":2,"fleet":{"batches":[{"code":"TD","name":"Tollgate Mule","year":2025,`,
   `"built":["beam","bowed_stays","gusset","long_slot","eye_lug","closed_hole","cable_ports",`,
@@ -82,7 +82,7 @@ test "a book that was saved before places could be renamed still opens, and can 
   var book = json.decode_saved<Book>(older_book)
   expect json.encode(book) == older_book and book.places() == ["Wier"]
   expect book.rename_place("Wier", "Weir") == 2 and book.places() == ["Weir"]
-  expect book.wrecks[1].case.found_at == "Wier"
+  expect book.wrecks[1].case_as_closed()?.found_at == "Wier"
 }
 
 test "a closed case is saved as it was closed, with its place's new name beside it" {

@@ -237,10 +237,11 @@ fn PlainYard.compare(self, book: Book) {
   surveyed = survey_yard(book.fleet, subjects_of(book))
   for number, wreck in @stored {
     entry = book.wrecks[number]
-    expect Papers { ..papers_of(entry.case), found_at: entry.found_at() } == wreck.papers
-    expect entry.kept_finding() == wreck.kept
-    expect entry.case.found_at
-      == if wreck.kept is none { wreck.papers.found_at } else { wreck.kept_place }
+    expect papers_of(entry.case_today()) == wreck.papers
+    expect entry.place_today() == wreck.papers.found_at and entry.kept_finding() == wreck.kept
+    as_closed = Papers { ..wreck.papers, found_at: wreck.kept_place }
+    expect entry.case_as_closed().map(case => papers_of(case))
+      == if wreck.kept is none { none } else { some(as_closed) }
     expect book.is_shelved(number) == (wreck.standing == :shelved)
     expect (entry.state is :history(_)) == (wreck.standing == :history)
     fitting = model.candidates(book.fleet, wreck.papers.evidence)

@@ -14,13 +14,13 @@ pub data Matches { plates: List<Int>, rivals: List<Int> }
 pub fn subjects_of(current: Book) -> Map<Int, Subject> {
   claim every number: Int { result.has(number) == current.wrecks.has(number) }
   claim every number, entry in current.wrecks {
-    identical(result[number].evidence, entry.case.evidence)
+    identical(result[number].evidence, entry.evidence())
       and result[number].is_open == (entry.state == :open)
   }
 
   Map.of(current.wrecks.keys(), number => {
     entry = current.wrecks[number]
-    (number, Subject { evidence: entry.case.evidence, is_open: entry.state is :open })
+    (number, Subject { evidence: entry.evidence(), is_open: entry.state is :open })
   })
 }
 

@@ -11,7 +11,8 @@ import ../bench/casework
 import ../bench/closing
 import ../bench/finding { ClosedFinding }
 import ../depot
-import ../rules/book { Book, Entry }
+import ../rules/book { Book }
+import ../rules/entries { Entry }
 import ../rules/findings { KeptFinding, Mention, Plates }
 import ../rules/survey { Matches, subjects_of, survey_yard }
 import ../words { describe_plates, describe_rivals, headline, tag_name }
@@ -35,12 +36,13 @@ pub view Yard() {
 
   if @opened is some(number)
       and depot.book.wrecks.get(number) is some(entry)
-      and entry.kept_finding() is some(kept) {
+      and entry.kept_finding() is some(kept)
+      and entry.case_as_closed() is some(case) {
     <div class="stack kept">
       <a class="screen-only" href="?screen=yard">
         <Icon name={icons.arrow_left}/>" Back to the Yard"
       </a>
-      <div class="sheet"><ClosedFinding case={entry.case} kept={kept}/></div>
+      <div class="sheet"><ClosedFinding case={case} kept={kept}/></div>
     </div>
   } else {
     <Wrecks/>
@@ -113,7 +115,7 @@ fn row_for(current: Book, entry: Entry, found: Matches) -> Row {
     number: tag.number,
     tag: tag_name(tag.number),
     tagged_on: tag.day,
-    found_at: entry.found_at(),
+    found_at: entry.place_today(),
     state: match entry.state {
       :open => if current.is_shelved(tag.number) { "Shelved" } else { "On the bench" }
       :closed(_) => "Closed"

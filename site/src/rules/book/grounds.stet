@@ -20,7 +20,7 @@ pub fn Book.rivals(self, evidence: Evidence) -> List<Int> {
       entry = @wrecks[number]
       entry.state is :open
         and evidence.tag?.number != number
-        and entry.case.evidence.names(@fleet, bike)
+        and entry.evidence().names(@fleet, bike)
     })
     .sorted()
 }

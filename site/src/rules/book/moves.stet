@@ -13,7 +13,7 @@ pub fn Book.catch_up(edit self, work: Case) -> Bool {
   if work.number < @bench.number { return false }
   if work.evidence.tag is some(tag) {
     if @bench.evidence.tag != tag or work.practice is not none { return false }
-    @wrecks[tag.number] = Entry { case: work }
+    @wrecks[tag.number] = Entry.open(work)
   }
 
   @bench = work
@@ -34,7 +34,7 @@ pub fn Book.shelve(edit self, today: Date, practice: Wreck? = none) -> Int {
   claim if succeeds {
     @wrecks.get(result) is some(filed)
       and filed.state == :open
-      and is_filed_as(work, filed.case)
+      and is_filed_as(work, filed.case_today())
       and has_its_tag(old self, today, filed)
   }
 
@@ -47,14 +47,14 @@ pub fn Book.shelve(edit self, today: Date, practice: Wreck? = none) -> Int {
   if not @bench.has_work() { fail Refusal.no_real_work }
   var case = copy @bench
   if not case.add_draft() { fail Refusal.bad_scrap }
-  @file(Entry { case: case.tagged(@next_tag(today)) }, practice: practice)
+  @file(Entry.open(case.tagged(@next_tag(today))), practice: practice)
 }
 
 fn Book.next_tag(self, today: Date) -> Tag { Tag { number: @last_tag + 1, day: today } }
 
 // Moves the bench's wreck to the yard, as this entry.
 fn Book.file(edit self, take entry: Entry, practice: Wreck? = none) -> Int {
-  proved require entry.case.tag_number() == (@bench.tag_number() else (@last_tag + 1))
+  proved require entry.tag().number == (@bench.tag_number() else (@last_tag + 1))
   proved require if entry.closed_on() is some(plate) {
     is_recovered(@fleet, plate) and @closed_case(plate) is none
   }
@@ -79,16 +79,15 @@ pub fn Book.put_on_bench(edit self, number: Int, today: Date) -> Int? {
   claim if succeeds {
     (old @wrecks).get(number) is some(left)
       and left.state == :open
-      and identical(@bench.evidence, left.case.evidence)
-      and (@bench.draft, @bench.found_at, @bench.examiner)
-        == (left.case.draft, left.case.found_at, left.case.examiner)
+      and has_same_work(left.case_today(), @bench)
+      and @bench.found_at == left.place_today()
   }
 
   claim if succeeds {
     match result {
       some(other) => @wrecks.get(other) is some(filed)
         and filed.state == :open
-        and is_filed_as(work, filed.case)
+        and is_filed_as(work, filed.case_today())
         and has_its_tag(old self, today, filed)
         and same_but_for(old self, self, [number, other])
       none => not work.has_work() and same_but_for(old self, self, [number])
@@ -99,8 +98,8 @@ pub fn Book.put_on_bench(edit self, number: Int, today: Date) -> Int? {
 
   if not @is_shelved(number) { fail Refusal.case_changed }
   shelved = if @bench.has_work() { some(@shelve(today)) } else { none }
-  @bench = @wrecks[number].case.following(@bench)
-  @wrecks[number] = Entry { case: @bench }
+  @bench = @wrecks[number].case_today().following(@bench)
+  @wrecks[number] = Entry.open(@bench)
   shelved
 }
 

@@ -13,7 +13,8 @@ pub fn Book.close(edit self, bike: Bike, today: Date) -> Int {
   claim if succeeds {
     @wrecks.get(result) is some(filed)
       and has_its_tag(old self, today, filed)
-      and is_filed_as(work, filed.case)
+      and filed.case_as_closed() is some(as_closed)
+      and is_filed_as(work, as_closed)
       and filed.state is :closed(kept)
       and kept.day == today
       and kept.named.bike == bike
@@ -35,7 +36,7 @@ pub fn Book.close(edit self, bike: Bike, today: Date) -> Int {
   }
 
   @fleet.recover(bike.plate, today)
-  @file(Entry { case, state: :closed(finding) })
+  @file(Entry.closed(case, finding))
 }
 
 // `bike` fits the scraps that have been added, and has to fit the one in the field too.
@@ -65,8 +66,8 @@ pub fn Book.reopen(edit self, entry: Entry) {
   claim identical(@bench, old @bench)
   claim if succeeds {
     @wrecks.get(tag) is some(now)
-      and now.found_at() == entry.found_at()
-      and has_same_work((old @wrecks)[tag].case, now.case)
+      and now.place_today() == entry.place_today()
+      and has_same_work((old @wrecks)[tag].case_today(), now.case_today())
   }
 
   claim every i, bike in old @fleet.bikes {
@@ -77,9 +78,7 @@ pub fn Book.reopen(edit self, entry: Entry) {
   number = entry.tag().number
   if @wrecks.get(number) != entry { fail Refusal.case_changed }
   plate = entry.closed_on() else fail Refusal.case_changed
-  var case = copy @wrecks[number].case
-  case.set_found_at(entry.found_at())
-  @wrecks[number] = Entry { case }
+  @wrecks[number] = Entry.open(@wrecks[number].case_today())
   @fleet.undo_recovery(plate)
 }
 
@@ -105,7 +104,5 @@ pub fn Book.report_again(edit self, original: Bike, last_dock: Name, lost_on: Da
   if lost_on < recovered_on { fail Refusal.lost_too_early }
   closed = @closed_case(original.plate)
   @fleet.correct_bike(original, Bike { ..original, last_dock, lost_on, recovered_on: none })
-  if closed is some(number) and @wrecks[number].state is :closed(finding) {
-    @wrecks[number].state = :history(finding)
-  }
+  if closed is some(number) { @wrecks[number].turn_to_history() }
 }

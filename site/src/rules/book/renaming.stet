@@ -6,7 +6,7 @@ pub fn Book.places(self) -> List<Text> {
     result.has(place) == any _, entry in @wrecks { is_from(entry, place) }
   }
 
-  spellings(@wrecks.map((_, entry) => entry.found_at().text()))
+  spellings(@wrecks.map((_, entry) => entry.place_today().text()))
 }
 
 // Returns how many wrecks were found at that place.
@@ -19,15 +19,15 @@ pub fn Book.rename_place(edit self, place: Str, new_name: PlaceName) -> Int {
 
   claim every number, entry in old @wrecks {
     @wrecks.get(number) is some(now)
-      and now.found_at()
-        == if is_from(entry, place) { unicode.trim(new_name) } else { entry.found_at() }
+      and now.place_today()
+        == if is_from(entry, place) { unicode.trim(new_name) } else { entry.place_today() }
   }
 
   // Nothing else changes. The bench has the same wreck, and an untagged one is left alone.
   claim every number, entry in old @wrecks {
     @wrecks.get(number) is some(now)
       and now.state == entry.state
-      and has_same_work(entry.case, now.case)
+      and has_same_work(entry.case_today(), now.case_today())
   }
 
   claim every number, _ in @wrecks { (old @wrecks).has(number) }
@@ -36,7 +36,7 @@ pub fn Book.rename_place(edit self, place: Str, new_name: PlaceName) -> Int {
     == old (@bench.evidence, @bench.draft, @bench.examiner)
   claim if @bench.evidence.tag is none { identical(@bench, old @bench) }
 
-  numbers = @wrecks.keys().filter(number => place_named(@wrecks[number].found_at()) == place)
+  numbers = @wrecks.keys().filter(number => place_named(@wrecks[number].place_today()) == place)
   if numbers.is_empty() { fail Refusal.no_such_place }
   for at, number in numbers {
     invariant @wrecks.keys() == (old @wrecks).keys()
@@ -54,11 +54,11 @@ pub fn Book.rename_place(edit self, place: Str, new_name: PlaceName) -> Int {
   // The bench's case gets a higher number, so that work which has the old name can't replace it.
   if @bench.tag_number() is some(number) and numbers.has(number) {
     spec before = (old @wrecks)[number]
-    prove before.state == :open and before.case == @bench and is_from(before, place)
+    prove before.state == :open and before.case_today() == @bench and is_from(before, place)
     prove identical(@wrecks[number], before.renamed(unicode.trim(new_name)))
-    @bench = @wrecks[number].case.following(@bench)
-    @wrecks[number] = Entry { case: @bench }
-    prove has_same_work(before.case, @bench) and @bench.found_at == unicode.trim(new_name)
+    @bench = @wrecks[number].case_today().following(@bench)
+    @wrecks[number] = Entry.open(@bench)
+    prove has_same_work(before.case_today(), @bench) and @bench.found_at == unicode.trim(new_name)
   }
 
   numbers.size

@@ -17,7 +17,7 @@ spec fn has_same_work(before: Case, after: Case) -> Bool {
 }
 
 spec fn is_from(entry: Entry, place: Str) -> Bool {
-  not entry.found_at().is_blank() and unicode.trim(entry.found_at()) == place
+  not entry.place_today().is_blank() and unicode.trim(entry.place_today()) == place
 }
 
 spec fn is_mistyped(work: Case) -> Bool {
@@ -32,7 +32,8 @@ spec fn fits_typed(work: Case, bike: Bike) -> Bool {
 
 spec fn is_closed_fairly(fleet: Fleet, entry: Entry) -> Bool {
   if entry.state is :closed(kept) {
-    entry.case.draft.typed.is_blank() and entry.case.evidence.allows_bike(fleet, kept.named.bike)
+    entry.case_today().draft.typed.is_blank()
+      and entry.evidence().allows_bike(fleet, kept.named.bike)
   }
 }
 
@@ -49,7 +50,7 @@ spec fn is_filed_as(work: Case, filed: Case) -> Bool {
 
 // Whether the bench's wreck has kept its tag, or been given the next one, dated today.
 spec fn has_its_tag(before: Book, today: Date, filed: Entry) -> Bool {
-  filed.case.evidence.tag is some(tag) and match before.bench.evidence.tag {
+  filed.evidence().tag is some(tag) and match before.bench.evidence.tag {
     some(first) => tag == first
     none => tag.number == before.last_tag + 1 and tag.day == today
   }
