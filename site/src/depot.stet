@@ -6,8 +6,9 @@ import ./rules/book { Book }
 import ./rules/cases { Case }
 import ./rules/eelbrook { eelbrook }
 import ./rules/entries { Entry }
-import ./rules/fleet { Batch, Bike, Fleet, Name, Refusal }
+import ./rules/fleet { Batch, Bike, Fleet, Name }
 import ./rules/places { PlaceName }
+import ./rules/refusals { Refusal }
 import ./rules/wrecks { Wreck }
 import ./saves
 

@@ -9,8 +9,8 @@ import ../rules/answers { Answer }
 import ../rules/book { Book }
 import ../rules/cases { Case, Draft }
 import ../rules/features { Feature, premise }
-import ../rules/fleet { Refusal }
 import ../rules/questions { next_question }
+import ../rules/refusals { Refusal }
 import ../rules/scraps { Mistake, Scrap }
 import ../rules/wrecks { Wreck }
 

@@ -4,7 +4,8 @@ import widgets/dialog
 import widgets/toasts
 import ../clock { today }
 import ../depot
-import ../rules/fleet { Bike, Refusal }
+import ../rules/fleet { Bike }
+import ../rules/refusals { Refusal }
 import ../rules/wrecks { Wreck, dredge }
 import ../words { tag_name }
 import ./casework
@@ -67,7 +68,7 @@ fn announce_shelving(number: Int) {
 
 fn explain(refusal: Refusal) {
   toasts.show(
-    refusal.message,
+    refusal.message(),
     kind: if refusal is :case_changed | :finding_changed { :warning } else { :error },
   )
 

@@ -59,7 +59,7 @@ action restore(file: File) {
   }
 
   work = copy casework.whole_case
-  depot.restore(backup, work) catch refusal { return toasts.show(refusal.message, kind: :error) }
+  depot.restore(backup, work) catch refusal { return toasts.show(refusal.message(), kind: :error) }
   if casework.whole_case != work { casework.take_up() }
 }
 

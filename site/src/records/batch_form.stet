@@ -24,8 +24,7 @@ pub view BatchForm(original: Batch?, on.close) {
       else fail calls.invalid("Use two letters, other than I and O.", field: "letters")
     batch = Batch { code, name, year, built: @built }
     depot.save_batch(batch, original) catch refusal {
-      if refusal == :code_taken { fail calls.invalid(refusal.message, field: "letters") }
-      fail calls.invalid(refusal.message)
+      fail calls.invalid(refusal.message(), field: refusal.field())
     }
 
     toasts.show("Batch {code} is in the key.", kind: :success)
@@ -43,7 +42,7 @@ pub view BatchForm(original: Batch?, on.close) {
       return
     }
 
-    depot.delete_batch(batch) catch refusal { return toasts.show(refusal.message, kind: :error) }
+    depot.delete_batch(batch) catch refusal { return toasts.show(refusal.message(), kind: :error) }
     await on.close()
   }
 

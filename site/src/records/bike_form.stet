@@ -5,10 +5,8 @@ import widgets/dialog
 import widgets/toasts
 import ../clock
 import ../depot
-import ../rules/book { Locked }
 import ../rules/features { Feature }
-import ../rules/fleet { Bike, Refusal }
-import ../words { tag_name }
+import ../rules/fleet { Bike }
 import ./leaving { AskBeforeLeaving }
 
 pub view BikeForm(original: Bike?, on.close) {
@@ -16,17 +14,8 @@ pub view BikeForm(original: Bike?, on.close) {
   live title = if original is some(bike) { "Bike {bike.plate}" } else { "Report a missing bike" }
 
   fn save(bike: Bike) {
-    depot.save_bike(bike, original, clock.today()) catch problem {
-      fail match problem {
-        Locked(lock) => calls.invalid(describe_lock(lock))
-        Refusal(:back_too_early) =>
-          calls.invalid("That's before it was last seen.", field: "recovered_on")
-        Refusal(refusal) => calls.invalid(refusal.message, field: match refusal {
-          :lost_in_future => "lost_on"
-          :back_in_future => "recovered_on"
-          else => none
-        })
-      }
+    depot.save_bike(bike, original, clock.today()) catch refusal {
+      fail calls.invalid(refusal.message(), field: refusal.field())
     }
 
     toasts.show("Bike {bike.plate} is in the register.", kind: :success)
@@ -41,15 +30,7 @@ pub view BikeForm(original: Bike?, on.close) {
       accept: "Delete it",
       is_destructive: true,
     ) {
-      depot.delete_bike(bike) catch problem {
-        message = match problem {
-          Locked(lock) => describe_lock(lock)
-          Refusal(refusal) => "{refusal.message}"
-        }
-
-        return toasts.show(message, kind: :error)
-      }
-
+      depot.delete_bike(bike) catch refusal { return toasts.show(refusal.message(), kind: :error) }
       await on.close()
     }
   }
@@ -103,10 +84,6 @@ pub view BikeForm(original: Bike?, on.close) {
       </footer>
     </form>
   </dialog.AlertDialog>
-}
-
-fn describe_lock(lock: Locked) -> Text {
-  "Case {tag_name(lock.tag)} is closed on this bike, so the bike can't be deleted, and its plate, frame number and “Recovered on” can't change. Reopen the case in the Yard first."
 }
 
 view Refit(feature: Feature, original: Bike?) {

@@ -17,11 +17,7 @@ pub view MissingAgainForm(bike: Bike, on.close) {
 
   fn save(last_dock: Name, lost_on: Date) {
     depot.report_again(bike, last_dock, lost_on, clock.today()) catch refusal {
-      if refusal is :lost_too_early | :lost_in_future {
-        fail calls.invalid(refusal.message, field: "lost_on")
-      }
-
-      fail calls.invalid(refusal.message)
+      fail calls.invalid(refusal.message(), field: refusal.field())
     }
 
     toasts.show("Bike {bike.plate} is back on the missing list.", kind: :success)

@@ -9,9 +9,10 @@ import ./cases { Case }
 import ./entries { Entry }
 import ./evidence { Evidence, Tag, Verdict }
 import ./findings { Grounds, KeptFinding, Leaning, Mention, NamedBike, Plates }
-import ./fleet { Batch, Bike, Fleet, Name, Refusal }
+import ./fleet { Batch, Bike, Fleet, Name }
 import ./places { PlaceName, place_named, spellings }
 import ./reasons { close_calls, reasons_for }
+import ./refusals { Refusal }
 import ./scraps { Scrap }
 import ./wrecks { Wreck }
 

@@ -3,7 +3,7 @@ import time { Date }
 import ./features { Choice }
 import ./fleet { Batch, Bike, Fleet }
 
-pub const eelbrook = Fleet.of(batches, bikes) catch refusal { panic("{refusal.message}") }
+pub const eelbrook = Fleet.of(batches, bikes) catch refusal { panic("{refusal.message()}") }
 
 // The two Herons came off the same jig, so no weld tells them apart.
 const batches: List<Batch> = [

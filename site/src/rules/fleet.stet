@@ -2,6 +2,7 @@
 import json { Json }
 import time { Date }
 import ./features { Choice, Feature, premise }
+import ./refusals { Refusal }
 
 pub type Code = Text
   where it.size == 2 and it.bytes.all(is_stamp_letter), "Use two letters, other than I and O."
@@ -53,27 +54,6 @@ pub type Fleet { pub readonly batches: List<Batch>, pub readonly bikes: List<Bik
 pub Batch is Json
 pub Bike is Json
 pub Fleet is Json
-
-pub table Refusal | message: Str {
-  code_taken      | "Another batch already has those letters."
-  plate_taken     | "That plate is already in the register."
-  number_taken    | "Another bike already has that frame number."
-  no_such_batch   | "That batch is no longer in the fleet."
-  batch_in_use    | "The register still has bikes from that batch."
-  back_too_early  | "A bike can't be recovered before it was last seen. Check the dates in its record."
-  lost_too_early  | "That's before it was recovered."
-  lost_in_future  | "That day hasn't come yet."
-  back_in_future  | "That day hasn't come yet."
-  out_of_date     | "This record was changed in another tab. Cancel, and open it again."
-  case_changed    | "The wreck's case changed in another tab, so nothing was done."
-  finding_changed | "The finding changed in another tab, so nothing was marked."
-  no_real_work    | "An empty bench or a practice wreck can't be shelved."
-  bad_scrap       | "The wreck on the bench can't be shelved or closed until its half-typed scrap is corrected or deleted."
-  scrap_disagrees | "That bike doesn't fit the scrap that's typed under Frame number, so the case wasn't closed."
-  no_such_place   | "No tagged wreck has that place any longer, so nothing was renamed."
-  not_saved       | "That couldn't be saved, so nothing has changed. If the browser has room, reload the page and try again."
-  unreadable      | "The saved records couldn't be read, so restore a backup first."
-}
 
 // Whether a bike that's built with these choices has this feature at all.
 pub fn has_feature(built: [Choice], feature: Feature) -> Bool {
@@ -206,7 +186,7 @@ pub fn Fleet.recover(edit self, plate: Int, day: Date) {
   }
 
   index = @bikes.find_where(bike => bike.plate == plate) else return
-  if day < @bikes[index].lost_on { fail Refusal.back_too_early }
+  if day < @bikes[index].lost_on { fail Refusal.closed_too_early }
   @bikes[index].recovered_on = day
 }
 

@@ -8,9 +8,10 @@ import ./cases { Draft }
 import ./depots { day_number, made_up_answer, made_up_fleet, pick }
 import ./evidence { Evidence, Tag }
 import ./findings { KeptFinding, Mention, Plates }
-import ./fleet { Bike, Fleet, Refusal }
+import ./fleet { Bike, Fleet }
 import ./model
 import ./places { PlaceName }
+import ./refusals { Refusal }
 import ./scraps
 import ./survey { subjects_of, survey_yard }
 

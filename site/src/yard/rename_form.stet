@@ -16,7 +16,7 @@ pub view RenameForm(in_use: [Text], on.close) {
 
   fn save(new_name: PlaceName) {
     count = depot.rename_place(@chosen, new_name, casework.latest()) catch refusal {
-      fail calls.invalid(refusal.message)
+      fail calls.invalid(refusal.message(), field: refusal.field())
     }
 
     casework.carry_on()

@@ -194,7 +194,7 @@ action discard(entry: Entry) {
     is_destructive: true,
   )
   if not is_sure { return }
-  depot.discard(entry) catch refusal { return toasts.show(refusal.message, kind: :error) }
+  depot.discard(entry) catch refusal { return toasts.show(refusal.message(), kind: :error) }
   toasts.show("{name} is discarded.", kind: :success)
 }
 
@@ -209,6 +209,6 @@ action reopen(entry: Entry, plate: Int) {
     is_destructive: true,
   )
   if not is_sure { return }
-  depot.reopen(entry) catch refusal { return toasts.show(refusal.message, kind: :error) }
+  depot.reopen(entry) catch refusal { return toasts.show(refusal.message(), kind: :error) }
   toasts.show("{name} is shelved, and bike {plate} is missing again.", kind: :success)
 }

@@ -2,9 +2,6 @@
 // have come, and a closed case locks its bike.
 part of book
 
-// The refusal of a change to a bike that has this closed case.
-pub data Locked { tag: Int }
-
 pub fn Book.report(edit self, bike: Bike, today: Date) {
   claim succeeds == ((old @fleet).can_take(bike, none) and is_dated_by(today, bike, none))
   claim if fails { identical(self, old self) } else { @fleet.bikes == old @fleet.bikes + [bike] }
@@ -29,7 +26,10 @@ pub fn Book.correct_bike(edit self, original: Bike, corrected: Bike, today: Date
   is_same_recovery = corrected.plate == original.plate
     and corrected.number() == original.number()
     and corrected.recovered_on == original.recovered_on
-  if not is_same_recovery and @closed_case(original.plate) is some(tag) { fail Locked { tag } }
+  if not is_same_recovery and @closed_case(original.plate) is some(tag) {
+    fail Refusal.locked_by_case(tag)
+  }
+
   @fleet.correct_bike(original, corrected)
 }
 
@@ -44,7 +44,7 @@ fn check_dates(bike: Bike, original: read Bike?, today: Date) {
 pub fn Book.delete_bike(edit self, original: Bike) {
   claim succeeds == ((old @fleet).bikes.has(original) and @closed_case(original.plate) is none)
 
-  if @closed_case(original.plate) is some(tag) { fail Locked { tag } }
+  if @closed_case(original.plate) is some(tag) { fail Refusal.locked_by_case(tag) }
   @fleet.delete_bike(original)
 }
 
