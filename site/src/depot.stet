@@ -1,10 +1,7 @@
-// The fleet's records and the yard, as they're kept in this browser.
-import json
-import storage
+// The fleet's records and the yard, and each change that can be made to them.
 import time { Date }
 import ./rules/book { Book }
 import ./rules/cases { Case }
-import ./rules/eelbrook { eelbrook }
 import ./rules/entries { Entry }
 import ./rules/fleet { Batch, Bike, Fleet, Name }
 import ./rules/places { PlaceName }
@@ -15,51 +12,18 @@ import ./saves
 // Enough for a case and its kept finding, in characters.
 const room_for_a_case = 2000
 
-// What this tab wrote last, since a large book takes longer to read back than to save.
-var last_written: (Text, Book)? = none
-
-// An older build's save stands in until it has been moved, as saves.stet explains.
-live older = storage.slot("fleet", Book(eelbrook))
-live saved = storage.slot("fleet", @older.value, from_text: decode, area: :unsent)
-
-// A spare copy of the book's last tag, so that none is reused even if the book can't be read.
-live older_tags = storage.slot("tags", 0)
-live tags_given = storage.slot("tags", @older_tags.value, area: :unsent)
-
-pub live book = @saved.value
+pub live book = saves.book
 pub live fleet = @book.fleet
-pub live is_unreadable = @saved.is_unreadable or @saved.found is none and @older.is_unreadable
-
-fn decode(text: Str) -> Book? {
-  if @last_written is some((written, records)) and written == text { return records }
-  json.try_decode<Book>(text)
-}
-
-fn read_again() {
-  @older.read_again()
-  @saved.read_again()
-  @older_tags.read_again()
-  @tags_given.read_again()
-}
+pub live is_unreadable = saves.is_book_unreadable
 
 // A change is either saved or refused, so the page never goes by records that a reload would lose.
 fn save<R: Owned, E>(make_change: fn(edit Book) -> R fails E) -> R fails E | Refusal {
-  read_again()
+  saves.refresh_book()
   if @is_unreadable { fail Refusal.unreadable }
   var records = copy @book
   outcome = make_change(edit records)
-  write(records)
+  saves.write_book(records)
   outcome
-}
-
-// A slot whose own save fails holds on to that value, and stops following the other tabs. So the
-// slots here only read, and a write that fails leaves nothing to undo.
-fn write(records: Book) {
-  text = json.encode(records)
-  if not saves.write("fleet", text) { fail Refusal.not_saved }
-  @last_written = (text, records)
-  read_again()
-  if records.last_tag > @tags_given.value { _ = saves.write("tags", "{records.last_tag}") }
 }
 
 // Full storage still takes a save that happens to shrink the book. The wreck's new work couldn't
@@ -130,17 +94,8 @@ pub fn save_batch(batch: Batch, original: Batch?) {
 pub fn delete_batch(original: Batch) { save(records => records.delete_batch(original)) }
 
 pub fn restore(backup: Book, work: Case) {
-  read_again()
+  saves.refresh_book()
   var records = copy @book
-  records.restore(backup, work, @tags_given.value)
-  if not @is_unreadable { return write(records) }
-
-  // The damaged text is kept, in case someone can mend it.
-  earlier = Storage.get(:local, "fleet.unread")
-  if not Storage.set(:local, "fleet.unread", saves.read("fleet")) { fail Refusal.not_saved }
-
-  write(records) catch refusal {
-    _ = Storage.set(:local, "fleet.unread", earlier)
-    fail refusal
-  }
+  records.restore(backup, work, saves.tags_given)
+  if @is_unreadable { saves.write_over_damaged_book(records) } else { saves.write_book(records) }
 }

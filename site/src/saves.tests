@@ -1,11 +1,8 @@
 // Where the saves are kept, and moving those of the builds that kept them in `:local`.
-import json
 import test_tabs { BrowserTab, css, open_blank_tab, open_tab }
 import ./clerk { all_saved, fit_count, leave_room, press, restore, was_told, yard_rows }
-import ./refusals { Change, attempt }
-import ./rules/book { Book }
+import ./refused_changes { Change, attempt }
 import ./rules/depots { day_number }
-import ./rules/eelbrook { eelbrook }
 
 with test_tabs
 

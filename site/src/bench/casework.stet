@@ -3,7 +3,6 @@
 // The yard book says which wreck that is, so moving one takes a single save. The work that's done
 // on it is saved here, so that a key press doesn't rewrite the whole book. Once the book has a case
 // with a higher number, this one no longer counts. Renaming its place is one save in the same way.
-import storage
 import ../depot
 import ../rules/answers { Answer }
 import ../rules/book { Book }
@@ -13,16 +12,13 @@ import ../rules/questions { next_question }
 import ../rules/refusals { Refusal }
 import ../rules/scraps { Mistake, Scrap }
 import ../rules/wrecks { Wreck }
+import ../saves
 
 pub table Step | title: Str {
   questions    | "Questions"
   number       | "Frame number"
   finding      | "Finding"
 }
-
-// An older build's save stands in until it has been moved, as saves.stet explains.
-live older = storage.slot("case", Case())
-live saved = storage.slot("case", @older.value, area: :unsent)
 
 pub var step = Step.questions
 
@@ -32,12 +28,12 @@ var chosen: Feature? = none
 // Why the scrap that's typed couldn't be added.
 pub var mistake: Mistake? = none
 
-pub live is_unreadable = @saved.is_unreadable or @saved.found is none and @older.is_unreadable
+pub live is_unreadable = saves.is_case_unreadable
 
-pub live whole_case = if @saved.value.number < depot.book.bench.number {
+pub live whole_case = if saves.case.number < depot.book.bench.number {
   depot.book.bench
 } else {
-  @saved.value
+  saves.case
 }
 
 pub live case_number = @whole_case.number
@@ -80,7 +76,7 @@ pub fn ask(feature: Feature) {
 // What was meant for one wreck never goes into the case of the next.
 fn change(make_change: pure fn(edit Case)) {
   shown = copy @whole_case
-  @saved.change(case => {
+  saves.change_case(case => {
     if case.number < shown.number { case = copy shown }
     if case.number == shown.number { make_change(edit case) }
   })
@@ -133,15 +129,7 @@ fn begin() {
 // The case as it's saved, since a tab whose save failed doesn't hear what the others have added.
 pub fn latest() -> Case {
   if depot.is_unreadable { fail Refusal.unreadable }
-
-  // Only work that's waiting is saved here. A save that failed would stop this tab following too.
-  if @saved.has_failed {
-    @saved.change(_ => {})
-  } else {
-    @saved.read_again()
-  }
-
-  if @saved.has_failed { fail Refusal.not_saved }
+  saves.sync_case()
   @whole_case
 }
 
