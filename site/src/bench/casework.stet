@@ -1,13 +1,17 @@
 // The case of the wreck that's on the bench, which outlasts a reload.
 //
 // The yard book says which wreck that is, so moving one takes a single save. The work that's done
-// on it is saved here, so that a key press doesn't rewrite the whole book. Once the book has a case
-// with a higher number, this one no longer counts. Renaming its place is one save in the same way.
+// on it is saved apart, so that a key press doesn't rewrite the whole book. Once the book has a
+// case with a higher number, this one no longer counts. Renaming its place is one save in the same
+// way.
+import ../clock { today }
 import ../depot
 import ../rules/answers { Answer }
 import ../rules/book { Book }
 import ../rules/cases { Case, Draft }
 import ../rules/features { Feature, premise }
+import ../rules/fleet { Bike }
+import ../rules/places { PlaceName }
 import ../rules/questions { next_question }
 import ../rules/refusals { Refusal }
 import ../rules/scraps { Mistake, Scrap }
@@ -77,9 +81,13 @@ pub fn ask(feature: Feature) {
 fn change(make_change: pure fn(edit Case)) {
   shown = copy @whole_case
   saves.change_case(case => {
-    if case.number < shown.number { case = copy shown }
+    replace_if_older(edit case, shown)
     if case.number == shown.number { make_change(edit case) }
   })
+}
+
+fn replace_if_older(edit saved: Case, shown: Case) {
+  if saved.number < shown.number { saved = copy shown }
 }
 
 pub fn give(answer: Answer) {
@@ -117,36 +125,64 @@ pub fn has_work() -> Bool { @whole_case.has_work() }
 
 pub fn start_over(practice: Wreck? = none) {
   change(case => case.start_over(practice))
-  begin()
+  go_to_first_step()
   Window.focus("work")
 }
 
-fn begin() {
+fn go_to_first_step() {
   (@chosen, @mistake) = (none, none)
   show(:questions)
 }
 
-// The case as it's saved, since a tab whose save failed doesn't hear what the others have added.
-pub fn latest() -> Case {
+// The rest are the changes to the yard book that involve the bench. Each gives the book the work
+// that's been done here, and then goes on with the case that the book leaves on the bench.
+
+// Returns the number of the wreck's tag.
+pub fn shelve(practice: Wreck?) -> Int { move_wreck(work => depot.shelve(work, today(), practice)) }
+
+// Returns the number of the wreck that was shelved to make room, if one was.
+pub fn put_on_bench(number: Int) -> Int? {
+  move_wreck(work => depot.put_on_bench(number, work, today()))
+}
+
+// Returns the number of the case's tag.
+pub fn close(bike: Bike) -> Int { move_wreck(work => depot.close(work, bike, today())) }
+
+// The wreck stays on the bench, at the same step. Returns how many wrecks were renamed.
+pub fn rename_place(place: Str, new_name: PlaceName) -> Int {
+  sync_with_other_tabs()
+  count = depot.rename_place(place, new_name, @whole_case)
+  save_case_from_book()
+  count
+}
+
+// Unlike the others, this has to work when the book can't be read.
+pub fn restore(backup: Book) {
+  work = copy @whole_case
+  depot.restore(backup, work)
+  if @whole_case == work { return }
+  save_case_from_book()
+  go_to_first_step()
+}
+
+// The wreck that leaves the bench has to be just as the clerk sees it.
+fn move_wreck<R: Owned>(make_move: fn(Case) -> R fails Refusal) -> R {
+  shown = copy @whole_case
+  sync_with_other_tabs()
+  if @whole_case != shown { fail Refusal.case_changed }
+  outcome = make_move(shown)
+  save_case_from_book()
+  go_to_first_step()
+  outcome
+}
+
+// A tab whose save failed doesn't hear what the others have added, so its work mustn't be filed.
+fn sync_with_other_tabs() {
   if depot.is_unreadable { fail Refusal.unreadable }
   saves.sync_case()
-  @whole_case
 }
 
-// The case to move off the bench, which has to be the one that the clerk is looking at.
-pub fn hand_over() -> Case {
+fn save_case_from_book() {
   shown = copy @whole_case
-  if latest() != shown { fail Refusal.case_changed }
-  shown
-}
-
-// Goes on from the book's copy of the case, if that's the newer.
-pub fn carry_on() {
-  change(_ => {})
-}
-
-// Starts work on the case that the book has just put on the bench.
-pub fn take_up() {
-  carry_on()
-  begin()
+  saves.change_case(case => replace_if_older(edit case, shown))
 }

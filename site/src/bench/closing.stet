@@ -2,7 +2,6 @@
 import router
 import widgets/dialog
 import widgets/toasts
-import ../clock { today }
 import ../depot
 import ../rules/fleet { Bike }
 import ../rules/refusals { Refusal }
@@ -41,23 +40,18 @@ fn may_clear() -> Bool {
 }
 
 pub fn shelve(practice: Wreck? = none) {
-  number = depot.shelve(casework.hand_over(), today(), practice) catch refusal {
-    return explain(refusal)
-  }
-
-  casework.take_up()
+  number = casework.shelve(practice) catch refusal { return explain(refusal) }
   Window.focus("work")
   announce_shelving(number)
 }
 
 pub fn put_on_bench(number: Int) {
-  shelved = depot.put_on_bench(number, casework.hand_over(), today()) catch refusal {
+  shelved = casework.put_on_bench(number) catch refusal {
     if refusal == :bad_scrap { router.push("?screen=identify") }
     return explain(refusal)
   }
 
   router.push("?screen=identify")
-  casework.take_up()
   Window.focus("work")
   if shelved is some(other) { announce_shelving(other) }
 }
@@ -86,11 +80,7 @@ pub action mark_recovered(bike: Bike) {
   )
   if not is_sure { return }
 
-  number = depot.close(casework.hand_over(), bike, today()) catch refusal {
-    return explain(refusal)
-  }
-
-  casework.take_up()
+  number = casework.close(bike) catch refusal { return explain(refusal) }
   Window.focus("work")
   toasts.show(
     "Bike {bike.plate} is marked as recovered, and {tag_name(number)} is closed.",

@@ -6,7 +6,6 @@ import uploads
 import widgets/dialog
 import widgets/toasts
 import ../bench/casework
-import ../depot
 import ../rules/backups { Backup }
 import ../rules/book { Flaw }
 import ../words { listed, tag_name }
@@ -58,9 +57,7 @@ action restore(file: File) {
     return toasts.show("The yard changed in another tab, so nothing was restored.", kind: :warning)
   }
 
-  work = copy casework.whole_case
-  depot.restore(backup, work) catch refusal { return toasts.show(refusal.message(), kind: :error) }
-  if casework.whole_case != work { casework.take_up() }
+  casework.restore(backup) catch refusal { toasts.show(refusal.message(), kind: :error) }
 }
 
 fn describe_flaw(flaw: Flaw) -> Text {

@@ -4,7 +4,6 @@ import form_state
 import widgets/dialog
 import widgets/toasts
 import ../bench/casework
-import ../depot
 import ../records/leaving { AskBeforeLeaving }
 import ../rules/places { PlaceName, spellings }
 
@@ -15,11 +14,10 @@ pub view RenameForm(in_use: [Text], on.close) {
   live offered = spellings(in_use + [@chosen])
 
   fn save(new_name: PlaceName) {
-    count = depot.rename_place(@chosen, new_name, casework.latest()) catch refusal {
+    count = casework.rename_place(@chosen, new_name) catch refusal {
       fail calls.invalid(refusal.message(), field: refusal.field())
     }
 
-    casework.carry_on()
     toasts.show("Renamed the place for {count.with_noun("wreck", "wrecks")}.", kind: :success)
     on.close()
   }
