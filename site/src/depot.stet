@@ -5,8 +5,8 @@ import ./rules/cases { Case }
 import ./rules/entries { Entry }
 import ./rules/fleet { Batch, Bike, Fleet, Name }
 import ./rules/places { PlaceName }
+import ./rules/practice_wrecks { PracticeWreck }
 import ./rules/refusals { Refusal }
-import ./rules/wrecks { Wreck }
 import ./saves
 
 // Enough for a case and its kept finding, in characters.
@@ -42,7 +42,7 @@ fn save_move<R: Owned>(work: Case, make_move: fn(edit Book) -> R fails Refusal) 
   })
 }
 
-pub fn shelve(work: Case, today: Date, practice: Wreck?) -> Int {
+pub fn shelve(work: Case, today: Date, practice: PracticeWreck?) -> Int {
   save_move(work, records => records.shelve(today, practice: practice))
 }
 

@@ -9,7 +9,7 @@ import ./finding { Finding }
 import ./frame_number { FrameNumber }
 import ./lineup { Lineup }
 import ./notes { Notes }
-import ./practice { PracticeWreck }
+import ./practice { PracticeFigure }
 import ./question { Question }
 import ./sketch { Sketch }
 
@@ -50,7 +50,7 @@ pub view Bench() {
       if casework.step == :questions { <Notes/> }
     </div>
     <aside class="stack screen-only" aria-label="What still fits">
-      if casework.practice is some(wreck) { <PracticeWreck wreck={wreck}/> } else { <Sketch/> }
+      if casework.practice is some(wreck) { <PracticeFigure wreck={wreck}/> } else { <Sketch/> }
       <Lineup/>
     </aside>
   </div>

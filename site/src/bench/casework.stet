@@ -12,10 +12,10 @@ import ../rules/cases { Case, Draft }
 import ../rules/features { Feature, premise }
 import ../rules/fleet { Bike }
 import ../rules/places { PlaceName }
+import ../rules/practice_wrecks { PracticeWreck }
 import ../rules/questions { next_question }
 import ../rules/refusals { Refusal }
 import ../rules/scraps { Mistake, Scrap }
-import ../rules/wrecks { Wreck }
 import ../saves
 
 pub table Step | title: Str {
@@ -102,7 +102,7 @@ pub fn set_draft(edited: Draft) {
 
 // Returns false if what's typed isn't a scrap.
 pub fn add_draft() -> Bool {
-  scrap = scraps.parse(@draft.typed, @draft.place) catch problem {
+  scrap = scraps.parse(@draft.typed, @draft.alignment) catch problem {
     @mistake = problem
     return false
   }
@@ -123,7 +123,7 @@ pub fn current_book() -> Book { depot.book.caught_up(@whole_case) }
 
 pub fn has_work() -> Bool { @whole_case.has_work() }
 
-pub fn start_over(practice: Wreck? = none) {
+pub fn start_over(practice: PracticeWreck? = none) {
   change(case => case.start_over(practice))
   go_to_first_step()
   Window.focus("work")
@@ -138,7 +138,9 @@ fn go_to_first_step() {
 // that's been done here, and then goes on with the case that the book leaves on the bench.
 
 // Returns the number of the wreck's tag.
-pub fn shelve(practice: Wreck?) -> Int { move_wreck(work => depot.shelve(work, today(), practice)) }
+pub fn shelve(practice: PracticeWreck?) -> Int {
+  move_wreck(work => depot.shelve(work, today(), practice))
+}
 
 // Returns the number of the wreck that was shelved to make room, if one was.
 pub fn put_on_bench(number: Int) -> Int? {

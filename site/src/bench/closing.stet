@@ -4,8 +4,8 @@ import widgets/dialog
 import widgets/toasts
 import ../depot
 import ../rules/fleet { Bike }
+import ../rules/practice_wrecks { PracticeWreck, dredge }
 import ../rules/refusals { Refusal }
-import ../rules/wrecks { Wreck, dredge }
 import ../words { tag_name }
 import ./casework
 
@@ -24,7 +24,7 @@ pub action start_practice() {
   await clear_bench(wreck)
 }
 
-fn clear_bench(practice: Wreck?) {
+fn clear_bench(practice: PracticeWreck?) {
   if casework.evidence.tag is not none { return shelve(practice: practice) }
   if await may_clear() { casework.start_over(practice: practice) }
 }
@@ -39,7 +39,7 @@ fn may_clear() -> Bool {
   )
 }
 
-pub fn shelve(practice: Wreck? = none) {
+pub fn shelve(practice: PracticeWreck? = none) {
   number = casework.shelve(practice) catch refusal { return explain(refusal) }
   Window.focus("work")
   announce_shelving(number)

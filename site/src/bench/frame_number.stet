@@ -2,7 +2,7 @@
 import icons { Icon }
 import ../depot
 import ../rules/cases { Draft }
-import ../rules/scraps { Place, Scrap }
+import ../rules/scraps { Alignment, Scrap }
 import ./casework
 
 pub view FrameNumber() {
@@ -34,13 +34,13 @@ pub view FrameNumber() {
       </div>
       if casework.mistake is some(mistake) { <p class="danger" role="alert">{mistake.message}</p> }
       <div class="row" role="radiogroup" aria-label="Where in the number">
-        for option in Place.all {
+        for option in Alignment.all {
           <label>
             <input
               type="radio"
               name="place"
-              checked={casework.draft.place == option}
-              on.change={casework.set_draft(Draft { ..casework.draft, place: option })}
+              checked={casework.draft.alignment == option}
+              on.change={casework.set_draft(Draft { ..casework.draft, alignment: option })}
             />
             {option.label}
           </label>
@@ -70,7 +70,7 @@ view ScrapRow(scrap: Scrap) {
   live matches = depot.fleet.missing().count(bike => scrap.find_in(bike.number()) is not none)
 
   <li>
-    <span class="caption">{scrap.place.phrase}</span>
+    <span class="caption">{scrap.alignment.phrase}</span>
     <span class="stamp">
       for i, mark in scrap.marks key i { <span>{mark.text()}</span> }
     </span>

@@ -1,11 +1,11 @@
 // The practice wreck on the bench, and how the clerk has done with it.
 import extra/zoomable { Zoomable }
 import ../drawing/wreck_drawing { WreckDrawing }
-import ../rules/wrecks { Wreck }
+import ../rules/practice_wrecks { PracticeWreck }
 import ../words { listed }
 import ./casework
 
-pub view PracticeWreck(wreck: Wreck) {
+pub view PracticeFigure(wreck: PracticeWreck) {
   <figure class="sheet wreck">
     <figcaption class="caption">"Fresh from the canal"</figcaption>
     <Zoomable label="The practice wreck" key={casework.case_number}>
@@ -22,7 +22,7 @@ pub view PracticeWreck(wreck: Wreck) {
   </figure>
 }
 
-pub view PracticeResult(wreck: Wreck) {
+pub view PracticeResult(wreck: PracticeWreck) {
   live misread = wreck.misread(casework.evidence).map(clue => "“{clue.describe()}”")
 
   if casework.verdict is :identified(bike) and bike.number() == wreck.bike.number() {

@@ -56,7 +56,7 @@ fn act(tab: BrowserTab, fleet: Fleet, wreck: Bike, edit noted: Evidence, edit rn
     1..=2 => {
       scrap = made_up_scrap(wreck.number(), edit rng)
       tab.click("Frame number")
-      tab.click(scrap.place.label)
+      tab.click(scrap.alignment.label)
       read_scrap(tab, scrap.marks.map(mark => mark.text()).join(""))
       if not noted.scraps.has(scrap) { noted.scraps.push(scrap) }
     }

@@ -1,6 +1,6 @@
 // A practice wreck: resprayed, buckled, muddy and hung with weed.
 import ../rules/features { Feature }
-import ../rules/wrecks { Wreck }
+import ../rules/practice_wrecks { PracticeWreck }
 import ./drawing { Layers, Ring }
 import ./layers { whole_bike }
 import ./shapes { Shape }
@@ -27,7 +27,7 @@ table clod_placement(feature: Feature) -> Str {
 
 const weed = "M392 40 q-9 16 0 28 t-3 26 M402 37 q8 12 1 22 t3 18 M304 338 q-8 14 0 24 t-4 20 M318 338 q7 10 1 20 M570 232 q14 16 5 30 t8 34 M48 312 q-10 16 -2 28 t-6 28 M56 330 q8 12 2 24"
 
-pub view WreckDrawing(wreck: Wreck, ringed: Feature?) {
+pub view WreckDrawing(wreck: PracticeWreck, ringed: Feature?) {
   live layers = whole_bike(wreck.visible, front_wheel: buckled_wheel)
 
   <svg

@@ -11,10 +11,10 @@ import ./evidence { Evidence, Tag, Verdict }
 import ./findings { Grounds, KeptFinding, Leaning, Mention, NamedBike, Plates }
 import ./fleet { Batch, Bike, Fleet, Name }
 import ./places { PlaceName, place_named, spellings }
+import ./practice_wrecks { PracticeWreck }
 import ./reasons { close_calls, reasons_for }
 import ./refusals { Refusal }
 import ./scraps { Scrap }
-import ./wrecks { Wreck }
 
 part book/moves, book/recoveries, book/renaming, book/records, book/grounds, book/restoring
 part book/specs

@@ -3,7 +3,7 @@ import ./cases { Draft }
 import ./depots { day_number }
 import ./eelbrook { eelbrook }
 import ./features { Choice }
-import ./wrecks { dredge }
+import ./practice_wrecks { dredge }
 
 const today = day_number(300)
 

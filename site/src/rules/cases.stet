@@ -3,15 +3,15 @@
 import json { Json }
 import ./answers { Answer }
 import ./evidence { Evidence, Tag }
-import ./scraps { Place, Scrap }
-import ./wrecks { Wreck }
+import ./practice_wrecks { PracticeWreck }
+import ./scraps { Alignment, Scrap }
 
 // A scrap that's being typed, and hasn't been added yet.
-pub data Draft { typed: Text = "", place: Place = :anywhere }
-pub Draft is Json
+pub data Draft { typed: Text = "", alignment: Alignment = :anywhere }
+pub Draft is Json { alignment as "place" }
 
 pub fn Draft.scrap(self) -> Scrap? {
-  scraps.parse(@typed, @place) catch _ { return none }
+  scraps.parse(@typed, @alignment) catch _ { return none }
 }
 
 pub type Case {
@@ -21,7 +21,7 @@ pub type Case {
   pub readonly draft: Draft = Draft {},
   pub readonly found_at: Text = "",
   pub readonly examiner: Text = "",
-  pub readonly practice: Wreck? = none,
+  pub readonly practice: PracticeWreck? = none,
 }
   claim every method except [give, start_over] {
     identical(@evidence.answers, old @evidence.answers)
@@ -84,7 +84,7 @@ pub fn Case.set_found_at(edit self, place: Str) { @found_at = place }
 
 pub fn Case.set_examiner(edit self, name: Str) { @examiner = name }
 
-pub fn Case.start_over(edit self, practice: Wreck?) {
+pub fn Case.start_over(edit self, practice: PracticeWreck?) {
   // Nothing that was seen on one wreck counts against the next.
   claim @evidence.answers.given.is_empty() and @evidence.scraps.is_empty()
   claim @evidence.tag is none and @draft.typed.is_empty() and @practice == practice

@@ -6,7 +6,7 @@ import ./answers { Answer, Answers }
 import ./evidence { Evidence, Tag }
 import ./features { Choice, Feature, premise }
 import ./fleet { Batch, Bike, Fleet, completed }
-import ./scraps { Mark, Place, Scrap }
+import ./scraps { Mark, Alignment, Scrap }
 
 // With so few letters and digits, a scrap often fits several frame numbers.
 const codes: List<Text> = ["AA", "AB", "BA", "BB", "AC", "CA", "CC"]
@@ -90,7 +90,7 @@ pub fn made_up_answer(parts: [Choice], edit rng: Rng) -> Answer {
   }
 }
 
-// One to three characters of the number, now and then put in the wrong place.
+// One to three characters of the number, now and then with the wrong alignment.
 pub fn made_up_scrap(number: Str, edit rng: Rng) -> Scrap {
   size = 1 + rng.below(3)
   offset = rng.below(number.size - size + 1)
@@ -103,7 +103,10 @@ pub fn made_up_scrap(number: Str, edit rng: Rng) -> Scrap {
     }
   })
 
-  Scrap { marks, place: if rng.below(4) == 0 { pick(Place.all, edit rng) } else { :anywhere } }
+  Scrap {
+    marks,
+    alignment: if rng.below(4) == 0 { pick(Alignment.all, edit rng) } else { :anywhere },
+  }
 }
 
 test "the made-up depots often have each kind of case that the tests rely on" {

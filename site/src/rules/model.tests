@@ -52,12 +52,15 @@ pub fn bolt_ons_of(fleet: Fleet, bike: Bike) -> List<Choice> {
   bolt_ons.filter_map(feature => choice_of(as_built(fleet, bike) + bike.refits, feature))
 }
 
-// Pads the scrap out to seven characters, in each way that its place allows.
+// Pads the scrap out to seven characters, in each way that its alignment allows.
 pub fn is_stamped_with(bike: Bike, scrap: Scrap) -> Bool {
   number = "{bike.batch}{bike.serial}"
   spare = 7 - scrap.marks.size
   for before in 0..=spare {
-    if scrap.place == :start and before > 0 or scrap.place == :end and before < spare { continue }
+    if scrap.alignment == :start and before > 0 or scrap.alignment == :end and before < spare {
+      continue
+    }
+
     var wrong = 0
     for i, mark in scrap.marks {
       if mark is :one_of(readings) and not readings.bytes.has(number[before + i]) { wrong += 1 }

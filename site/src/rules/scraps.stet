@@ -7,17 +7,18 @@ pub const number_size = 7
 // One stamped character. A worn one may be any of several.
 pub type Mark = unreadable | one_of(Text)
 
-pub table Place | label: Str         | phrase: Str {
-  anywhere      | "Can't tell where" | "contains"
-  start         | "At the start"     | "starts with"
-  end           | "At the end"       | "ends with"
+// Where a scrap sits in the number.
+pub table Alignment | label: Str         | phrase: Str {
+  anywhere          | "Can't tell where" | "contains"
+  start             | "At the start"     | "starts with"
+  end               | "At the end"       | "ends with"
 }
 
-pub data Scrap { marks: List<Mark>, place: Place }
+pub data Scrap { marks: List<Mark>, alignment: Alignment }
 
 pub Mark is Json
-pub Place is Json
-pub Scrap is Json
+pub Alignment is Json
+pub Scrap is Json { alignment as "place" }
 
 pub fn Mark.allows(self, character: u8) -> Bool {
   match self {
@@ -31,13 +32,13 @@ pub fn Scrap.fits_at(self, number: Str, offset: Int) -> Bool {
   claim result == is_read_from(self, number, offset)
 
   last_offset = number.size - @marks.size
-  is_in_place = match @place {
+  is_aligned = match @alignment {
     :anywhere => true
     :start => offset == 0
     :end => offset == last_offset
   }
 
-  if not (is_in_place and 0 <= offset <= last_offset) { return false }
+  if not (is_aligned and 0 <= offset <= last_offset) { return false }
   for i, mark in @marks {
     if not mark.allows(number[offset + i]) { return false }
   }
@@ -66,8 +67,8 @@ pub fn Scrap.covers(self, number: Str, position: Int) -> Bool {
 pub spec fn is_read_from(scrap: Scrap, number: Str, offset: Int) -> Bool {
   0 <= offset
     and offset + scrap.marks.size <= number.size
-    and (scrap.place != :start or offset == 0)
-    and (scrap.place != :end or offset + scrap.marks.size == number.size)
+    and (scrap.alignment != :start or offset == 0)
+    and (scrap.alignment != :end or offset + scrap.marks.size == number.size)
     and every i, mark in scrap.marks {
       if mark is :one_of(readings) { readings.bytes.has(number[offset + i]) }
     }
@@ -83,7 +84,7 @@ pub table Mistake | message: Str {
 // Reads a scrap such as "4?3/8", which is a 4, an unreadable character, and then a 3 or an 8.
 // A space or a dash may be meant as a gap, and closing that up could rule out the true bike. So
 // both are refused.
-pub fn parse(typed: Str, place: Place) -> Scrap {
+pub fn parse(typed: Str, alignment: Alignment) -> Scrap {
   var marks = List<Mark>(), follows_slash = false
   for character in typed.trim().upper_ascii().bytes {
     match character {
@@ -102,7 +103,7 @@ pub fn parse(typed: Str, place: Place) -> Scrap {
   if follows_slash { fail Mistake.stray_slash }
   if marks.size > number_size { fail Mistake.too_long }
   if marks.all(mark => mark is :unreadable) { fail Mistake.nothing_legible }
-  Scrap { marks, place }
+  Scrap { marks, alignment }
 }
 
 fn last_readings(edit marks: List<Mark>) -> Text {
@@ -125,5 +126,5 @@ pub fn Mark.text(self) -> Text {
 }
 
 pub fn Scrap.describe(self) -> Text {
-  "{@place.phrase} {@marks.map(mark => mark.text()).join(" ")}"
+  "{@alignment.phrase} {@marks.map(mark => mark.text()).join(" ")}"
 }

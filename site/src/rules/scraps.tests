@@ -2,9 +2,11 @@ import random
 import ./depots { pick }
 import ./fleet { Code }
 
-fn offset_of(typed: Str, place: Place) -> Int? { parse(typed, place).find_in("HB40718") }
+fn offset_of(typed: Str, alignment: Alignment) -> Int? {
+  parse(typed, alignment).find_in("HB40718")
+}
 
-test "a scrap is found only where its place allows" {
+test "a scrap is found only where its alignment allows" {
   expect offset_of("407", :anywhere) == 2
   expect offset_of("407", :start) is none and offset_of("407", :end) is none
   expect offset_of(" hb4 ", :start) == 0
@@ -43,7 +45,7 @@ fn spellings() -> List<(Text, Text)> {
 
 test "a scrap has a mark for each character that's typed, with every reading of it" (
   seed: Int,
-  place: Place,
+  alignment: Alignment,
 ) {
   var rng = random.new(seed), typed = "", marks = List<Mark>()
   for _ in 0..rng.below(9) {
@@ -58,11 +60,11 @@ test "a scrap has a mark for each character that's typed, with every reading of 
   }
 
   if marks.size > 7 {
-    expect parse(typed, place) fails Mistake.too_long
+    expect parse(typed, alignment) fails Mistake.too_long
   } else if typed == "?".repeat(marks.size) {
-    expect parse(typed, place) fails Mistake.nothing_legible
+    expect parse(typed, alignment) fails Mistake.nothing_legible
   } else {
-    expect parse(typed, place) == Scrap { marks, place }
+    expect parse(typed, alignment) == Scrap { marks, alignment }
   }
 }
 

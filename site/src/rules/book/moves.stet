@@ -27,7 +27,7 @@ pub fn Book.caught_up(self, work: Case) -> Book {
 }
 
 // Leaves the bench clear, or with a practice wreck. Returns the number of the shelved wreck's tag.
-pub fn Book.shelve(edit self, today: Date, practice: Wreck? = none) -> Int {
+pub fn Book.shelve(edit self, today: Date, practice: PracticeWreck? = none) -> Int {
   spec work = old @bench
   claim succeeds == (work.has_work() and not is_mistyped(work))
   claim if fails { identical(self, old self) }
@@ -53,7 +53,7 @@ pub fn Book.shelve(edit self, today: Date, practice: Wreck? = none) -> Int {
 fn Book.next_tag(self, today: Date) -> Tag { Tag { number: @last_tag + 1, day: today } }
 
 // Moves the bench's wreck to the yard, as this entry.
-fn Book.file(edit self, take entry: Entry, practice: Wreck? = none) -> Int {
+fn Book.file(edit self, take entry: Entry, practice: PracticeWreck? = none) -> Int {
   proved require entry.tag().number == (@bench.tag_number() else (@last_tag + 1))
   proved require if entry.closed_on() is some(plate) {
     is_recovered(@fleet, plate) and @closed_case(plate) is none

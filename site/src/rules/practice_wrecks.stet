@@ -8,7 +8,7 @@ import ./fleet { Bike, Fleet, has_feature }
 import ./reasons { Clue, readings }
 import ./scraps { Mark, Scrap, number_size }
 
-pub data Wreck {
+pub data PracticeWreck {
   bike: Bike,
   // What can be seen, which leaves out whatever is under mud or has been stolen.
   visible: List<Choice>,
@@ -17,13 +17,13 @@ pub data Wreck {
   paint_hue: Int,
 }
 
-pub Wreck is Json
+pub PracticeWreck is Json
 
 // These are small enough for a clod of mud to hide.
 const hideable: List<Feature> = [:brace, :lug, :dropouts, :cables]
 
 // Returns none if no bike is missing.
-pub fn dredge(fleet: Fleet, seed: Int) -> Wreck? {
+pub fn dredge(fleet: Fleet, seed: Int) -> PracticeWreck? {
   var rng = random.new(seed)
   bike = try rng.choice(fleet.missing())
   muddy = rng.sample(hideable, 2)
@@ -32,7 +32,7 @@ pub fn dredge(fleet: Fleet, seed: Int) -> Wreck? {
     .filter(part => has_feature(bare, part.feature))
     .filter_map(part => after_thieves(part, edit rng))
   stamp = corroded(fleet, bike, visible, edit rng)
-  Wreck { bike, visible, muddy, stamp, paint_hue: rng.between(180, 360) }
+  PracticeWreck { bike, visible, muddy, stamp, paint_hue: rng.between(180, 360) }
 }
 
 fn after_thieves(part: Choice, edit rng: Rng) -> Choice? {
@@ -50,7 +50,7 @@ fn corroded(fleet: Fleet, bike: Bike, visible: [Choice], edit rng: Rng) -> Scrap
   var digits: List<Int> = [2, 3, 4, 5, 6]
   rng.shuffle(edit digits)
 
-  var stamp = Scrap { marks: List.filled(number_size, Mark.unreadable), place: :anywhere }
+  var stamp = Scrap { marks: List.filled(number_size, Mark.unreadable), alignment: :anywhere }
   for i, position in digits + [1, 0] {
     stamp.marks[position] = :one_of(bike.number()[position..position + 1])
     evidence = Evidence { answers: copy answers, scraps: [copy stamp] }
@@ -61,7 +61,7 @@ fn corroded(fleet: Fleet, bike: Bike, visible: [Choice], edit rng: Rng) -> Scrap
 }
 
 // The firm evidence that the clerk couldn't have got from this wreck.
-pub fn Wreck.misread(self, evidence: Evidence) -> List<Clue> {
+pub fn PracticeWreck.misread(self, evidence: Evidence) -> List<Clue> {
   readings(evidence).filter(clue => match clue {
     :tagged_on(_) => false
     :weld(choice) => not @visible.has(choice)
