@@ -1,7 +1,8 @@
+// Today, by the browser's own calendar.
 import locale
 import time { Date }
 
-// By the browser's own calendar.
-pub fn today() -> Date {
-  locale.local_date(Clock.now()) else panic("the clock has no date")
-}
+// This is none if the browser doesn't know its time zone.
+pub fn today_if_known() -> Date? { locale.local_date(Clock.now()) }
+
+pub fn today() -> Date { today_if_known() else panic("the clock has no date") }

@@ -2,6 +2,7 @@
 import icons { Icon }
 import locale
 import time { Date }
+import ../clock
 import ../depot
 import ../drawing/drawing { BikeDrawing }
 import ../rules/cases { Case }
@@ -15,7 +16,7 @@ import ./lineup { MarkedNumber }
 import ./practice { PracticeResult }
 
 pub view Finding() {
-  var today = locale.local_date(Clock.now())
+  var opened_on = clock.today_if_known()
   live found = depot.book.grounds(casework.evidence)
 
   // A practice wreck has no claim on a bike, so it has no rivals.
@@ -23,7 +24,7 @@ pub view Finding() {
 
   <article class="stack finding">
     if casework.practice is some(wreck) { <PracticeResult wreck={wreck}/> }
-    <Letterhead tag={casework.evidence.tag} dated={@today}/>
+    <Letterhead tag={casework.evidence.tag} dated={@opened_on}/>
     match casework.verdict {
       :identified(bike) => <Identification
         named={NamedBike.of(depot.fleet, bike)}
