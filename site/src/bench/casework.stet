@@ -61,7 +61,7 @@ pub live in_view: Feature? = if @step == :questions { @question } else { none }
 
 // A scrap that's typed but not yet added mustn't be left out of the finding.
 pub fn show(next: Step) {
-  is_ready = next != :finding or @draft.typed.is_blank() or add_draft()
+  is_ready = next != :finding or @draft.typed.is_blank() or submit_draft()
   @step = if is_ready { next } else { :number }
 }
 
@@ -100,15 +100,16 @@ pub fn set_draft(edited: Draft) {
   @mistake = none
 }
 
-// Returns false if what's typed isn't a scrap.
-pub fn add_draft() -> Bool {
-  scrap = scraps.parse(@draft.typed, @draft.alignment) catch problem {
+// Does what "Add scrap" does. Returns false, and shows the mistake, if the field doesn't hold a
+// scrap.
+pub fn submit_draft() -> Bool {
+  scrap = @draft.parse() catch problem {
     @mistake = problem
     return false
   }
 
-  change(case => case.add_scrap(scrap))
-  set_draft(Draft {})
+  change(case => case.add_typed_scrap(scrap))
+  @mistake = none
   true
 }
 

@@ -16,7 +16,7 @@ pub view FrameNumber() {
         ". Add each scrap that you can make out."
       </p>
     </hgroup>
-    <form on.submit={_ = casework.add_draft()}>
+    <form on.submit={_ = casework.submit_draft()}>
       <div class="entry">
         <label>
           "Characters you can read"

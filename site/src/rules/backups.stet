@@ -14,7 +14,7 @@ pub fn Backup.of(current: Book) -> Backup {
 
     // The wreck on the bench goes as if it were shelved. A mistyped scrap stays in its field.
     var case = entry.case_today()
-    _ = case.add_draft()
+    _ = case.settle_draft()
     Entry.open(case)
   })
 

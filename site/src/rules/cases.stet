@@ -10,8 +10,11 @@ import ./scraps { Alignment, Scrap }
 pub data Draft { typed: Text = "", alignment: Alignment = :anywhere }
 pub Draft is Json { alignment as "place" }
 
+// Fails with the clerk's mistake. A blank is one, since it has nothing legible.
+pub fn Draft.parse(self) -> Scrap { scraps.parse(@typed, @alignment) }
+
 pub fn Draft.scrap(self) -> Scrap? {
-  scraps.parse(@typed, @alignment) catch _ { return none }
+  @parse() catch _ { return none }
 }
 
 pub type Case {
@@ -26,10 +29,12 @@ pub type Case {
   claim every method except [give, start_over] {
     identical(@evidence.answers, old @evidence.answers)
   }
-  claim every method except [add_scrap, add_draft, remove_scrap, start_over] {
+  claim every method except [add_scrap, add_typed_scrap, settle_draft, remove_scrap, start_over] {
     @evidence.scraps == old @evidence.scraps
   }
-  claim every method except [set_draft, add_draft, start_over] { @draft == old @draft }
+  claim every method except [set_draft, add_typed_scrap, settle_draft, start_over] {
+    @draft == old @draft
+  }
   claim every method except [start_over] { @evidence.tag == old @evidence.tag }
   claim every method except [start_over] { @number == old @number and @practice == old @practice }
 
@@ -72,11 +77,21 @@ pub fn Case.remove_scrap(edit self, scrap: Scrap) {
 
 pub fn Case.set_draft(edit self, draft: Draft) { @draft = draft }
 
-// Returns false, and changes nothing, if something is typed that isn't a scrap.
-pub fn Case.add_draft(edit self) -> Bool {
-  if @draft.typed.is_blank() { return true }
-  @add_scrap(@draft.scrap() else return false)
+// `scrap` is what the draft reads as. It's added, and the field is emptied.
+pub fn Case.add_typed_scrap(edit self, scrap: Scrap) {
+  claim @draft == Draft {} and every other: Scrap {
+    @evidence.scraps.has(other) == (other == scrap or (old @evidence.scraps).has(other))
+  }
+
+  @add_scrap(scrap)
   @draft = Draft {}
+}
+
+// Leaves nothing waiting in the field, before a case is filed. Returns false, and changes nothing,
+// if something is typed that isn't a scrap.
+pub fn Case.settle_draft(edit self) -> Bool {
+  if @draft.typed.is_blank() { return true }
+  @add_typed_scrap(@draft.scrap() else return false)
   true
 }
 

@@ -46,7 +46,7 @@ pub fn Book.shelve(edit self, today: Date, practice: PracticeWreck? = none) -> I
 
   if not @bench.has_work() { fail Refusal.no_real_work }
   var case = copy @bench
-  if not case.add_draft() { fail Refusal.bad_scrap }
+  if not case.settle_draft() { fail Refusal.bad_scrap }
   @file(Entry.open(case.tagged(@next_tag(today))), practice: practice)
 }
 

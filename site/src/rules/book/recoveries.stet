@@ -52,7 +52,7 @@ fn with_typed_scrap(work: Case, bike: Bike) -> Case {
   }
 
   var case = copy work
-  if not case.add_draft() { fail Refusal.bad_scrap }
+  if not case.settle_draft() { fail Refusal.bad_scrap }
   if not case.evidence.allows_number(bike.number()) { fail Refusal.scrap_disagrees }
   case
 }
