@@ -39,6 +39,11 @@ pub fn Entry.place_today(self) -> Str { @renamed_to else @case.found_at }
 
 // The wreck's case, with today's name for its place.
 pub fn Entry.case_today(self) -> Case {
+  // The book's claims go by this too, so it needs one of its own.
+  claim result.found_at == @place_today() and identical(result.evidence, @case.evidence)
+  claim (result.number, result.draft, result.examiner, result.practice)
+    == (@case.number, @case.draft, @case.examiner, @case.practice)
+
   var case = copy @case
   if @renamed_to is some(place) { case.set_found_at(place) }
   case
