@@ -1,7 +1,35 @@
 import test_tabs { css, open_tab }
-import ./clerk { heading, identify_4567, mark_recovered, press, read_scrap, see, start_batch }
+import ./clerk {
+  fit_count, heading, identify_4567, mark_recovered, press, read_scrap, see, start_batch, was_told,
+  yard_rows,
+}
 
 with test_tabs
+
+test "the example in README.md runs as shown" {
+  tab = open_tab("/")
+  expect heading(tab) == "How do the seat stays reach the seat tube?"
+  tab.click("Bowed")
+  expect fit_count(tab) == "22 of 60 missing bikes" and heading(tab) == "What shape is the frame?"
+  tab.click("Single beam")
+  expect fit_count(tab) == "11 of 60 missing bikes" and heading(tab).contains("rear axle slot")
+  tab.click("Closed hole")
+  expect heading(tab) == "3 missing bikes still fit" and tab.is_visible("1 of 18 batches")
+
+  tab.click("Read the frame number")
+  tab.type("Characters you can read", "9?5")
+  press(tab, ["Add scrap", "See the finding"])
+  expect heading(tab) == "This is bike 4567" and tab.is_visible("Print")
+  expect tab.texts(css(".reasons b")) == ["22", "11", "3", "1"]
+  tab.type("Found at", "Lock Nine")
+  mark_recovered(tab)
+  expect was_told(tab, "Bike 4567 is marked as recovered, and W1 is closed.")
+  expect fit_count(tab) == "59 of 59 missing bikes"
+
+  expect yard_rows(tab) == ["W1 | Closed | Bike 4567, recovered on Mar 1, 2027"]
+  tab.click("Read the finding: W1")
+  expect tab.is_visible("This is bike 4567") and tab.is_visible("Print")
+}
 
 test "following the key from the first question names a bike" {
   tab = open_tab("/")
