@@ -90,8 +90,8 @@ the Yard, more than five plates are just counted.
 swapped parts and a rusted number. The finding tells you if you've misread it.
 
 **Shelving.** "Shelve this wreck" keeps the whole case in the Yard, and clears the bench without
-asking. An empty bench or a practice wreck can't be shelved. "New wreck" and practice do the same to
-a tagged wreck. "Put on the bench" brings one back as it was left, and first shelves any real work
+asking. "New wreck" and practice do the same to a tagged wreck. An empty bench or a practice wreck
+can't be shelved. "Put on the bench" fetches a wreck as it was left, and first shelves any real work
 that's there. "Discard" removes a shelved wreck. A wreck gets a dated tag, W1, W2 and so on, when
 it's first shelved or closed. A bike that was last seen after that day never fits it, and if that
 rules one out, it's the finding's first reason. One that was last seen on that very day may still
@@ -154,18 +154,19 @@ leaves. It's also proved to have just the clues that alone rule some bike out, a
 and characters in which the remaining bikes differ. "Already recovered", "Check again" and the tags
 that it gives of other wrecks are only tested, as is adding a typed scrap on the way to it.
 
-**The records.** Rule 12 is proved, and so is that changing one record changes no other, and that
-the rules refuse it only if it breaks one of them, or the record has changed since it was opened. No
-report, correction or "Missing again" gives a bike a new date after today, or a recovery before it
-was last seen. A backup or an older save may still hold such dates. That a closed case lets its
-bike's other details be corrected is only tested, as is that "today" is the browser's own.
+**The records.** Rule 12 is proved, and so is that changing one record changes no other. Such a
+change is only refused if it would break a rule, if the record has changed since it was opened, or
+if a closed case locks it. No report, correction or "Missing again" gives a bike a new date after
+today, or a recovery before it was last seen. A backup or an older save may still hold such dates.
+That a closed case lets its bike's other details be corrected is only tested, as is that "today" is
+the browser's own.
 
 **The yard.** Rules 5 to 8 and 10 are proved, though a closed case from an older save or a backup is
 taken as it is. A wreck keeps its first tag, and a new tag follows the last one that was saved.
 Closing recovers just its bike, reopening makes just that bike missing, and discarding removes just
 one shelved wreck. The Yard works out just the bikes that fit each wreck, and just the other open
-wrecks that name its bike. What's copied into a kept finding, apart from its bike and date and the
-case, is only tested.
+wrecks that name its bike. What's copied into a kept finding, apart from its bike, date, answers and
+scraps, is only tested.
 
 **The buttons.** The claims in site/src/app.stet prove that only a question's buttons and keys give
 an answer, that only a scrap's own row removes it, and that each step in rule 14 takes a yes. They
