@@ -68,6 +68,8 @@ pub fn Entry.closed_on(self) -> Int? {
 }
 
 pub fn Entry.renamed(self, place: Str) -> Entry {
+  claim result.place_today() == place
+
   var entry = copy self
   if @state is :open { entry.case.set_found_at(place) } else { entry.renamed_to = place.text() }
   entry
