@@ -1,7 +1,11 @@
 // What's left after the page has refused a change, for want of room or of records that it can read.
 import json
 import test_tabs { BrowserTab, css, open_tab }
-import ./clerk { all_saved, back_up, close_case, enter, go_to, heading, identify_4567, leave_room, mark_recovered, press, read_scrap, rename, report, report_again, restore, saved_fleet, search, shelve, start_batch, was_told, yard_rows }
+import ./clerk {
+  all_saved, back_up, close_case, enter, go_to, heading, identify_4567, leave_room, mark_recovered,
+  press, read_scrap, rename, report, report_again, restore, saved_fleet, search, shelve,
+  start_batch, was_told, yard_rows,
+}
 import ./rules/book { Book }
 import ./rules/cases { Case }
 import ./rules/depots { day_number }

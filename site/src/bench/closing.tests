@@ -1,6 +1,9 @@
 import json
 import test_tabs { BrowserTab, css, open_tab }
-import ../clerk { enter, fit_count, heading, identify_4567, mark_recovered, mistyped_fleet, press, read_scrap, report, saved_fleet, see, was_told, yard_rows }
+import ../clerk {
+  enter, fit_count, heading, identify_4567, mark_recovered, mistyped_fleet, press, read_scrap,
+  report, saved_fleet, see, was_told, yard_rows,
+}
 
 with test_tabs
 

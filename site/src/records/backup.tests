@@ -1,6 +1,9 @@
 import json
 import test_tabs { BrowserTab, css, open_tab }
-import ../clerk { back_up, choose_file, fit_count, identify_4567, mark_recovered, press, report, restore, see, shelve, was_told, yard_rows }
+import ../clerk {
+  back_up, choose_file, fit_count, identify_4567, mark_recovered, press, report, restore, see,
+  shelve, was_told, yard_rows,
+}
 import ../rules/eelbrook { eelbrook }
 
 with test_tabs

@@ -1,7 +1,10 @@
 // Days that haven't come yet, in the register's forms. Today is 1 March 2027.
 import json
 import test_tabs { BrowserTab, css, open_blank_tab, open_tab, role, wait }
-import ../clerk { close_case, faulty_fields, mistyped_fleet, press, report_again, restore, saved_fleet, shelve, start_report, yard_rows }
+import ../clerk {
+  close_case, faulty_fields, mistyped_fleet, press, report_again, restore, saved_fleet, shelve,
+  start_report, yard_rows,
+}
 import ../rules/eelbrook { eelbrook }
 
 with test_tabs

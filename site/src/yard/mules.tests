@@ -1,6 +1,9 @@
 // Two days in the yard, with two Tollgate Mules whose frame numbers begin alike.
 import test_tabs { BrowserTab, css, open_tab, role, wait }
-import ../clerk { close_case, enter, faulty_fields, fit_count, heading, mark_recovered, press, read_scrap, report_again, saved_fleet, see, yard_rows }
+import ../clerk {
+  close_case, enter, faulty_fields, fit_count, heading, mark_recovered, press, read_scrap,
+  report_again, saved_fleet, see, yard_rows,
+}
 
 with test_tabs
 

@@ -1,5 +1,8 @@
 import test_tabs { BrowserTab, css, open_tab, role }
-import ../clerk { back_up, close_case, enter, press, rename, report_again, restore, saved_fleet, search, see, shelve, start_renaming, was_told, yard_places, yard_rows }
+import ../clerk {
+  back_up, close_case, enter, press, rename, report_again, restore, saved_fleet, search, see,
+  shelve, start_renaming, was_told, yard_places, yard_rows,
+}
 import ../rules/eelbrook { eelbrook }
 
 with test_tabs

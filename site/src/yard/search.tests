@@ -1,5 +1,7 @@
 import test_tabs { BrowserTab, css, open_tab, role }
-import ../clerk { close_case, mark_recovered, press, read_scrap, report_again, search, see, shelve, yard_rows }
+import ../clerk {
+  close_case, mark_recovered, press, read_scrap, report_again, search, see, shelve, yard_rows,
+}
 
 with test_tabs
 

@@ -1,5 +1,8 @@
 import test_tabs { BrowserTab, css, open_tab, role, wait }
-import ../clerk { fit_count, identify_4567, mark_recovered, press, read_scrap, report, saved_fleet, see, was_told, yard_rows }
+import ../clerk {
+  fit_count, identify_4567, mark_recovered, press, read_scrap, report, saved_fleet, see, was_told,
+  yard_rows,
+}
 
 with test_tabs
 
